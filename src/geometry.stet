@@ -1,0 +1,112 @@
+// Points, boxes and the four sides of a drawing. x grows to the right, and y grows downward.
+
+pub data Point { x: Int, y: Int }
+pub data Segment { from: Point, to: Point }
+pub data Rect { left: Int, top: Int, right: Int, bottom: Int }
+
+// A stretch of one axis.
+pub data Span { low: Int, high: Int }
+
+pub type Axis = horizontal | vertical
+
+// A side's axis is the one that its dimension lines run along.
+pub table Side | axis: Axis {
+  top          | :horizontal
+  bottom       | :horizontal
+  left         | :vertical
+  right        | :vertical
+}
+
+pub fn Span.between(a: Int, b: Int) -> Span { Span { low: min(a, b), high: max(a, b) } }
+
+pub fn Span.length(self) -> Int { @high - @low }
+
+pub fn Span.middle(self) -> Int { (@low + @high).floor_div(2) }
+
+pub fn Span.widened(self, margin: Int) -> Span { Span { low: @low - margin, high: @high + margin } }
+
+pub fn Span.union(self, other: Span) -> Span {
+  Span { low: min(@low, other.low), high: max(@high, other.high) }
+}
+
+// Spans that only touch don't overlap.
+pub fn Span.overlaps(self, other: Span) -> Bool { @low < other.high and other.low < @high }
+
+// The two may share one end, but a span isn't inside an equal one.
+pub fn Span.is_inside(self, outer: Span) -> Bool {
+  outer.low <= @low and @high <= outer.high and self != outer
+}
+
+pub fn Rect.at(point: Point) -> Rect {
+  Rect { left: point.x, top: point.y, right: point.x, bottom: point.y }
+}
+
+pub fn Rect.width(self) -> Int { @right - @left }
+
+pub fn Rect.height(self) -> Int { @bottom - @top }
+
+pub fn Rect.union(self, other: Rect) -> Rect {
+  Rect {
+    left: min(@left, other.left),
+    top: min(@top, other.top),
+    right: max(@right, other.right),
+    bottom: max(@bottom, other.bottom),
+  }
+}
+
+// One piece of code lays out all four sides, in coordinates of the side's own. `along` runs with
+// its dimension lines, and `outward` grows away from the object.
+
+pub fn Axis.along(self, point: Point) -> Int {
+  match self {
+    :horizontal => point.x
+    :vertical => point.y
+  }
+}
+
+pub fn Side.outward(self, point: Point) -> Int {
+  match self {
+    :top => -point.y
+    :bottom => point.y
+    :left => -point.x
+    :right => point.x
+  }
+}
+
+pub fn Side.point(self, along: Int, outward: Int) -> Point {
+  claim @axis.along(result) == along and @outward(result) == outward
+
+  match self {
+    :top => Point { x: along, y: -outward }
+    :bottom => Point { x: along, y: outward }
+    :left => Point { x: -outward, y: along }
+    :right => Point { x: outward, y: along }
+  }
+}
+
+pub fn Side.along_span(self, rect: Rect) -> Span {
+  match @axis {
+    :horizontal => Span { low: rect.left, high: rect.right }
+    :vertical => Span { low: rect.top, high: rect.bottom }
+  }
+}
+
+pub fn Side.outward_span(self, rect: Rect) -> Span {
+  match self {
+    :top => Span { low: -rect.bottom, high: -rect.top }
+    :bottom => Span { low: rect.top, high: rect.bottom }
+    :left => Span { low: -rect.right, high: -rect.left }
+    :right => Span { low: rect.left, high: rect.right }
+  }
+}
+
+pub fn Side.rect(self, along: Span, outward: Span) -> Rect {
+  claim @along_span(result) == along and @outward_span(result) == outward
+
+  match self {
+    :top => Rect { left: along.low, top: -outward.high, right: along.high, bottom: -outward.low }
+    :bottom => Rect { left: along.low, top: outward.low, right: along.high, bottom: outward.high }
+    :left => Rect { left: -outward.high, top: along.low, right: -outward.low, bottom: along.high }
+    :right => Rect { left: outward.low, top: along.low, right: outward.high, bottom: along.high }
+  }
+}
