@@ -1,0 +1,97 @@
+// Picks a side of the object for each measurement.
+
+import ./geometry { Axis, Point, Rect, Side }
+import ./request { Measurement }
+
+// What a side costs: how many extension lines meet the outline, and their total length.
+type Cost { obstructed: Int = 0, length: Int = 0 }
+
+// A measurement takes the side where fewer of its extension lines meet the outline. If that's a
+// tie, it takes the side that's best for its whole group, so that a chain isn't split between two.
+// `body` is the box around the object, and the measurements have to have passed `request.check`.
+pub fn choose(outline: [Point], body: Rect, measurements: [Measurement]) -> List<Side> {
+  axes = measurements.map(measurement => measurement.axis() else panic("the request was checked"))
+  groups = groups_of(measurements, axes)
+
+  var group_costs = Map<(Int, Side), Cost>(), obstructed = Map<(Int, Side), Int>()
+  for at, measurement in measurements {
+    for side in sides_along(axes[at]) {
+      cost = cost_of(measurement, side, outline, body)
+      obstructed[(at, side)] = cost.obstructed
+
+      edit total = group_costs.get_or_insert((groups[at], side), Cost {})
+      total.obstructed += cost.obstructed
+      total.length += cost.length
+    }
+  }
+
+  List.filled_by(measurements.size, at => {
+    if measurements[at].placement is :on(side) { return side }
+    best = sides_along(axes[at]).min_by(side => {
+      group = group_costs[(groups[at], side)]
+      (obstructed[(at, side)], group.obstructed, group.length)
+    })
+
+    best else panic("an axis has two sides")
+  })
+}
+
+// The first of the two wins a tie.
+table sides_along(axis: Axis) -> [Side; 2] {
+  :horizontal => [:bottom, :top]
+  :vertical   => [:left, :right]
+}
+
+fn cost_of(measurement: Measurement, side: Side, outline: [Point], body: Rect) -> Cost {
+  ends = [measurement.from, measurement.to]
+  Cost {
+    obstructed: ends.count(end => is_obstructed(end, side, outline)),
+    length: ends.sum(end => side.outward_span(body).high - side.outward(end)),
+  }
+}
+
+// Whether a line from the point out to the side would cross the outline, or touch or run along it.
+fn is_obstructed(point: Point, side: Side, outline: [Point]) -> Bool {
+  for at, corner in outline {
+    next = outline[(at + 1) % outline.size]
+
+    // These are the edge's ends as seen from the point, so the line is where `along` is 0.
+    along = [corner, next].map(end => side.axis.along(end) - side.axis.along(point))
+    outward = [corner, next].map(end => side.outward(end) - side.outward(point))
+    if along[0] == 0 and outward[0] > 0 { return true }
+
+    // Where the edge crosses the line is an average of its ends, each weighted by the other's
+    // distance from the line. Only its sign matters.
+    is_across = along[0].sign() * along[1].sign() < 0
+    if is_across and outward[0] * along[1].abs() + outward[1] * along[0].abs() > 0 { return true }
+  }
+
+  false
+}
+
+// Measurements on one axis are in a group if they share a point, directly or through others.
+// Returns a number for each measurement, which is the same for all of its group.
+fn groups_of(measurements: [Measurement], axes: [Axis]) -> List<Int> {
+  var users = Map<(Axis, Point), List<Int>>()
+  for at, measurement in measurements {
+    for end in [measurement.from, measurement.to] {
+      users.get_or_insert((axes[at], end), []).push(at)
+    }
+  }
+
+  var groups = List.filled_by(measurements.size, at => at)
+  for first in 0..measurements.size {
+    var pending: List<Int> = [first]
+    while pending.pop() is some(at) {
+      for end in [measurements[at].from, measurements[at].to] {
+        // A point is removed when it's first reached, so a later search finds nothing there.
+        if users.swap_remove((axes[at], end)) is some(neighbors) {
+          for neighbor in neighbors { groups[neighbor] = first }
+          pending.extend(neighbors)
+        }
+      }
+    }
+  }
+
+  groups
+}
