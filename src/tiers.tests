@@ -1,0 +1,26 @@
+fn block(low: Int, high: Int) -> Block {
+  span = Span { low, high }
+  Block { spans: [span], reach: span }
+}
+
+test "a span goes beyond those that it contains" {
+  expect assign([block(0, 10), block(30, 50), block(0, 25), block(0, 50)], 2) == [0, 0, 1, 2]
+}
+
+test "overlapping and equal spans get tiers of their own" {
+  expect assign([block(0, 10), block(5, 15), block(0, 10)], 2) == [0, 1, 2]
+}
+
+test "blocks in one tier keep the gap between them" {
+  expect assign([block(0, 10), block(12, 22)], 2) == [0, 0]
+  expect assign([block(0, 10), block(11, 21)], 2) == [0, 1]
+}
+
+test "a nearer tier is used if it has room" {
+  expect assign([block(0, 10), block(5, 20), block(15, 40)], 2) == [0, 1, 0]
+}
+
+test "a nearer tier is passed over if the block contains a span beyond it" {
+  number_before = Block { spans: [Span { low: 20, high: 22 }], reach: Span { low: 5, high: 22 } }
+  expect assign([block(0, 10), number_before, block(18, 40)], 2) == [0, 1, 2]
+}
