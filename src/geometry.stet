@@ -5,7 +5,7 @@ pub data Segment { from: Point, to: Point }
 pub data Rect { left: Int, top: Int, right: Int, bottom: Int }
 
 // A stretch of one axis.
-pub data Span { low: Int, high: Int }
+internal data Span { low: Int, high: Int }
 
 pub type Axis = horizontal | vertical
 
@@ -17,23 +17,25 @@ pub table Side | axis: Axis {
   right        | :vertical
 }
 
-pub fn Span.between(a: Int, b: Int) -> Span { Span { low: min(a, b), high: max(a, b) } }
+internal fn Span.between(a: Int, b: Int) -> Span { Span { low: min(a, b), high: max(a, b) } }
 
-pub fn Span.length(self) -> Int { @high - @low }
+internal fn Span.length(self) -> Int { @high - @low }
 
-pub fn Span.middle(self) -> Int { (@low + @high).floor_div(2) }
+internal fn Span.middle(self) -> Int { (@low + @high).floor_div(2) }
 
-pub fn Span.widened(self, margin: Int) -> Span { Span { low: @low - margin, high: @high + margin } }
+internal fn Span.widened(self, margin: Int) -> Span {
+  Span { low: @low - margin, high: @high + margin }
+}
 
-pub fn Span.union(self, other: Span) -> Span {
+internal fn Span.union(self, other: Span) -> Span {
   Span { low: min(@low, other.low), high: max(@high, other.high) }
 }
 
 // Spans that only touch don't overlap.
-pub fn Span.overlaps(self, other: Span) -> Bool { @low < other.high and other.low < @high }
+internal fn Span.overlaps(self, other: Span) -> Bool { @low < other.high and other.low < @high }
 
 // The two may share one end, but a span isn't inside an equal one.
-pub fn Span.is_inside(self, outer: Span) -> Bool {
+internal fn Span.is_inside(self, outer: Span) -> Bool {
   outer.low <= @low and @high <= outer.high and self != outer
 }
 
@@ -57,14 +59,14 @@ pub fn Rect.union(self, other: Rect) -> Rect {
 // One piece of code lays out all four sides, in coordinates of the side's own. `along` runs with
 // its dimension lines, and `outward` grows away from the object.
 
-pub fn Axis.along(self, point: Point) -> Int {
+internal fn Axis.along(self, point: Point) -> Int {
   match self {
     :horizontal => point.x
     :vertical => point.y
   }
 }
 
-pub fn Side.outward(self, point: Point) -> Int {
+internal fn Side.outward(self, point: Point) -> Int {
   match self {
     :top => -point.y
     :bottom => point.y
@@ -73,7 +75,7 @@ pub fn Side.outward(self, point: Point) -> Int {
   }
 }
 
-pub fn Side.point(self, along: Int, outward: Int) -> Point {
+internal fn Side.point(self, along: Int, outward: Int) -> Point {
   claim @axis.along(result) == along and @outward(result) == outward
 
   match self {
@@ -84,14 +86,14 @@ pub fn Side.point(self, along: Int, outward: Int) -> Point {
   }
 }
 
-pub fn Side.along_span(self, rect: Rect) -> Span {
+internal fn Side.along_span(self, rect: Rect) -> Span {
   match @axis {
     :horizontal => Span { low: rect.left, high: rect.right }
     :vertical => Span { low: rect.top, high: rect.bottom }
   }
 }
 
-pub fn Side.outward_span(self, rect: Rect) -> Span {
+internal fn Side.outward_span(self, rect: Rect) -> Span {
   match self {
     :top => Span { low: -rect.bottom, high: -rect.top }
     :bottom => Span { low: rect.top, high: rect.bottom }
@@ -100,7 +102,7 @@ pub fn Side.outward_span(self, rect: Rect) -> Span {
   }
 }
 
-pub fn Side.rect(self, along: Span, outward: Span) -> Rect {
+internal fn Side.rect(self, along: Span, outward: Span) -> Rect {
   claim @along_span(result) == along and @outward_span(result) == outward
 
   match self {

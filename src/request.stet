@@ -36,7 +36,7 @@ Problem is Shown {
 }
 
 // Returns none for a slanted pair whose placement doesn't say which way to measure it.
-pub fn Measurement.axis(self) -> Axis? {
+internal fn Measurement.axis(self) -> Axis? {
   match @placement {
     :on(side) => side.axis
     :along(axis) => axis
@@ -46,7 +46,7 @@ pub fn Measurement.axis(self) -> Axis? {
   }
 }
 
-pub fn Measurement.span(self, axis: Axis) -> Span {
+internal fn Measurement.span(self, axis: Axis) -> Span {
   Span.between(axis.along(@from), axis.along(@to))
 }
 

@@ -1,0 +1,47 @@
+import ./src/helpers { measure, plate, point }
+
+fn segment(from: (Int, Int), to: (Int, Int)) -> Segment {
+  Segment { from: point(from.0, from.1), to: point(to.0, to.1) }
+}
+
+test "a width is drawn in full" {
+  layout = arrange(plate(), [measure((400, 300), (0, 300))])
+  width = layout.dimensions[0]
+  expect (width.side, width.tier, width.is_text_turned) == (Side.bottom, 0, false)
+  expect width.lines()
+    == [segment((0, 317), (400, 317)), segment((400, 303), (400, 321)), segment((0, 303), (0, 321))]
+
+  expect width.from.arrowhead
+    == Arrowhead { tip: point(400, 317), corners: [point(391, 315), point(391, 319)] }
+
+  expect width.text == Rect { left: 185, top: 320, right: 215, bottom: 332 }
+  expect layout.bounds == Rect { left: 0, top: 0, right: 400, bottom: 332 }
+}
+
+test "short spans nest inside long ones, and come back in the order they were given" {
+  layout = arrange(plate(), [
+    measure((0, 0), (0, 300)),
+    measure((0, 0), (0, 100)),
+    measure((0, 0), (400, 0)),
+    measure((0, 0), (0, 200)),
+  ])
+
+  found = layout.dimensions.map(each => (each.side.name, each.tier))
+  expect found == [("left", 2), ("left", 0), ("top", 0), ("left", 1)]
+}
+
+test "a point outside the outline pushes the tiers out" {
+  layout = arrange(plate(), [measure((0, 0), (200, -50), :on(:top))])
+  expect layout.dimensions[0].line == segment((0, -67), (200, -67))
+}
+
+test "the outline and the measurements may be empty" {
+  expect arrange(plate(), []).bounds == Rect { left: 0, top: 0, right: 400, bottom: 300 }
+  expect arrange([], []).dimensions.is_empty()
+  expect arrange([], [measure((50, 50), (90, 50))]).bounds.left == 50
+}
+
+test "one bad measurement fails the call, and is named" {
+  measurements = [measure((0, 0), (400, 0)), measure((0, 0), (400, 300))]
+  expect arrange(plate(), measurements) fails :slanted(1)
+}

@@ -1,0 +1,71 @@
+// Turns a measurement and its place into lines and arrowheads, in the drawing's coordinates.
+
+import ./geometry { Point, Rect, Segment, Side }
+import ./placing { Place }
+import ./request { Measurement }
+import ./style { Style }
+
+// A triangle to fill.
+pub data Arrowhead { tip: Point, corners: [Point; 2] }
+
+// One end of a measured span. `at` is where the extension line meets the dimension line.
+pub data End { at: Point, arrowhead: Arrowhead, extension: Segment }
+
+// All that's drawn for one measurement.
+pub data Dimension {
+  side: Side,
+
+  // Tier 0 is the nearest to the object.
+  tier: Size,
+  line: Segment,
+  from: End,
+  to: End,
+
+  // The box that the number fills. A turned number reads from the bottom of it to the top.
+  text: Rect,
+  is_text_turned: Bool,
+}
+
+// Every line to stroke.
+pub fn Dimension.lines(self) -> List<Segment> { [@line, @from.extension, @to.extension] }
+
+pub fn draw(measurement: Measurement, place: Place, style: Style) -> Dimension {
+  side = place.side
+  Dimension {
+    side,
+    tier: place.tier,
+    line: Segment {
+      from: side.point(place.fit.line.low, place.offset),
+      to: side.point(place.fit.line.high, place.offset),
+    },
+    from: draw_end(measurement.from, measurement.to, place, style),
+    to: draw_end(measurement.to, measurement.from, place, style),
+    text: place.text(),
+    is_text_turned: placing.is_text_turned(side, style),
+  }
+}
+
+// `other` is the point at the span's other end.
+fn draw_end(point: Point, other: Point, place: Place, style: Style) -> End {
+  side = place.side
+  along = side.axis.along(point)
+  inward = (side.axis.along(other) - along).sign()
+  End {
+    at: side.point(along, place.offset),
+    arrowhead: arrowhead(along, along + inward * style.arrow_length, place, style),
+    extension: Segment {
+      from: side.point(along, side.outward(point) + style.point_gap),
+      to: side.point(along, place.offset + style.overshoot),
+    },
+  }
+}
+
+fn arrowhead(tip: Int, base: Int, place: Place, style: Style) -> Arrowhead {
+  Arrowhead {
+    tip: place.side.point(tip, place.offset),
+    corners: [
+      place.side.point(base, place.offset - style.arrow_half_width),
+      place.side.point(base, place.offset + style.arrow_half_width),
+    ],
+  }
+}
