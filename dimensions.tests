@@ -45,3 +45,14 @@ test "one bad measurement fails the call, and is named" {
   measurements = [measure((0, 0), (400, 0)), measure((0, 0), (400, 300))]
   expect arrange(plate(), measurements) fails :slanted(1)
 }
+
+test "a chain shares one line, even if only one of its spans contains another" {
+  layout = arrange(plate(), [
+    measure((0, 0), (100, 0)),
+    measure((100, 0), (300, 0)),
+    measure((400, 0), (300, 0)),
+    measure((170, 0), (230, 0)),
+  ])
+
+  expect layout.dimensions.map(each => each.line.from.y) == [-43, -43, -43, -17]
+}

@@ -10,7 +10,24 @@ pub data Item { span: Span, text_length: Int, text_depth: Int }
 // `text_outward` is measured from the dimension line.
 pub data Fit { line: Span, text_along: Span, text_outward: Span }
 
-pub fn fit(item: Item, style: Style) -> Fit {
+// `reach` and `depth` cover all of the fits.
+pub data FittedChain { fits: List<Fit>, reach: Span, depth: Int }
+
+// The items have to meet end to end, from low to high.
+pub fn fit_chain(items: [Item], style: Style) -> FittedChain {
+  require not items.is_empty()
+
+  fits = items.map(item => fit(item, style))
+  var reach = items[0].span, depth = 0
+  for each in fits {
+    reach = reach.union(each.reach())
+    depth = max(depth, each.depth(style))
+  }
+
+  FittedChain { fits, reach, depth }
+}
+
+fn fit(item: Item, style: Style) -> Fit {
   base = max(style.text_gap, style.arrow_half_width)
   Fit {
     line: item.span,

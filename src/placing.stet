@@ -1,6 +1,7 @@
 // Finds each measurement its place around the object, one side at a time.
 
-import ./fitting { Fit, Item }
+import ./chains
+import ./fitting { Fit, FittedChain, Item }
 import ./geometry { Rect, Side, Span }
 import ./request { Measurement }
 import ./style { Style }
@@ -18,10 +19,8 @@ pub fn place(measurements: [Measurement], sides: [Side], body: Rect, style: Styl
       if chosen == side { members.push(at) }
     }
 
-    members.sort_by(at => measurements[at].span(side.axis).length())
-
     items = members.map(at => item_for(measurements[at], side, style))
-    for at, found in place_side(items, side, body, style) { places[members[at]] = found }
+    for (at, found) in place_side(items, side, body, style) { places[members[at]] = found }
   }
 
   places.map(found => found else panic("every measurement is on one of the sides"))
@@ -53,25 +52,33 @@ fn item_for(measurement: Measurement, side: Side, style: Style) -> Item {
   }
 }
 
-// The items have to be in order of length.
-fn place_side(items: [Item], side: Side, body: Rect, style: Style) -> List<Place> {
-  fits = items.map(item => fitting.fit(item, style))
-  blocks =
-    List.filled_by(items.size, at => { Block { spans: [items[at].span], reach: fits[at].reach() } })
+// Returns each item's position in the list, and its place.
+fn place_side(items: [Item], side: Side, body: Rect, style: Style) -> List<(Size, Place)> {
+  joined = chains.join(items.map(item => item.span))
+  fitted = joined.map(chain => fitting.fit_chain(chain.map(at => items[at]), style))
+  blocks = List.filled_by(joined.size, at => {
+    Block { spans: joined[at].map(member => items[member].span), reach: fitted[at].reach }
+  })
 
   tier_of = tiers.assign(blocks, style.text_gap + style.tier_gap)
-  offsets = tier_offsets(fits, tier_of, side.outward_span(body).high, style)
-  List.filled_by(items.size, at => {
-    Place { side, tier: tier_of[at], offset: offsets[tier_of[at]], fit: fits[at] }
-  })
+  offsets = tier_offsets(fitted, tier_of, side.outward_span(body).high, style)
+
+  var places = List<(Size, Place)>()
+  for at, tier in tier_of {
+    for link, fit in fitted[at].fits {
+      places.push((joined[at][link], Place { side, tier, offset: offsets[tier], fit }))
+    }
+  }
+
+  places
 }
 
 // Returns the outward coordinate of each tier's dimension lines. `edge` is that of the object.
-fn tier_offsets(fits: [Fit], tier_of: [Size], edge: Int, style: Style) -> List<Int> {
+fn tier_offsets(fitted: [FittedChain], tier_of: [Size], edge: Int, style: Style) -> List<Int> {
   var depths = List<Int>()
   for at, tier in tier_of {
     if tier >= depths.size { depths.grow_to(tier + 1, 0) }
-    depths[tier] = max(depths[tier], fits[at].depth(style))
+    depths[tier] = max(depths[tier], fitted[at].depth)
   }
 
   var offsets = List<Int>(), start = edge + style.point_gap + style.object_gap

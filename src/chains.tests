@@ -1,0 +1,36 @@
+fn spans_of(pairs: [(Int, Int)]) -> List<Span> { pairs.map(((low, high)) => Span { low, high }) }
+
+test "neighbors are joined from low to high, and a span that's apart isn't" {
+  expect join(spans_of([(20, 30), (0, 10), (31, 50), (10, 20)])) == [[1, 3, 0], [2]]
+}
+
+test "details are chained with details, and subtotals with subtotals" {
+  spans = spans_of([(0, 40), (0, 20), (20, 40), (0, 10), (10, 20), (20, 30), (30, 40)])
+  expect join(spans) == [[3, 4, 5, 6], [1, 2], [0]]
+}
+
+test "a chain waits for a longer chain that has a span inside it" {
+  expect join(spans_of([(0, 10), (8, 9), (9, 50)])) == [[1, 2], [0]]
+}
+
+test "a chain is broken where keeping it would spoil the nesting" {
+  expect join(spans_of([(0, 1), (1, 10), (0, 9), (9, 10)])) == [[0], [2, 3], [1]]
+}
+
+type Start = Int where 0 <= it <= 8
+type Extent = Int where 1 <= it <= 6
+
+test "each span is in one unbroken chain, after those inside it" (drawn: List<(Start, Extent)>) {
+  spans = drawn.map(((low, extent)) => Span { low, high: low + extent })
+  var done = List<Int>()
+  for chain in join(spans) {
+    for link, member in chain {
+      expect link == 0 or spans[chain[link - 1]].high == spans[member].low
+      for at, span in spans { expect done.has(at) or not span.is_inside(spans[member]) }
+    }
+
+    for member in chain { done.push(member) }
+  }
+
+  expect done.sorted() == List.filled_by(spans.size, at => at)
+}
