@@ -29,6 +29,8 @@ pub type PositiveLength = styles.PositiveLength
 pub type Style = styles.Style
 
 pub type Arrowhead = drawing.Arrowhead
+pub type Dot = drawing.Dot
+pub type Mark = drawing.Mark
 pub type End = drawing.End
 pub type Dimension = drawing.Dimension
 

@@ -4,6 +4,11 @@ fn segment(from: (Int, Int), to: (Int, Int)) -> Segment {
   Segment { from: point(from.0, from.1), to: point(to.0, to.1) }
 }
 
+fn arrow(tip: (Int, Int), first: (Int, Int), second: (Int, Int)) -> Mark {
+  corners = [point(first.0, first.1), point(second.0, second.1)]
+  :arrow(Arrowhead { tip: point(tip.0, tip.1), corners })
+}
+
 test "a width is drawn in full" {
   layout = arrange(plate(), [measure((400, 300), (0, 300))])
   width = layout.dimensions[0]
@@ -11,9 +16,7 @@ test "a width is drawn in full" {
   expect width.lines()
     == [segment((0, 317), (400, 317)), segment((400, 303), (400, 321)), segment((0, 303), (0, 321))]
 
-  expect width.from.arrowhead
-    == Arrowhead { tip: point(400, 317), corners: [point(391, 315), point(391, 319)] }
-
+  expect width.from.mark == arrow((400, 317), (391, 315), (391, 319))
   expect width.text == Rect { left: 185, top: 320, right: 215, bottom: 332 }
   expect layout.bounds == Rect { left: 0, top: 0, right: 400, bottom: 332 }
 }
@@ -55,4 +58,11 @@ test "a chain shares one line, even if only one of its spans contains another" {
   ])
 
   expect layout.dimensions.map(each => each.line.from.y) == [-43, -43, -43, -17]
+}
+
+test "flipped arrows point back at their span, and a dot stands between two tight spans" {
+  layout = arrange(plate(), [measure((110, 300), (100, 300)), measure((110, 300), (120, 300))])
+  expect layout.dimensions[0].to.mark == arrow((100, 317), (91, 315), (91, 319))
+  expect layout.dimensions[0].from.mark == :dot(Dot { center: point(110, 317), radius: 2 })
+  expect layout.dimensions[1].to.mark == arrow((120, 317), (129, 315), (129, 319))
 }

@@ -60,7 +60,7 @@ fn picture(frame: [Point], panes: [List<Point>], notes: [Note]) -> Html {
   var marks = List<Html>()
   for at, dimension in layout.dimensions {
     for line in dimension.lines() { marks.push(stroked(line)) }
-    for end in [dimension.from, dimension.to] { marks.push(arrow(end.arrowhead)) }
+    for end in [dimension.from, dimension.to] { marks.push(end_mark(end.mark)) }
     marks.push(number(dimension, notes[at].label))
   }
 
@@ -84,8 +84,12 @@ fn stroked(line: Segment) -> Html {
   "<polyline points='{corner_list([line.from, line.to])}' stroke='#14508c' stroke-width='2'/>\n"
 }
 
-fn arrow(head: dimensions.Arrowhead) -> Html {
-  "<polygon points='{corner_list([head.tip, head.corners[0], head.corners[1]])}'/>\n"
+fn end_mark(mark: dimensions.Mark) -> Html {
+  match mark {
+    :arrow(head) =>
+      "<polygon points='{corner_list([head.tip, head.corners[0], head.corners[1]])}'/>\n"
+    :dot(dot) => "<circle cx='{dot.center.x}' cy='{dot.center.y}' r='{dot.radius}'/>\n"
+  }
 }
 
 fn number(dimension: Dimension, label: Str) -> Html {

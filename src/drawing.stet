@@ -8,8 +8,13 @@ import ./style { Style }
 // A triangle to fill.
 pub data Arrowhead { tip: Point, corners: [Point; 2] }
 
+pub data Dot { center: Point, radius: Int }
+
+// A dot stands where two spans meet that are both too short for arrows.
+pub type Mark = arrow(Arrowhead) | dot(Dot)
+
 // One end of a measured span. `at` is where the extension line meets the dimension line.
-pub data End { at: Point, arrowhead: Arrowhead, extension: Segment }
+pub data End { at: Point, mark: Mark, extension: Segment }
 
 // All that's drawn for one measurement.
 pub data Dimension {
@@ -17,6 +22,8 @@ pub data Dimension {
 
   // Tier 0 is the nearest to the object.
   tier: Size,
+
+  // This runs past the ends where an arrow or the number is outside them.
   line: Segment,
   from: End,
   to: End,
@@ -50,9 +57,15 @@ fn draw_end(point: Point, other: Point, place: Place, style: Style) -> End {
   side = place.side
   along = side.axis.along(point)
   inward = (side.axis.along(other) - along).sign()
+  at = side.point(along, place.offset)
+  ending = if inward > 0 { place.fit.low_end } else { place.fit.high_end }
   End {
-    at: side.point(along, place.offset),
-    arrowhead: arrowhead(along, along + inward * style.arrow_length, place, style),
+    at,
+    mark: match ending {
+      :arrow_inside => :arrow(arrowhead(along, along + inward * style.arrow_length, place, style))
+      :arrow_outside => :arrow(arrowhead(along, along - inward * style.arrow_length, place, style))
+      :dot => :dot(Dot { center: at, radius: style.arrow_half_width })
+    },
     extension: Segment {
       from: side.point(along, side.outward(point) + style.point_gap),
       to: side.point(along, place.offset + style.overshoot),

@@ -7,7 +7,7 @@ pub type PositiveLength = Int where 1 <= it <= max_length
 pub data Style {
   arrow_length: PositiveLength,
 
-  // How far an arrowhead reaches to each side of its line.
+  // How far an arrowhead reaches to each side of its line. It's also the radius of a dot.
   arrow_half_width: PositiveLength,
 
   // The clear space around a number.
