@@ -66,3 +66,11 @@ test "flipped arrows point back at their span, and a dot stands between two tigh
   expect layout.dimensions[0].from.mark == :dot(Dot { center: point(110, 317), radius: 2 })
   expect layout.dimensions[1].to.mark == arrow((120, 317), (129, 315), (129, 319))
 }
+
+test "a leader joins a lifted number to its span" {
+  stops = [0, 100, 110, 120, 400]
+  chain = List.filled_by(4, at => measure((stops[at], 300), (stops[at + 1], 300)))
+  lifted = arrange(plate(), chain).dimensions[1]
+  expect lifted.text == Rect { left: 77, top: 340, right: 107, bottom: 352 }
+  expect lifted.leader == [segment((105, 317), (105, 335)), segment((105, 335), (92, 340))]
+}

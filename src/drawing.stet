@@ -31,10 +31,13 @@ pub data Dimension {
   // The box that the number fills. A turned number reads from the bottom of it to the top.
   text: Rect,
   is_text_turned: Bool,
+
+  // This leads from the span to a number that was lifted out of a chain, and is usually empty.
+  leader: List<Segment>,
 }
 
 // Every line to stroke.
-pub fn Dimension.lines(self) -> List<Segment> { [@line, @from.extension, @to.extension] }
+pub fn Dimension.lines(self) -> List<Segment> { [@line, @from.extension, @to.extension] + @leader }
 
 pub fn draw(measurement: Measurement, place: Place, style: Style) -> Dimension {
   side = place.side
@@ -49,6 +52,7 @@ pub fn draw(measurement: Measurement, place: Place, style: Style) -> Dimension {
     to: draw_end(measurement.to, measurement.from, place, style),
     text: place.text(),
     is_text_turned: placing.is_text_turned(side, style),
+    leader: draw_leader(place),
   }
 }
 
@@ -71,6 +75,17 @@ fn draw_end(point: Point, other: Point, place: Place, style: Style) -> End {
       to: side.point(along, place.offset + style.overshoot),
     },
   }
+}
+
+fn draw_leader(place: Place) -> List<Segment> {
+  leader = place.fit.leader else return []
+  start = place.side.point(leader.along, place.offset)
+  bend = place.side.point(leader.along, place.offset + leader.bend)
+  end = place.side.point(place.fit.text_along.middle(), place.offset + place.fit.text_outward.low)
+
+  var pieces: List<Segment> = [Segment { from: start, to: bend }]
+  if end != bend { pieces.push(Segment { from: bend, to: end }) }
+  pieces
 }
 
 fn arrowhead(tip: Int, base: Int, place: Place, style: Style) -> Arrowhead {

@@ -1,4 +1,4 @@
-// Decides where a measurement's arrows and number go, relative to its dimension line.
+// Decides where a chain's arrows and numbers go, relative to its dimension line.
 
 import ./geometry { Span }
 import ./style { Style }
@@ -9,49 +9,70 @@ pub data Item { span: Span, text_length: Int, text_depth: Int }
 
 pub type Ending = arrow_inside | arrow_outside | dot
 
-// `text_outward` is measured from the dimension line.
-pub data Fit { line: Span, low_end: Ending, high_end: Ending, text_along: Span, text_outward: Span }
+// A line to a lifted number. It goes straight out from `along` as far as `bend`, which is beyond
+// the chain's other numbers, and then slants to its own.
+pub data Leader { along: Int, bend: Int }
+
+// Outward distances are measured from the dimension line.
+pub data Fit {
+  line: Span,
+  low_end: Ending,
+  high_end: Ending,
+  text_along: Span,
+  text_outward: Span,
+  leader: Leader? = none,
+}
 
 // `reach` and `depth` cover all of the fits.
 pub data FittedChain { fits: List<Fit>, reach: Span, depth: Int }
 
-// The items have to meet end to end, from low to high.
-pub fn fit_chain(items: [Item], style: Style) -> FittedChain {
+// The items have to meet end to end, from low to high. `stops` is where the side's extension lines
+// are, which a number avoids if it has a choice.
+pub fn fit_chain(items: [Item], stops: [Int], style: Style) -> FittedChain {
   require not items.is_empty()
 
-  fits = List.filled_by(items.size, at => fit(items, at, style))
+  var fits = List.filled_by(items.size, at => fit(items, at, stops, style))
+  lift_crowded_texts(items, edit fits, style)
+
   var reach = items[0].span, depth = 0
   for each in fits {
-    reach = reach.union(each.reach())
+    reach = reach.union(each.reach(style))
     depth = max(depth, each.depth(style))
   }
 
   FittedChain { fits, reach, depth }
 }
 
-fn fit(items: [Item], at: Size, style: Style) -> Fit {
+// All that the measurement takes up along its side.
+pub fn Fit.reach(self, style: Style) -> Span {
+  radius = if @low_end == :dot or @high_end == :dot { style.arrow_half_width } else { 0 }
+  @line.widened(radius).union(@text_along)
+}
+
+// How far the measurement reaches beyond its dimension line.
+pub fn Fit.depth(self, style: Style) -> Int { max(@text_outward.high, style.overshoot) }
+
+fn fit(items: [Item], at: Size, stops: [Int], style: Style) -> Fit {
   item = items[at]
   before = items.get(at - 1)
   after = items.get(at + 1)
 
   // An outward arrow lies on the neighbor's line. With no neighbor, it needs a tail of its own.
   tail = if item.is_tight(style) { 2 * style.arrow_length } else { 0 }
+  line = Span {
+    low: item.span.low - if before is none { tail } else { 0 },
+    high: item.span.high + if after is none { tail } else { 0 },
+  }
+
+  beside = text_beside(item, before is none, after is none, stops, style)
   base = max(style.text_gap, style.arrow_half_width)
   Fit {
-    line: Span {
-      low: item.span.low - if before is none { tail } else { 0 },
-      high: item.span.high + if after is none { tail } else { 0 },
-    },
+    line: if beside is some(text) { line.union(text) } else { line },
     low_end: ending(item, before, style),
     high_end: ending(item, after, style),
-    text_along: item.text_at(item.centered_start()),
+    text_along: beside else item.centered_text(),
     text_outward: Span { low: base, high: base + item.text_depth },
   }
-}
-
-// Whether the span is too short to hold two arrowheads with some line between them.
-fn Item.is_tight(self, style: Style) -> Bool {
-  @span.length() < 2 * style.arrow_length + style.text_gap
 }
 
 // Between two tight spans there's room for neither's arrow, so they share a dot, as in ISO 129.
@@ -60,12 +81,82 @@ fn ending(item: Item, neighbor: Item?, style: Style) -> Ending {
   if neighbor is some(other) and other.is_tight(style) { :dot } else { :arrow_outside }
 }
 
-// All that the measurement takes up along its side.
-pub fn Fit.reach(self) -> Span { @line.union(@text_along) }
+// A number that's too long for its span goes past a free end of the chain. Returns none if it isn't
+// too long, or if neither end is free.
+fn text_beside(item: Item, is_first: Bool, is_last: Bool, stops: [Int], style: Style) -> Span? {
+  if item.holds_text(style) { return none }
 
-// How far the measurement reaches beyond its dimension line.
-pub fn Fit.depth(self, style: Style) -> Int { max(@text_outward.high, style.overshoot) }
+  margin = style.text_gap + if item.is_tight(style) { style.arrow_length } else { 0 }
+  var choices = List<Span>()
+  if is_last { choices.push(item.text_at(item.span.high + margin)) }
+  if is_first {
+    choices.push(item.text_at(item.span.low - margin - item.text_length))
+  }
 
-fn Item.centered_start(self) -> Int { (@span.low + @span.high - @text_length).floor_div(2) }
+  choices.min_by(text => stops.count(stop => text.widened(style.text_gap).surrounds(stop)))
+}
+
+// A number that's too long for its span, and has a neighbor on each side, goes in a second row.
+fn lift_crowded_texts(items: [Item], edit fits: [Fit], style: Style) {
+  var crowded = List<Size>(), first_row = style.overshoot
+  for at, item in items {
+    if 0 < at < items.size - 1 and not item.holds_text(style) {
+      crowded.push(at)
+    } else {
+      first_row = max(first_row, fits[at].text_outward.high)
+    }
+  }
+
+  wanted = crowded.map(at => fits[at].text_along)
+  given = spread(wanted, 2 * style.text_gap)
+
+  // The row rises with the longest move, so that leaders aren't too flat to tell apart.
+  var longest_move = 0
+  for at, text in given {
+    longest_move = max(longest_move, (text.low - wanted[at].low).abs())
+  }
+
+  bend = first_row + style.text_gap
+  base = bend + longest_move.ceil_div(3)
+
+  for link, at in crowded {
+    fits[at].text_along = given[link]
+    fits[at].text_outward = Span { low: base, high: base + items[at].text_depth }
+    fits[at].leader = Leader { along: items[at].span.middle(), bend }
+  }
+}
+
+// Slides spans apart until there's `gap` between each and the next, keeping their order and
+// lengths. Pushing them all up would do that, and so would pushing them all down. Halfway between
+// those, they stay centered on where they were.
+fn spread(wanted: [Span], gap: Int) -> List<Span> {
+  var up = wanted.map(span => span.low)
+  for at in 1..wanted.size {
+    up[at] = max(up[at], up[at - 1] + wanted[at - 1].length() + gap)
+  }
+
+  var down = wanted.map(span => span.low)
+  for at in reverse 1..wanted.size {
+    down[at - 1] = min(down[at - 1], down[at] - wanted[at - 1].length() - gap)
+  }
+
+  List.filled_by(wanted.size, at => {
+    low = (up[at] + down[at]).floor_div(2)
+    Span { low, high: low + wanted[at].length() }
+  })
+}
+
+// Whether the span is too short to hold two arrowheads with some line between them.
+fn Item.is_tight(self, style: Style) -> Bool {
+  @span.length() < 2 * style.arrow_length + style.text_gap
+}
+
+fn Item.holds_text(self, style: Style) -> Bool {
+  @text_length + 2 * style.text_gap <= @span.length()
+}
+
+fn Item.centered_text(self) -> Span {
+  @text_at((@span.low + @span.high - @text_length).floor_div(2))
+}
 
 fn Item.text_at(self, start: Int) -> Span { Span { low: start, high: start + @text_length } }

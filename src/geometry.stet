@@ -34,6 +34,9 @@ internal fn Span.union(self, other: Span) -> Span {
 // Spans that only touch don't overlap.
 internal fn Span.overlaps(self, other: Span) -> Bool { @low < other.high and other.low < @high }
 
+// A span doesn't surround its own ends.
+internal fn Span.surrounds(self, at: Int) -> Bool { @low < at < @high }
+
 // The two may share one end, but a span isn't inside an equal one.
 internal fn Span.is_inside(self, outer: Span) -> Bool {
   outer.low <= @low and @high <= outer.high and self != outer

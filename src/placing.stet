@@ -39,7 +39,7 @@ pub fn Place.text(self) -> Rect {
 // The box around the dimension line, its arrows and its number.
 pub fn Place.bounds(self, style: Style) -> Rect {
   outward = Span { low: @offset - style.arrow_half_width, high: @offset + @fit.depth(style) }
-  @side.rect(@fit.reach(), outward)
+  @side.rect(@fit.reach(style), outward)
 }
 
 fn item_for(measurement: Measurement, side: Side, style: Style) -> Item {
@@ -55,7 +55,8 @@ fn item_for(measurement: Measurement, side: Side, style: Style) -> Item {
 // Returns each item's position in the list, and its place.
 fn place_side(items: [Item], side: Side, body: Rect, style: Style) -> List<(Size, Place)> {
   joined = chains.join(items.map(item => item.span))
-  fitted = joined.map(chain => fitting.fit_chain(chain.map(at => items[at]), style))
+  stops = items.map(item => item.span.low) + items.map(item => item.span.high)
+  fitted = joined.map(chain => fitting.fit_chain(chain.map(at => items[at]), stops, style))
   blocks = List.filled_by(joined.size, at => {
     Block { spans: joined[at].map(member => items[member].span), reach: fitted[at].reach }
   })
