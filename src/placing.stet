@@ -10,6 +10,9 @@ import ./tiers { Block }
 // `offset` is the outward coordinate of the dimension line.
 pub data Place { side: Side, tier: Size, offset: Int, fit: Fit }
 
+// The room that one tier needs.
+type Band { floor: Int, depth: Int }
+
 // Returns a place for each measurement, on the side that `sides` has for it.
 pub fn place(measurements: [Measurement], sides: [Side], body: Rect, style: Style) -> List<Place> {
   var places = List<Place?>.filled(measurements.size, none)
@@ -20,7 +23,8 @@ pub fn place(measurements: [Measurement], sides: [Side], body: Rect, style: Styl
     }
 
     items = members.map(at => item_for(measurements[at], side, style))
-    for (at, found) in place_side(items, side, body, style) { places[members[at]] = found }
+    taken = places.filter_map(earlier => earlier.map(each => each.bounds(style)))
+    for (at, found) in place_side(items, side, body, taken, style) { places[members[at]] = found }
   }
 
   places.map(found => found else panic("every measurement is on one of the sides"))
@@ -52,8 +56,15 @@ fn item_for(measurement: Measurement, side: Side, style: Style) -> Item {
   }
 }
 
-// Returns each item's position in the list, and its place.
-fn place_side(items: [Item], side: Side, body: Rect, style: Style) -> List<(Size, Place)> {
+// Returns each item's position in the list, and its place. `taken` is what the sides before this
+// one have filled.
+fn place_side(
+  items: [Item],
+  side: Side,
+  body: Rect,
+  taken: [Rect],
+  style: Style,
+) -> List<(Size, Place)> {
   joined = chains.join(items.map(item => item.span))
   stops = items.map(item => item.span.low) + items.map(item => item.span.high)
   fitted = joined.map(chain => fitting.fit_chain(chain.map(at => items[at]), stops, style))
@@ -61,8 +72,9 @@ fn place_side(items: [Item], side: Side, body: Rect, style: Style) -> List<(Size
     Block { spans: joined[at].map(member => items[member].span), reach: fitted[at].reach }
   })
 
-  tier_of = tiers.assign(blocks, style.text_gap + style.tier_gap)
-  offsets = tier_offsets(fitted, tier_of, side.outward_span(body).high, style)
+  tier_of = tiers.assign(blocks, style.clearance())
+  floors = fitted.map(chain => floor_under(chain.reach, side, body, taken, style))
+  offsets = tier_offsets(fitted, floors, tier_of, style)
 
   var places = List<(Size, Place)>()
   for at, tier in tier_of {
@@ -74,19 +86,41 @@ fn place_side(items: [Item], side: Side, body: Rect, style: Style) -> List<(Size
   places
 }
 
-// Returns the outward coordinate of each tier's dimension lines. `edge` is that of the object.
-fn tier_offsets(fitted: [FittedChain], tier_of: [Size], edge: Int, style: Style) -> List<Int> {
-  var depths = List<Int>()
-  for at, tier in tier_of {
-    if tier >= depths.size { depths.grow_to(tier + 1, 0) }
-    depths[tier] = max(depths[tier], fitted[at].depth)
+// The nearest that a chain may come to the object. A chain that runs past a corner has to go beyond
+// anything that the adjoining side has put there.
+fn floor_under(reach: Span, side: Side, body: Rect, taken: [Rect], style: Style) -> Int {
+  var floor = side.outward_span(body).high + style.point_gap + style.object_gap
+  for box in taken {
+    if side.along_span(box).widened(style.text_gap).overlaps(reach) {
+      floor = max(floor, side.outward_span(box).high + style.clearance())
+    }
   }
 
-  var offsets = List<Int>(), start = edge + style.point_gap + style.object_gap
-  for depth in depths {
-    offset = start + style.arrow_half_width
-    offsets.push(offset)
-    start = offset + depth + style.text_gap + style.tier_gap
+  floor
+}
+
+// Returns the outward coordinate of each tier's dimension lines.
+fn tier_offsets(fitted: [FittedChain], floors: [Int], tier_of: [Size], style: Style) -> List<Int> {
+  var bands = List<Band>()
+  for at, tier in tier_of {
+    // A tier is only used once all of those inside it have been.
+    if tier == bands.size {
+      bands.push(Band { floor: floors[at], depth: fitted[at].depth })
+    }
+
+    edit band = bands[tier]
+    band.floor = max(band.floor, floors[at])
+    band.depth = max(band.depth, fitted[at].depth)
+  }
+
+  var offsets = List<Int>()
+  for tier, band in bands {
+    var start = band.floor
+    if tier > 0 {
+      start = max(start, offsets[tier - 1] + bands[tier - 1].depth + style.clearance())
+    }
+
+    offsets.push(start + style.arrow_half_width)
   }
 
   offsets

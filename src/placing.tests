@@ -25,3 +25,19 @@ test "a number beside the object is turned, unless the style keeps it upright" {
   upright = place(height, [:right], body, Style { ..usual, keeps_text_upright: true })[0].text()
   expect upright == Rect { left: 420, top: 144, right: 450, bottom: 156 }
 }
+
+test "numbers that move past the same corner keep apart" {
+  across = measure((390, 300), (400, 300))
+  down = measure((400, 290), (400, 300))
+  expect place([down], [:right], body, usual)[0].offset == 417
+
+  // The number on the bottom runs out to 442.
+  places = place([down, across], [:right, :bottom], body, usual)
+  expect places[1].text() == Rect { left: 412, top: 320, right: 442, bottom: 332 }
+  expect places[0].offset == 453
+}
+
+test "a side that stays clear of the corner isn't pushed out" {
+  measurements = [measure((400, 0), (400, 300)), measure((390, 300), (400, 300))]
+  expect place(measurements, [:right, :bottom], body, usual)[0].offset == 417
+}

@@ -39,6 +39,9 @@ pub fn Style.for_text_height(height: PositiveLength) -> Style {
   }
 }
 
+// The space between one chain and another.
+internal fn Style.clearance(self) -> Int { @text_gap + @tier_gap }
+
 // Proportions that suit the tallest of the texts.
 pub fn suiting(texts: [TextSize]) -> Style {
   var height = 1
