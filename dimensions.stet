@@ -48,9 +48,10 @@ pub fn arrange(outline: [Point], measurements: [Measurement], style: Style? = no
   body = box_around(outline, measurements)
   places = placing.place(measurements, sides.choose(outline, body, measurements), body, sizes)
 
+  texts = places.map(place => place.text())
   var dimensions = List<Dimension>(), bounds = body
   for at, place in places {
-    dimensions.push(drawing.draw(measurements[at], place, sizes))
+    dimensions.push(drawing.draw(measurements[at], place, texts, sizes))
     bounds = bounds.union(place.bounds(sizes))
   }
 

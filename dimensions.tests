@@ -74,3 +74,12 @@ test "a leader joins a lifted number to its span" {
   expect lifted.text == Rect { left: 77, top: 340, right: 107, bottom: 352 }
   expect lifted.leader == [segment((105, 317), (105, 335)), segment((105, 335), (92, 340))]
 }
+
+test "an extension line has a gap where it would cross a number" {
+  layout = arrange(plate(), [measure((0, 300), (200, 300)), measure((100, 300), (400, 300))])
+  expect layout.dimensions[0].text == Rect { left: 85, top: 320, right: 115, bottom: 332 }
+  expect layout.dimensions[1].from.extension
+    == [segment((100, 303), (100, 317)), segment((100, 335), (100, 347))]
+
+  expect layout.dimensions[1].to.extension == [segment((400, 303), (400, 347))]
+}

@@ -1,6 +1,7 @@
 // Turns a measurement and its place into lines and arrowheads, in the drawing's coordinates.
 
-import ./geometry { Point, Rect, Segment, Side }
+import ./gaps
+import ./geometry { Point, Rect, Segment, Side, Span }
 import ./placing { Place }
 import ./request { Measurement }
 import ./style { Style }
@@ -13,8 +14,9 @@ pub data Dot { center: Point, radius: Int }
 // A dot stands where two spans meet that are both too short for arrows.
 pub type Mark = arrow(Arrowhead) | dot(Dot)
 
-// One end of a measured span. `at` is where the extension line meets the dimension line.
-pub data End { at: Point, mark: Mark, extension: Segment }
+// One end of a measured span. `at` is where the extension line meets the dimension line. The
+// extension line runs from the object outward, and is in several pieces if it has gaps for numbers.
+pub data End { at: Point, mark: Mark, extension: List<Segment> }
 
 // All that's drawn for one measurement.
 pub data Dimension {
@@ -37,9 +39,12 @@ pub data Dimension {
 }
 
 // Every line to stroke.
-pub fn Dimension.lines(self) -> List<Segment> { [@line, @from.extension, @to.extension] + @leader }
+pub fn Dimension.lines(self) -> List<Segment> {
+  [@line] + @from.extension + @to.extension + @leader
+}
 
-pub fn draw(measurement: Measurement, place: Place, style: Style) -> Dimension {
+// `texts` has the boxes of all the numbers in the drawing.
+pub fn draw(measurement: Measurement, place: Place, texts: [Rect], style: Style) -> Dimension {
   side = place.side
   Dimension {
     side,
@@ -48,8 +53,8 @@ pub fn draw(measurement: Measurement, place: Place, style: Style) -> Dimension {
       from: side.point(place.fit.line.low, place.offset),
       to: side.point(place.fit.line.high, place.offset),
     },
-    from: draw_end(measurement.from, measurement.to, place, style),
-    to: draw_end(measurement.to, measurement.from, place, style),
+    from: draw_end(measurement.from, measurement.to, place, texts, style),
+    to: draw_end(measurement.to, measurement.from, place, texts, style),
     text: place.text(),
     is_text_turned: placing.is_text_turned(side, style),
     leader: draw_leader(place),
@@ -57,7 +62,7 @@ pub fn draw(measurement: Measurement, place: Place, style: Style) -> Dimension {
 }
 
 // `other` is the point at the span's other end.
-fn draw_end(point: Point, other: Point, place: Place, style: Style) -> End {
+fn draw_end(point: Point, other: Point, place: Place, texts: [Rect], style: Style) -> End {
   side = place.side
   along = side.axis.along(point)
   inward = (side.axis.along(other) - along).sign()
@@ -70,11 +75,17 @@ fn draw_end(point: Point, other: Point, place: Place, style: Style) -> End {
       :arrow_outside => :arrow(arrowhead(along, along - inward * style.arrow_length, place, style))
       :dot => :dot(Dot { center: at, radius: style.arrow_half_width })
     },
-    extension: Segment {
-      from: side.point(along, side.outward(point) + style.point_gap),
-      to: side.point(along, place.offset + style.overshoot),
-    },
+    extension: draw_extension(point, place, texts, style),
   }
+}
+
+fn draw_extension(point: Point, place: Place, texts: [Rect], style: Style) -> List<Segment> {
+  side = place.side
+  along = side.axis.along(point)
+  whole = Span { low: side.outward(point) + style.point_gap, high: place.offset + style.overshoot }
+  gaps.clear_parts(side, along, whole, texts, style.text_gap).map(part => {
+    Segment { from: side.point(along, part.low), to: side.point(along, part.high) }
+  })
 }
 
 fn draw_leader(place: Place) -> List<Segment> {
