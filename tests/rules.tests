@@ -1,0 +1,217 @@
+// Tries the rules in NOTES.md on generated drawings. This only uses what a caller can see, and does
+// its own geometry.
+
+import dimensions { Dimension, End, Layout, Measurement, Placement, Point, Rect, Segment }
+import dimensions { Style, TextSize }
+import random
+
+// With so few places, spans often meet, nest and repeat.
+type Stop = Int where 0 <= it <= 7
+type Width = Int where 0 <= it <= 60
+type Height = Int where 0 <= it <= 20
+type Gap = Int where 1 <= it <= 30
+
+type Sketch {
+  from: (Stop, Stop),
+  to: (Stop, Stop),
+  width: Width,
+  height: Height,
+  placement: Placement,
+}
+
+const stops = [-40, -39, -30, 0, 12, 45, 150, 156]
+
+fn point_at(place: (Stop, Stop)) -> Point { Point { x: stops[place.0], y: stops[place.1] } }
+
+// Returns none for a sketch with no length to measure, which `arrange` refuses.
+fn measurement_of(sketch: Sketch) -> Measurement? {
+  from = point_at(sketch.from)
+  var to = point_at(sketch.to)
+  if sketch.placement is :anywhere and from.x != to.x { to.y = from.y }
+
+  text = TextSize { width: sketch.width, height: sketch.height }
+  measurement = Measurement { from, to, text, placement: sketch.placement }
+  (low, high) = span_of(measurement)
+  if low < high { measurement } else { none }
+}
+
+test "the rules hold in the usual style" (corners: List<(Stop, Stop)>, sketches: List<Sketch>) {
+  expect_rules(corners.map(point_at), sketches.filter_map(measurement_of), none)
+}
+
+test "the rules hold in any style" (sketches: List<Sketch>, gaps: [Gap; 7], is_upright: Bool) {
+  style = Style {
+    arrow_length: gaps[0],
+    arrow_half_width: gaps[1],
+    text_gap: gaps[2],
+    object_gap: gaps[3],
+    tier_gap: gaps[4],
+    point_gap: gaps[5] - 1,
+    overshoot: gaps[6] - 1,
+    keeps_text_upright: is_upright,
+  }
+
+  expect_rules([], sketches.filter_map(measurement_of), style)
+}
+
+// Generated lists seldom make long chains, so this cuts each side up several times.
+test "the rules hold for crowded chains" {
+  var rng = random.new(each(0..60))
+  var measurements = List<Measurement>()
+  for side in dimensions.Side.all {
+    for _ in 0..3 {
+      var at = rng.below(20)
+      for _ in 0..rng.below(9) {
+        next = at + 1 + rng.below(if rng.below(3) == 0 { 90 } else { 15 })
+        measurements.push(Measurement {
+          from: Point { x: at, y: at },
+          to: Point { x: next, y: next },
+          text: TextSize { width: 5 + rng.below(40), height: 8 + rng.below(8) },
+          placement: :on(side),
+        })
+
+        at = next
+      }
+    }
+  }
+
+  expect_rules([], measurements, none)
+}
+
+test "the rules hold at the largest coordinates and sizes" {
+  far = dimensions.max_length
+  corners = [Point { x: -far, y: far }, Point { x: far, y: -far }, Point { x: far, y: far }]
+  places = [-far, -far + 1, -far + 2, -far + 3, 0, far - 1, far]
+
+  var measurements = List<Measurement>()
+  for at, low in places {
+    for high in places[at + 1..] {
+      for axis in dimensions.Axis.all {
+        measurements.push(Measurement {
+          from: Point { x: low, y: low },
+          to: Point { x: high, y: high },
+          text: TextSize { width: far, height: far },
+          placement: :along(axis),
+        })
+      }
+    }
+  }
+
+  expect_rules(corners, measurements, none)
+}
+
+fn expect_rules(outline: [Point], measurements: [Measurement], style: Style?) {
+  layout = dimensions.arrange(outline, measurements, style)
+  expect layout.dimensions.size == measurements.size
+
+  var object = copy outline
+  for measurement in measurements { object.extend([measurement.from, measurement.to]) }
+
+  for at, dimension in layout.dimensions {
+    expect_measures(dimension, measurements[at])
+    expect not overlap(dimension.text, box_of(object))
+    expect object.all(point => distance(dimension, point) > 0)
+    expect_within_bounds(dimension, layout)
+
+    for other_at, other in layout.dimensions {
+      expect at == other_at or not overlap(dimension.text, other.text)
+      expect not dimension.lines().any(line => crosses(line, other.text))
+      expect not overlap(mark_box(dimension.from), other.text)
+      expect not overlap(mark_box(dimension.to), other.text)
+      if at != other_at and dimension.side == other.side {
+        expect_stacked(dimension, span_of(measurements[at]), other, span_of(measurements[other_at]))
+      }
+    }
+  }
+}
+
+fn expect_measures(dimension: Dimension, measurement: Measurement) {
+  if measurement.placement is :on(side) { expect dimension.side == side }
+  is_level = is_horizontal(measurement)
+  expect is_level == (dimension.side is :top | :bottom)
+
+  for (end, point) in [(dimension.from, measurement.from), (dimension.to, measurement.to)] {
+    pieces = end.extension.flat_map(piece => copy [piece.from, piece.to][..])
+    expect pieces.all(each => if is_level { each.x == point.x } else { each.y == point.y })
+    expect end.extension.any(piece => holds(box_of([piece.from, piece.to]), end.at))
+    expect holds(box_of([dimension.line.from, dimension.line.to]), end.at)
+    expect end.at == match end.mark {
+      :arrow(head) => head.tip
+      :dot(dot) => dot.center
+    }
+  }
+
+  size = (dimension.text.width(), dimension.text.height())
+  text = measurement.text
+  expect size
+    == if dimension.is_text_turned {
+      (Int(text.height), Int(text.width))
+    } else {
+      (Int(text.width), Int(text.height))
+    }
+}
+
+fn expect_stacked(one: Dimension, span: (Int, Int), other: Dimension, other_span: (Int, Int)) {
+  is_nearer = distance(other, one.from.at) > 0
+  expect is_nearer == (one.tier < other.tier)
+  if other_span.0 <= span.0 and span.1 <= other_span.1 and span != other_span { expect is_nearer }
+  if span.0 < other_span.1 and other_span.0 < span.1 { expect one.tier != other.tier }
+}
+
+fn expect_within_bounds(dimension: Dimension, layout: Layout) {
+  boxes = dimension.lines().map(line => box_of([line.from, line.to]))
+  for box in boxes + [dimension.text, mark_box(dimension.from), mark_box(dimension.to)] {
+    expect holds(layout.bounds, Point { x: box.left, y: box.top })
+    expect holds(layout.bounds, Point { x: box.right, y: box.bottom })
+  }
+}
+
+fn is_horizontal(measurement: Measurement) -> Bool {
+  match measurement.placement {
+    :anywhere => measurement.from.y == measurement.to.y
+    :along(axis) => axis == :horizontal
+    :on(side) => side is :top | :bottom
+  }
+}
+
+fn span_of(measurement: Measurement) -> (Int, Int) {
+  box = box_of([measurement.from, measurement.to])
+  if is_horizontal(measurement) { (box.left, box.right) } else { (box.top, box.bottom) }
+}
+
+// How far the dimension's line is beyond the point.
+fn distance(dimension: Dimension, point: Point) -> Int {
+  match dimension.side {
+    :top => point.y - dimension.line.from.y
+    :bottom => dimension.line.from.y - point.y
+    :left => point.x - dimension.line.from.x
+    :right => dimension.line.from.x - point.x
+  }
+}
+
+fn mark_box(end: End) -> Rect {
+  match end.mark {
+    :arrow(head) => box_of([head.tip, head.corners[0], head.corners[1]])
+    :dot(dot) => box_of([-dot.radius, dot.radius].map(by => Point {
+      x: dot.center.x + by,
+      y: dot.center.y + by,
+    }))
+  }
+}
+
+fn box_of(points: [Point]) -> Rect {
+  xs = points.map(point => point.x).sorted()
+  ys = points.map(point => point.y).sorted()
+  Rect { left: xs[0], top: ys[0], right: xs[xs.size - 1], bottom: ys[ys.size - 1] }
+}
+
+fn holds(box: Rect, point: Point) -> Bool {
+  box.left <= point.x <= box.right and box.top <= point.y <= box.bottom
+}
+
+fn overlap(a: Rect, b: Rect) -> Bool {
+  a.left < b.right and b.left < a.right and a.top < b.bottom and b.top < a.bottom
+}
+
+// This is exact for a level or plumb line, and asks more of a slanted one, whose whole box counts.
+fn crosses(line: Segment, box: Rect) -> Bool { overlap(box_of([line.from, line.to]), box) }
