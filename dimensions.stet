@@ -9,6 +9,7 @@ import ./src/drawing
 import ./src/geometry
 import ./src/placing
 import ./src/request
+import ./src/rules
 import ./src/sides
 import ./src/style as styles
 
@@ -42,6 +43,20 @@ pub data Layout { dimensions: List<Dimension>, bounds: Rect }
 // style, the sizes of arrowheads and gaps follow from the height of the tallest text.
 pub fn arrange(outline: [Point], measurements: [Measurement], style: Style? = none) -> Layout
     fails Problem {
+  claim succeeds == rules.is_drawable(outline, measurements)
+  claim if succeeds {
+    result.dimensions.size == measurements.size and every at, dimension in result.dimensions {
+      rules.is_allowed(dimension.side, measurements[at])
+        and rules.lines_up(dimension, measurements[at])
+    }
+  }
+
+  claim if succeeds {
+    every one in result.dimensions, other in result.dimensions {
+      rules.extensions_avoid(one, other.text)
+    }
+  }
+
   request.check(outline, measurements)
   sizes = style else styles.suiting(measurements.map(measurement => measurement.text))
 

@@ -4,6 +4,7 @@ import ./gaps
 import ./geometry { Point, Rect, Segment, Side, Span }
 import ./placing { Place }
 import ./request { Measurement }
+import ./rules
 import ./style { Style }
 
 // A triangle to fill.
@@ -45,6 +46,10 @@ pub fn Dimension.lines(self) -> List<Segment> {
 
 // `texts` has the boxes of all the numbers in the drawing.
 pub fn draw(measurement: Measurement, place: Place, texts: [Rect], style: Style) -> Dimension {
+  claim result.side == place.side and result.text == place.text()
+  claim rules.lines_up(result, measurement)
+  claim every text in texts { rules.extensions_avoid(result, text) }
+
   side = place.side
   Dimension {
     side,
@@ -80,6 +85,13 @@ fn draw_end(point: Point, other: Point, place: Place, texts: [Rect], style: Styl
 }
 
 fn draw_extension(point: Point, place: Place, texts: [Rect], style: Style) -> List<Segment> {
+  claim every piece in result {
+    rules.is_in_line(piece.from, point, place.side)
+      and rules.is_in_line(piece.to, point, place.side)
+  }
+
+  claim every piece in result, text in texts { rules.avoids(piece, text) }
+
   side = place.side
   along = side.axis.along(point)
   whole = Span { low: side.outward(point) + style.point_gap, high: place.offset + style.overshoot }

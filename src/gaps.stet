@@ -11,8 +11,20 @@ pub fn clear_parts(
   texts: [Rect],
   margin: Int,
 ) -> List<Span> {
+  claim every part in result { outward.low <= part.low < part.high <= outward.high }
+  claim every part in result, text in texts {
+    not (side.along_span(text).widened(margin).surrounds(along)
+      and side.outward_span(text).widened(margin).overlaps(part))
+  }
+
   var holes = List<Span>()
-  for text in texts {
+  for at, text in texts {
+    invariant every done in texts[..at] {
+      if side.along_span(done).widened(margin).surrounds(along) {
+        holes.has(side.outward_span(done).widened(margin))
+      }
+    }
+
     if side.along_span(text).widened(margin).surrounds(along) {
       holes.push(side.outward_span(text).widened(margin))
     }
@@ -22,8 +34,11 @@ pub fn clear_parts(
   without(outward, holes)
 }
 
-// The holes have to be in order of their low ends.
 fn without(whole: Span, holes: [Span]) -> List<Span> {
+  proved require every i in 0..holes.size, j in i..holes.size { holes[i].low <= holes[j].low }
+  claim every part in result { whole.low <= part.low < part.high <= whole.high }
+  claim every part in result, hole in holes { not hole.overlaps(part) }
+
   var parts = List<Span>(), start = whole.low
   for hole in holes {
     end = min(hole.low, whole.high)

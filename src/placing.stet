@@ -15,19 +15,37 @@ type Band { floor: Int, depth: Int }
 
 // Returns a place for each measurement, on the side that `sides` has for it.
 pub fn place(measurements: [Measurement], sides: [Side], body: Rect, style: Style) -> List<Place> {
+  require sides.size == measurements.size
+  claim result.size == measurements.size
+  claim every at, found in result { found.side == sides[at] }
+
   var places = List<Place?>.filled(measurements.size, none)
   for side in Side.all {
+    invariant are_on_sides(places, sides)
+
     var members = List<Size>()
     for at, chosen in sides {
+      invariant every member in members { member < at and sides[member] == side }
+
       if chosen == side { members.push(at) }
     }
 
     items = members.map(at => item_for(measurements[at], side, style))
     taken = places.filter_map(earlier => earlier.map(each => each.bounds(style)))
-    for (at, found) in place_side(items, side, body, taken, style) { places[members[at]] = found }
+    for (at, found) in place_side(items, side, body, taken, style) {
+      invariant are_on_sides(places, sides)
+
+      places[members[at]] = found
+    }
   }
 
   places.map(found => found else panic("every measurement is on one of the sides"))
+}
+
+spec fn are_on_sides(places: [Place?], sides: [Side]) -> Bool {
+  places.size == sides.size and every at, entry in places {
+    if entry is some(found) { found.side == sides[at] }
+  }
 }
 
 pub fn is_text_turned(side: Side, style: Style) -> Bool {
@@ -65,6 +83,8 @@ fn place_side(
   taken: [Rect],
   style: Style,
 ) -> List<(Size, Place)> {
+  claim every found in result { found.1.side == side }
+
   joined = chains.join(items.map(item => item.span))
   stops = items.map(item => item.span.low) + items.map(item => item.span.high)
   fitted = joined.map(chain => fitting.fit_chain(chain.map(at => items[at]), stops, style))

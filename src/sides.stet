@@ -2,6 +2,7 @@
 
 import ./geometry { Axis, Point, Rect, Side }
 import ./request { Measurement }
+import ./rules
 
 // What a side costs: how many extension lines meet the outline, and their total length.
 type Cost { obstructed: Int = 0, length: Int = 0 }
@@ -10,6 +11,9 @@ type Cost { obstructed: Int = 0, length: Int = 0 }
 // tie, it takes the side that's best for its whole group, so that a chain isn't split between two.
 // `body` is the box around the object, and the measurements have to have passed `request.check`.
 pub fn choose(outline: [Point], body: Rect, measurements: [Measurement]) -> List<Side> {
+  claim result.size == measurements.size
+  claim every at, side in result { rules.is_allowed(side, measurements[at]) }
+
   axes = measurements.map(measurement => measurement.axis() else panic("the request was checked"))
   groups = groups_of(measurements, axes)
 
