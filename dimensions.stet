@@ -57,6 +57,8 @@ pub fn arrange(outline: [Point], measurements: [Measurement], style: Style? = no
     }
   }
 
+  claim if succeeds { rules.is_legible(result.dimensions, outline) }
+
   request.check(outline, measurements)
   sizes = style else styles.suiting(measurements.map(measurement => measurement.text))
 
@@ -70,6 +72,8 @@ pub fn arrange(outline: [Point], measurements: [Measurement], style: Style? = no
     bounds = bounds.union(place.bounds(sizes))
   }
 
+  // No input is known to fail this. If one did, a wrong drawing could have the wrong part made.
+  if not rules.is_legible(dimensions, outline) { panic("the layout breaks one of its rules") }
   Layout { dimensions, bounds }
 }
 

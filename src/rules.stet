@@ -62,3 +62,63 @@ pub spec fn avoids(line: Segment, box: Rect) -> Bool {
     or max(line.from.y, line.to.y) < box.top
     or min(line.from.y, line.to.y) > box.bottom
 }
+
+// The rules below are ordinary functions, because `arrange` tests them on every layout.
+
+// On any one side, a span that's contained in another is nearer to the object.
+pub fn is_nested(dimensions: [Dimension]) -> Bool {
+  dimensions.all(inner => dimensions.all(outer => {
+    inner.side != outer.side or not is_contained(inner, outer) or is_nearer(inner, outer)
+  }))
+}
+
+fn is_contained(inner: Dimension, outer: Dimension) -> Bool {
+  (low, high) = extent(inner)
+  (outer_low, outer_high) = extent(outer)
+  outer_low <= low and high <= outer_high and (outer_low < low or high < outer_high)
+}
+
+fn extent(dimension: Dimension) -> (Int, Int) {
+  from = dimension.from.at
+  to = dimension.to.at
+  match dimension.side {
+    :top | :bottom => (min(from.x, to.x), max(from.x, to.x))
+    :left | :right => (min(from.y, to.y), max(from.y, to.y))
+  }
+}
+
+fn is_nearer(inner: Dimension, outer: Dimension) -> Bool {
+  match inner.side {
+    :top => inner.line.from.y > outer.line.from.y
+    :bottom => inner.line.from.y < outer.line.from.y
+    :left => inner.line.from.x > outer.line.from.x
+    :right => inner.line.from.x < outer.line.from.x
+  }
+}
+
+// No number overlaps or touches another.
+pub fn are_apart(texts: [Rect]) -> Bool {
+  for at, text in texts {
+    if not texts[..at].all(other => is_apart(text, other)) { return false }
+  }
+
+  true
+}
+
+fn is_apart(a: Rect, b: Rect) -> Bool {
+  a.right < b.left or b.right < a.left or a.bottom < b.top or b.bottom < a.top
+}
+
+// All of the outline's corners are to one side of the number, and so its edges and its inside are
+// too.
+pub fn is_outside(text: Rect, outline: [Point]) -> Bool {
+  outline.all(corner => corner.x < text.left)
+    or outline.all(corner => corner.x > text.right)
+    or outline.all(corner => corner.y < text.top)
+    or outline.all(corner => corner.y > text.bottom)
+}
+
+pub fn is_legible(dimensions: [Dimension], outline: [Point]) -> Bool {
+  texts = dimensions.map(dimension => dimension.text)
+  is_nested(dimensions) and are_apart(texts) and texts.all(text => is_outside(text, outline))
+}
