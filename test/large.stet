@@ -1,0 +1,29 @@
+// Lays out far more measurements than a drawing has room for, all on one side, in the shapes that
+// cost the most. `arrange` checks each layout itself.
+
+import dimensions { Measurement, Point, TextSize }
+
+const count = 2_000
+
+fn main() {
+  run("one tight chain", List.filled_by(count, at => width(at * 5, at * 5 + 5)))
+  run("all nested", List.filled_by(count, at => width(0, at * 5 + 5)))
+  run("all crossing", List.filled_by(count, at => width(at, at + count)))
+  run("chains that have to be broken", List.filled_by(count, at => {
+    middle = at / 2 * 50 + 50
+    if at % 2 == 0 { width(0, middle) } else { width(middle, count * 50) }
+  }))
+}
+
+fn width(from: Int, to: Int) -> Measurement {
+  text = TextSize { width: 30, height: 12 }
+  Measurement { from: Point { x: from, y: 0 }, to: Point { x: to, y: 0 }, text }
+}
+
+fn run(shape: Str, measurements: [Measurement]) {
+  outline = List.filled_by(count, at => Point { x: at * 50, y: -(at % 2) * 100 })
+  start = Clock.monotonic()
+  layout = dimensions.arrange(outline, measurements)
+  if layout.dimensions.size != count { panic("{shape}: a measurement is missing") }
+  Console.print("{shape}: {Clock.monotonic() - start}")
+}
