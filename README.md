@@ -66,7 +66,7 @@ Time grows with the square of the number of measurements. 2,000 on one side took
 - No number overlaps another number or the outline.
 
 **Only tested,** on examples and generated drawings:
-- `arrange` finishes, and doesn't panic.
+- `arrange` finishes and doesn't panic, and a `Problem` names the right entry.
 - Extension lines reach their dimension lines, and lose only the stretches that are beside numbers.
 - Dimension lines, leaders, arrowheads and dots stay out of the numbers.
 - Each text box has the size that you gave, and `bounds` holds everything.
