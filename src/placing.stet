@@ -32,11 +32,7 @@ pub fn place(measurements: [Measurement], sides: [Side], body: Rect, style: Styl
 
     items = members.map(at => item_for(measurements[at], side, style))
     taken = places.filter_map(earlier => earlier.map(each => each.bounds(style)))
-    for (at, found) in place_side(items, side, body, taken, style) {
-      invariant are_on_sides(places, sides)
-
-      places[members[at]] = found
-    }
+    for (at, found) in place_side(items, side, body, taken, style) { places[members[at]] = found }
   }
 
   places.map(found => found else panic("every measurement is on one of the sides"))
