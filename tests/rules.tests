@@ -2,7 +2,7 @@
 // its own geometry.
 
 import dimensions { Dimension, End, Layout, Measurement, Placement, Point, Rect, Segment }
-import dimensions { Style, TextSize }
+import dimensions { Side, Style, TextSize }
 import random
 
 // With so few places, spans often meet, nest and repeat.
@@ -58,7 +58,7 @@ test "the rules hold in any style" (sketches: List<Sketch>, gaps: [Gap; 7], is_u
 test "the rules hold for crowded chains" {
   var rng = random.new(each(0..60))
   var measurements = List<Measurement>()
-  for side in dimensions.Side.all {
+  for side in Side.all {
     for _ in 0..3 {
       var at = rng.below(20)
       for _ in 0..rng.below(9) {
@@ -104,11 +104,17 @@ fn expect_rules(outline: [Point], measurements: [Measurement], style: Style?) {
   layout = dimensions.arrange(outline, measurements, style)
   expect layout.dimensions.size == measurements.size
 
+  sizes = style else Style.for_text_height(tallest_text(measurements))
+  texts = layout.dimensions.map(dimension => dimension.text)
   var object = copy outline
   for measurement in measurements { object.extend([measurement.from, measurement.to]) }
 
   for at, dimension in layout.dimensions {
     expect_measures(dimension, measurements[at])
+    expect_extension(dimension, dimension.from, measurements[at].from, texts, sizes)
+    expect_extension(dimension, dimension.to, measurements[at].to, texts, sizes)
+    expect_number_attached(dimension, sizes)
+    expect_all_lines(dimension)
     expect not overlap(dimension.text, box_of(object))
     expect object.all(point => distance(dimension, point) > 0)
     expect_within_bounds(dimension, layout)
@@ -151,6 +157,59 @@ fn expect_measures(dimension: Dimension, measurement: Measurement) {
     }
 }
 
+// The line runs from near its point to just past the dimension line, and loses only the stretches
+// that are beside numbers.
+fn expect_extension(dimension: Dimension, end: End, point: Point, texts: [Rect], style: Style) {
+  side = dimension.side
+  first = outward(point, side) + style.point_gap
+  last = outward(end.at, side) + style.overshoot
+  pieces = end.extension.map(piece => (outward(piece.from, side), outward(piece.to, side)))
+  expect pieces.all(((low, high)) => low < high) and pieces.is_sorted()
+
+  holes = texts.filter_map(text => {
+    (low, high) = extent(text, corner => along(corner, side))
+    (near, far) = extent(text, corner => outward(corner, side))
+    is_beside = low - style.text_gap < along(point, side) < high + style.text_gap
+    if is_beside { (near - style.text_gap, far + style.text_gap) } else { none }
+  })
+
+  // Nothing changes between one of these edges and the next.
+  for (low, high) in pieces + holes + [(first, last)] {
+    for step in [low, high] {
+      is_wanted = first <= step < last and not holes.any(hole => hole.0 <= step < hole.1)
+      expect pieces.count(piece => piece.0 <= step < piece.1) == if is_wanted { 1 } else { 0 }
+    }
+  }
+}
+
+// A number stands on its own line, or else an unbroken leader runs to it from the span's middle.
+fn expect_number_attached(dimension: Dimension, style: Style) {
+  side = dimension.side
+  line = outward(dimension.line.from, side)
+  (low, high) = extent(dimension.text, corner => along(corner, side))
+  (near, _) = extent(dimension.text, corner => outward(corner, side))
+
+  leader = dimension.leader
+  if leader.is_empty() {
+    expect near - line == max(style.text_gap, style.arrow_half_width)
+    expect along(dimension.line.from, side) <= low and high <= along(dimension.line.to, side)
+    return
+  }
+
+  middle = (along(dimension.from.at, side) + along(dimension.to.at, side)).floor_div(2)
+  expect (along(leader[0].from, side), outward(leader[0].from, side)) == (middle, line)
+  for at in 1..leader.size { expect leader[at].from == leader[at - 1].to }
+
+  tip = leader[leader.size - 1].to
+  expect (along(tip, side), outward(tip, side)) == ((low + high).floor_div(2), near)
+}
+
+fn expect_all_lines(dimension: Dimension) {
+  parts = [dimension.line] + dimension.from.extension + dimension.to.extension + dimension.leader
+  lines = dimension.lines()
+  expect lines.size == parts.size and parts.all(part => lines.has(part))
+}
+
 fn expect_stacked(one: Dimension, span: (Int, Int), other: Dimension, other_span: (Int, Int)) {
   is_nearer = distance(other, one.from.at) > 0
   expect is_nearer == (one.tier < other.tier)
@@ -179,14 +238,31 @@ fn span_of(measurement: Measurement) -> (Int, Int) {
   if is_horizontal(measurement) { (box.left, box.right) } else { (box.top, box.bottom) }
 }
 
+fn tallest_text(measurements: [Measurement]) -> Int {
+  max(1, measurements.map(measurement => Int(measurement.text.height)).max() else 1)
+}
+
+fn along(point: Point, side: Side) -> Int {
+  if side is :top | :bottom { point.x } else { point.y }
+}
+
+table outward(point: Point, side: Side) -> Int {
+  _ | :top    => -point.y
+  _ | :bottom => point.y
+  _ | :left   => -point.x
+  _ | :right  => point.x
+}
+
+// The least and the greatest that a coordinate is in the box.
+fn extent(box: Rect, coordinate: fn(Point) -> Int) -> (Int, Int) {
+  one = coordinate(Point { x: box.left, y: box.top })
+  other = coordinate(Point { x: box.right, y: box.bottom })
+  (min(one, other), max(one, other))
+}
+
 // How far the dimension's line is beyond the point.
 fn distance(dimension: Dimension, point: Point) -> Int {
-  match dimension.side {
-    :top => point.y - dimension.line.from.y
-    :bottom => dimension.line.from.y - point.y
-    :left => point.x - dimension.line.from.x
-    :right => dimension.line.from.x - point.x
-  }
+  outward(dimension.line.from, dimension.side) - outward(point, dimension.side)
 }
 
 fn mark_box(end: End) -> Rect {
