@@ -1,82 +1,19 @@
 // Tries the rules in NOTES.md on generated drawings. This only uses what a caller can see, and does
 // its own geometry.
 
-import dimensions { Dimension, End, Layout, Measurement, Placement, Point, Rect, Segment }
-import dimensions { Side, Style, TextSize }
-import random
-
-// With so few places, spans often meet, nest and repeat.
-type Stop = Int where 0 <= it <= 7
-type Width = Int where 0 <= it <= 60
-type Height = Int where 0 <= it <= 20
-type Gap = Int where 1 <= it <= 30
-
-type Sketch {
-  from: (Stop, Stop),
-  to: (Stop, Stop),
-  width: Width,
-  height: Height,
-  placement: Placement,
-}
-
-const stops = [-40, -39, -30, 0, 12, 45, 150, 156]
-
-fn point_at(place: (Stop, Stop)) -> Point { Point { x: stops[place.0], y: stops[place.1] } }
-
-// Returns none for a sketch with no length to measure, which `arrange` refuses.
-fn measurement_of(sketch: Sketch) -> Measurement? {
-  from = point_at(sketch.from)
-  var to = point_at(sketch.to)
-  if sketch.placement is :anywhere and from.x != to.x { to.y = from.y }
-
-  text = TextSize { width: sketch.width, height: sketch.height }
-  measurement = Measurement { from, to, text, placement: sketch.placement }
-  (low, high) = span_of(measurement)
-  if low < high { measurement } else { none }
-}
+import dimensions { Dimension, End, Layout, Measurement, Point, Rect, Segment, Style, TextSize }
+import ./helpers { Gap, Sketch, Stop, along, box_of, crowded_chains, extent, is_horizontal }
+import ./helpers { measurement_of, outward, point_at, span_of, style_of, usual_style }
 
 test "the rules hold in the usual style" (corners: List<(Stop, Stop)>, sketches: List<Sketch>) {
   expect_rules(corners.map(point_at), sketches.filter_map(measurement_of), none)
 }
 
 test "the rules hold in any style" (sketches: List<Sketch>, gaps: [Gap; 7], is_upright: Bool) {
-  style = Style {
-    arrow_length: gaps[0],
-    arrow_half_width: gaps[1],
-    text_gap: gaps[2],
-    object_gap: gaps[3],
-    tier_gap: gaps[4],
-    point_gap: gaps[5] - 1,
-    overshoot: gaps[6] - 1,
-    keeps_text_upright: is_upright,
-  }
-
-  expect_rules([], sketches.filter_map(measurement_of), style)
+  expect_rules([], sketches.filter_map(measurement_of), style_of(gaps, is_upright))
 }
 
-// Generated lists seldom make long chains, so this cuts each side up several times.
-test "the rules hold for crowded chains" {
-  var rng = random.new(each(0..60))
-  var measurements = List<Measurement>()
-  for side in Side.all {
-    for _ in 0..3 {
-      var at = rng.below(20)
-      for _ in 0..rng.below(9) {
-        next = at + 1 + rng.below(if rng.below(3) == 0 { 90 } else { 15 })
-        measurements.push(Measurement {
-          from: Point { x: at, y: at },
-          to: Point { x: next, y: next },
-          text: TextSize { width: 5 + rng.below(40), height: 8 + rng.below(8) },
-          placement: :on(side),
-        })
-
-        at = next
-      }
-    }
-  }
-
-  expect_rules([], measurements, none)
-}
+test "the rules hold for crowded chains" { expect_rules([], crowded_chains(each(0..60)), none) }
 
 test "the rules hold at the largest coordinates and sizes" {
   far = dimensions.max_length
@@ -104,7 +41,7 @@ fn expect_rules(outline: [Point], measurements: [Measurement], style: Style?) {
   layout = dimensions.arrange(outline, measurements, style)
   expect layout.dimensions.size == measurements.size
 
-  sizes = style else Style.for_text_height(tallest_text(measurements))
+  sizes = style else usual_style(measurements)
   texts = layout.dimensions.map(dimension => dimension.text)
   var object = copy outline
   for measurement in measurements { object.extend([measurement.from, measurement.to]) }
@@ -225,41 +162,6 @@ fn expect_within_bounds(dimension: Dimension, layout: Layout) {
   }
 }
 
-fn is_horizontal(measurement: Measurement) -> Bool {
-  match measurement.placement {
-    :anywhere => measurement.from.y == measurement.to.y
-    :along(axis) => axis == :horizontal
-    :on(side) => side is :top | :bottom
-  }
-}
-
-fn span_of(measurement: Measurement) -> (Int, Int) {
-  box = box_of([measurement.from, measurement.to])
-  if is_horizontal(measurement) { (box.left, box.right) } else { (box.top, box.bottom) }
-}
-
-fn tallest_text(measurements: [Measurement]) -> Int {
-  max(1, measurements.map(measurement => Int(measurement.text.height)).max() else 1)
-}
-
-fn along(point: Point, side: Side) -> Int {
-  if side is :top | :bottom { point.x } else { point.y }
-}
-
-table outward(point: Point, side: Side) -> Int {
-  _ | :top    => -point.y
-  _ | :bottom => point.y
-  _ | :left   => -point.x
-  _ | :right  => point.x
-}
-
-// The least and the greatest that a coordinate is in the box.
-fn extent(box: Rect, coordinate: fn(Point) -> Int) -> (Int, Int) {
-  one = coordinate(Point { x: box.left, y: box.top })
-  other = coordinate(Point { x: box.right, y: box.bottom })
-  (min(one, other), max(one, other))
-}
-
 // How far the dimension's line is beyond the point.
 fn distance(dimension: Dimension, point: Point) -> Int {
   outward(dimension.line.from, dimension.side) - outward(point, dimension.side)
@@ -273,12 +175,6 @@ fn mark_box(end: End) -> Rect {
       y: dot.center.y + by,
     }))
   }
-}
-
-fn box_of(points: [Point]) -> Rect {
-  xs = points.map(point => point.x).sorted()
-  ys = points.map(point => point.y).sorted()
-  Rect { left: xs[0], top: ys[0], right: xs[xs.size - 1], bottom: ys[ys.size - 1] }
 }
 
 fn holds(box: Rect, point: Point) -> Bool {
