@@ -1,6 +1,7 @@
 // Joins spans that meet end to end into chains, each of which will share one tier.
 
 import ./geometry { Span }
+import ./innermost { Innermost }
 
 // Positions in the list of spans, from the chain's low end to its high end.
 pub type Chain = List<Size>
@@ -8,8 +9,20 @@ pub type Chain = List<Size>
 // Puts each span in one chain. A chain comes after all those that hold a span inside one of its
 // own, which is the order that `tiers.assign` needs.
 pub fn join(spans: [Span]) -> List<Chain> {
-  var pending = link(spans)
-  pending.sort_by(
+  linked = link(spans)
+  var ordered = put_in_order(linked, spans)
+  if ordered.size == linked.size { return ordered }
+
+  for chain in linked {
+    for at in 1..chain.size { rejoin(edit ordered, chain[at - 1], chain[at], spans) }
+  }
+
+  ordered
+}
+
+// Takes the chains with the shortest spans first, as far as nesting allows.
+fn put_in_order(chains: [Chain], spans: [Span]) -> List<Chain> {
+  var pending = chains.sorted_by(
     chain => chain.map(at => spans[at].length()).max() else panic("chains aren't empty")
   )
 
@@ -68,4 +81,37 @@ fn break_off(edit pending: List<Chain>, waiting_for: [Int]) -> Chain {
   }
 
   panic("the shortest pending span waits for nothing")
+}
+
+// `break_off` can't tell which links are to blame, so it may break more than it has to. If the link
+// from `one` to `next` was broken, this restores it, unless a third chain has to come between them.
+fn rejoin(edit ordered: List<Chain>, one: Size, next: Size, spans: [Span]) {
+  low = ordered.find_where(chain => chain[chain.size - 1] == one) else return
+  high = ordered.find_where(chain => chain[0] == next) else return
+  first = min(low, high)
+  last = max(low, high)
+
+  // Of the chains between the two, some have to stay after the first, and the rest can go before.
+  var before = List<Size>(), after = List<Size>(), inner = Innermost()
+  for member in ordered[first] { inner.add(spans[member]) }
+  for at in first + 1..last {
+    if contains_any(ordered[at], inner, spans) {
+      after.push(at)
+      for member in ordered[at] { inner.add(spans[member]) }
+    } else {
+      before.push(at)
+    }
+  }
+
+  if contains_any(ordered[last], inner, spans) { return }
+  joined = ordered[low] + ordered[high]
+  moved = before.map(at => ordered[at]) + [joined] + after.map(at => ordered[at])
+  rest = ordered.split_off(last + 1)
+  ordered.truncate(first)
+  ordered.append(moved)
+  ordered.append(rest)
+}
+
+fn contains_any(chain: Chain, inner: Innermost, spans: [Span]) -> Bool {
+  chain.any(member => inner.has_one_inside(spans[member]))
 }

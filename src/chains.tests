@@ -17,6 +17,16 @@ test "a chain is broken where keeping it would spoil the nesting" {
   expect join(spans_of([(0, 1), (1, 10), (0, 9), (9, 10)])) == [[0], [2, 3], [1]]
 }
 
+test "a chain is only broken at the link that's to blame" {
+  spans = spans_of([(0, 1), (1, 5), (5, 6), (2, 4), (4, 9)])
+  expect join(spans) == [[2], [3, 4], [0, 1]]
+}
+
+test "a chain that only waits for two tangled ones isn't broken" {
+  spans = spans_of([(0, 2), (2, 5), (4, 5), (5, 8), (3, 7), (7, 8)])
+  expect join(spans).has([0, 1])
+}
+
 type Start = Int where 0 <= it <= 8
 type Extent = Int where 1 <= it <= 6
 

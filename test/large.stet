@@ -2,6 +2,7 @@
 // cost the most. `arrange` checks each layout itself.
 
 import dimensions { Measurement, Point, TextSize }
+import random
 
 const count = 2_000
 
@@ -12,6 +13,12 @@ fn main() {
   run("chains that have to be broken", List.filled_by(count, at => {
     middle = at / 2 * 50 + 50
     if at % 2 == 0 { width(0, middle) } else { width(middle, count * 50) }
+  }))
+
+  var rng = random.new(1)
+  run("a tangle", List.filled_by(count, _ => {
+    low = rng.below(200)
+    width(low * 50, (low + 1 + rng.below(30)) * 50)
   }))
 }
 
