@@ -51,3 +51,72 @@ test "a sloping edge obstructs only the points that are behind it" {
   expect not is_obstructed(point(0, -1), :top, wedge)
   expect is_obstructed(point(0, -far), :bottom, wedge)
 }
+
+// With so few places, points are often shared, and lines often graze a corner or run along an edge.
+type Stop = Int where 0 <= it <= 4
+type Sketch { from: (Stop, Stop), to: (Stop, Stop), axis: Axis }
+
+test "sides are chosen as NOTES.md says" (corners: List<(Stop, Stop)>, sketches: List<Sketch>) {
+  outline = corners.map(((x, y)) => point(x, y))
+  measurements = sketches.map(sketch => Measurement {
+    ..measure((0, 0), (0, 0), :along(sketch.axis)),
+    from: point(sketch.from.0, sketch.from.1),
+    to: point(sketch.to.0, sketch.to.1),
+  })
+
+  for at, side in choose(outline, Rect { left: 0, top: 0, right: 4, bottom: 4 }, measurements) {
+    own = [measurements[at].from, measurements[at].to]
+    shared_ends = ends_of_group(measurements[at], measurements)
+    choices = if sketches[at].axis == :horizontal { [Side.bottom, :top] } else { [:left, :right] }
+    expect side == choices.min_by(
+      choice => (
+        own.count(end => meets_outline(end, choice, outline)),
+        shared_ends.count(end => meets_outline(end, choice, outline)),
+        shared_ends.sum(end => to_border(end, choice)),
+      )
+    )
+  }
+}
+
+// Both ends of each measurement that shares a point with the first, directly or through others.
+fn ends_of_group(first: Measurement, measurements: [Measurement]) -> List<Point> {
+  var ends: List<Point> = [first.from, first.to]
+  for _ in measurements {
+    ends = measurements
+      .filter(each => each.placement == first.placement)
+      .filter(each => ends.has(each.from) or ends.has(each.to))
+      .flat_map(each => copy [each.from, each.to][..])
+  }
+
+  ends
+}
+
+fn to_border(end: Point, side: Side) -> Int {
+  match side {
+    :top => end.y
+    :bottom => 4 - end.y
+    :left => end.x
+    :right => 4 - end.x
+  }
+}
+
+// Walks along each edge in twelfths, which lands on every place where it crosses a grid line.
+fn meets_outline(end: Point, side: Side, outline: [Point]) -> Bool {
+  for at, corner in outline {
+    next = outline[(at + 1) % outline.size]
+    for step in 0..=12 {
+      x = corner.x * (12 - step) + next.x * step - end.x * 12
+      y = corner.y * (12 - step) + next.y * step - end.y * 12
+      is_on_line = match side {
+        :top => x == 0 and y < 0
+        :bottom => x == 0 and y > 0
+        :left => y == 0 and x < 0
+        :right => y == 0 and x > 0
+      }
+
+      if is_on_line { return true }
+    }
+  }
+
+  false
+}

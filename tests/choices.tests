@@ -1,20 +1,20 @@
 // Tries NOTES.md's other rules on generated drawings: the choices that make a layout tidy. This
 // only uses what a caller can see, and works each choice out again in a slow, plain way.
 
-import dimensions { Dimension, Measurement, Point, Side, Style, TextSize }
+import dimensions { Dimension, Dot, Measurement, Point, Side, Style, TextSize }
 import random
-import ./helpers { Gap, Sketch, along, crowded_chains, measurement_of, style_of }
+import ./helpers { Gap, Sketch, along, crowded_chains, extent, measurement_of, outward, style_of }
 
-test "neighbors are chained in any style" (sketches: List<Sketch>, gaps: [Gap; 7]) {
-  expect_choices(sketches.filter_map(measurement_of), style_of(gaps, false))
+test "the choices hold in any style" (sketches: List<Sketch>, gaps: [Gap; 7], is_upright: Bool) {
+  expect_choices(sketches.filter_map(measurement_of), style_of(gaps, is_upright))
 }
 
-test "neighbors are chained in crowded drawings" {
+test "the choices hold in crowded drawings" {
   expect_choices(crowded_chains(each(0..60)), Style.for_text_height(12))
 }
 
 // Many spans between a few stops make chains that have spans inside one another's.
-test "neighbors are chained in tangled drawings" {
+test "the choices hold in tangled drawings" {
   var rng = random.new(each(0..300))
   measurements = List.filled_by(6 + rng.below(20), _ => {
     low = rng.below(12)
