@@ -1,0 +1,131 @@
+// The terms and lemmas that the proofs in chains.stet use.
+
+part of chains
+
+spec fn count_inside(chains: [Chain], outer: Span, spans: [Span]) -> Int {
+  chains.sum(chain => count_inside_one(chain, outer, spans))
+}
+
+spec fn count_inside_one(chain: [Size], outer: Span, spans: [Span]) -> Int {
+  chain.count(member => member < spans.size and spans[member].is_inside(outer))
+}
+
+// These are different chains, which all end at the stop.
+spec fn all_end_at(open: [Size], stop: Int, chains: [Chain], spans: [Span]) -> Bool {
+  (every chain in open { chain < chains.size and ends_at(chains[chain], stop, spans) })
+    and (every i in 0..open.size, j in i + 1..open.size { open[i] != open[j] })
+}
+
+spec fn ends_at(chain: [Size], stop: Int, spans: [Span]) -> Bool {
+  chain.size > 0
+    and chain[chain.size - 1] < spans.size
+    and spans[chain[chain.size - 1]].high == stop
+}
+
+spec fn counts_agree(chains: [Chain], spans: [Span]) -> Bool {
+  every outer in spans {
+    count_inside(chains, outer, spans) == spans.count(span => span.is_inside(outer))
+  }
+}
+
+spec fn has_all(inner: Innermost, chain: [Size], spans: [Span]) -> Bool {
+  every outer in spans {
+    if has_inside(chain, outer, spans) { inner.fits_in(outer) }
+  }
+}
+
+spec fn must_follow(chain: [Size], inner: Innermost, spans: [Span]) -> Bool {
+  any member in chain { member < spans.size and inner.fits_in(spans[member]) }
+}
+
+spec fn is_passed_on(inner: Innermost, chain: [Size], spans: [Span]) -> Bool {
+  not must_follow(chain, inner, spans) or has_all(inner, chain, spans)
+}
+
+spec fn all_precede(earlier: [Chain], later: [Chain], spans: [Span]) -> Bool {
+  every one in earlier, other in later { not encloses(one, other, spans) }
+}
+
+// A chain that waits for nothing contains no span that's still to come.
+proof fn goes_next(next: [Size], pending: [Chain], spans: [Span]) {
+  require is_linked(next, spans)
+  require every member in next {
+    count_inside(pending, spans[member], spans) + count_inside_one(next, spans[member], spans) == 0
+  }
+
+  claim not encloses(next, next, spans)
+  claim every chain in pending { not encloses(next, chain, spans) }
+
+  prove every member in next { count_inside(pending, spans[member], spans) >= 0 }
+  prove every member in next, chain in pending {
+    count_inside_one(chain, spans[member], spans) == 0
+  }
+}
+
+proof fn joined_encloses(one: [Size], next: [Size], other: [Size], spans: [Span]) {
+  claim encloses(other, one + next, spans)
+    == (encloses(other, one, spans) or encloses(other, next, spans))
+
+  claim encloses(one + next, other, spans)
+    == (encloses(one, other, spans) or encloses(next, other, spans))
+}
+
+proof fn stays_in_order(earlier: [Chain], later: [Chain], spans: [Span]) {
+  require are_in_order(earlier, spans) and are_in_order(later, spans)
+  require all_precede(earlier, later, spans)
+  claim are_in_order(earlier + later, spans)
+}
+
+proof fn can_join(
+  ordered: [Chain],
+  low: Int,
+  high: Int,
+  inner: Innermost,
+  before: [Chain],
+  after: [Chain],
+  spans: [Span],
+) {
+  spec first = min(low, high)
+  spec last = max(low, high)
+
+  require 0 <= first < last < ordered.size
+
+  spec between = ordered[first + 1..last]
+  spec joined = ordered[low] + ordered[high]
+
+  require are_chains_of(ordered, spans) and are_in_order(ordered, spans)
+  require is_linked(joined, spans)
+  require has_all(inner, ordered[first], spans) and not must_follow(ordered[last], inner, spans)
+  require every chain in between { is_passed_on(inner, chain, spans) }
+  require before == between.filter(chain => not must_follow(chain, inner, spans))
+  require after == between.filter(chain => must_follow(chain, inner, spans))
+
+  spec moved = before + [joined] + after
+  spec whole = ordered[..first] + moved + ordered[last + 1..]
+  claim are_linked(whole, spans)
+  claim every member in 0..spans.size { times_used(whole, member) == 1 } by {
+    prove times_used(before, member) + times_used(after, member) == times_used(between, member)
+    prove ordered
+      == ordered[..first] + [ordered[first]] + between + [ordered[last]] + ordered[last + 1..]
+  }
+
+  claim are_in_order(whole, spans)
+
+  prove are_in_order(before, spans) and are_in_order(after, spans)
+  prove are_in_order([joined], spans)
+  prove every chain in before { not encloses(chain, ordered[first], spans) }
+  prove every chain in before { not encloses(chain, ordered[last], spans) }
+  prove every chain in before { not encloses(chain, joined, spans) } by {
+    joined_encloses(ordered[low], ordered[high], chain, spans)
+  }
+
+  prove all_precede(before, [joined], spans)
+  prove all_precede([joined], after, spans)
+  prove all_precede(before, after, spans)
+  stays_in_order(before, [joined], spans)
+  stays_in_order(before + [joined], after, spans)
+  prove all_precede(ordered[..first], moved, spans)
+  prove all_precede(moved, ordered[last + 1..], spans)
+  stays_in_order(ordered[..first], moved, spans)
+  stays_in_order(ordered[..first] + moved, ordered[last + 1..], spans)
+}
