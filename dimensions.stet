@@ -79,10 +79,25 @@ pub fn arrange(outline: [Point], measurements: [Measurement], style: Style? = no
 
 // A measured point may be outside the outline, as the center of an arc can be.
 fn box_around(outline: [Point], measurements: [Measurement]) -> Rect {
+  claim every corner in outline { rules.holds(result, corner) }
+  claim every each in measurements {
+    rules.holds(result, each.from) and rules.holds(result, each.to)
+  }
+
   var points = copy outline
-  for measurement in measurements { points.extend([measurement.from, measurement.to]) }
+  for at, measurement in measurements {
+    invariant every corner in outline { points.has(corner) }
+    invariant every each in measurements[..at] { points.has(each.from) and points.has(each.to) }
+
+    points.extend([measurement.from, measurement.to])
+  }
 
   var box = Rect.at(points.first() else Point { x: 0, y: 0 })
-  for point in points { box = box.union(Rect.at(point)) }
+  for at, point in points {
+    invariant every done in points[..at] { rules.holds(box, done) }
+
+    box = box.union(Rect.at(point))
+  }
+
   box
 }

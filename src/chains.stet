@@ -46,7 +46,7 @@ pub spec fn has_inside(chain: [Size], outer: Span, spans: [Span]) -> Bool {
 // Puts each span in one chain. A chain comes after all those that hold a span inside one of its
 // own, which is the order that `tiers.assign` needs.
 pub fn join(spans: [Span]) -> List<Chain> {
-  require every span in spans { span.low < span.high }
+  proved require every span in spans { span.low < span.high }
   claim are_chains_of(result, spans) and are_in_order(result, spans)
 
   linked = link(spans)

@@ -1,5 +1,7 @@
 // Decides where a chain's arrows and numbers go, relative to its dimension line.
 
+part proofs/fitting
+
 import ./geometry { Span }
 import ./style { Style }
 
@@ -26,10 +28,75 @@ pub data Fit {
 // `reach` and `depth` cover all of the fits.
 pub data FittedChain { fits: List<Fit>, reach: Span, depth: Int }
 
+pub spec fn Item.has_size(self) -> Bool {
+  @span.low < @span.high and @text_length >= 0 and @text_depth >= 0
+}
+
+pub spec fn is_chain(items: [Item]) -> Bool {
+  (every item in items { item.has_size() })
+    and (every at in 1..items.size { items[at - 1].span.high == items[at].span.low })
+}
+
+// The line covers the span, and the number has its size. It stands on the line, or else has a
+// leader from the middle of the span.
+pub spec fn Fit.suits(self, item: Item, style: Style) -> Bool {
+  base = max(style.text_gap, style.arrow_half_width)
+  @line.covers(item.span)
+    and @text_along.high - @text_along.low == item.text_length
+    and @text_outward.high - @text_outward.low == item.text_depth
+    and match @leader {
+      none => @text_outward.low == base and @line.covers(@text_along)
+      some(leader) => leader.along == (item.span.low + item.span.high).floor_div(2)
+        and base < leader.bend <= @text_outward.low
+    }
+}
+
+// Each arrow is on the fit's own line, or else within `extent`.
+pub spec fn Fit.has_arrows_in(self, extent: Span, span: Span, style: Style) -> Bool {
+  (if @low_end == :arrow_outside { span.low - style.arrow_length >= min(@line.low, extent.low) })
+    and (if @high_end == :arrow_outside {
+      span.high + style.arrow_length <= max(@line.high, extent.high)
+    })
+    and (if @low_end == :arrow_inside or @high_end == :arrow_inside {
+      span.high - span.low >= style.arrow_length
+    })
+}
+
+// Of two fits on one line, this one's number and leader stay out of the other's number.
+pub spec fn Fit.clears(self, other: Fit) -> Bool {
+  (@text_along.is_apart(other.text_along) or @text_outward.is_apart(other.text_outward))
+    and if @leader is some(leader) {
+      other.text_outward.low >= @text_outward.low
+        or (other.text_outward.high < leader.bend
+          and not (other.text_along.low <= leader.along <= other.text_along.high))
+        or @line.union(@text_along).is_apart(other.text_along)
+    }
+}
+
+pub spec fn are_fitted(fits: [Fit], items: [Item], style: Style) -> Bool {
+  fits.size == items.size
+    and (every at, each in fits {
+      each.suits(items[at], style) and each.has_arrows_in(extent(items), items[at].span, style)
+    })
+    and (every i, one in fits, j, other in fits { i == j or one.clears(other) })
+}
+
+pub spec fn extent(items: [Item]) -> Span {
+  if items.size == 0 { return Span { low: 0, high: 0 } }
+  Span { low: items[0].span.low, high: items[items.size - 1].span.high }
+}
+
+pub spec fn FittedChain.covers(self, fit: Fit, style: Style) -> Bool {
+  @reach.covers(fit.reach(style)) and @depth >= fit.depth(style)
+}
+
 // The items have to meet end to end, from low to high. `stops` is where the side's extension lines
 // are, which a number avoids if it has a choice.
 pub fn fit_chain(items: [Item], stops: [Int], style: Style) -> FittedChain {
   require not items.is_empty()
+  proved require is_chain(items)
+  claim are_fitted(result.fits, items, style)
+  claim result.depth >= 0 and every each in result.fits { result.covers(each, style) }
 
   var fits = List.filled_by(items.size, at => fit(items, at, stops, style))
   lift_crowded_texts(items, edit fits, style)
@@ -53,6 +120,9 @@ pub fn Fit.reach(self, style: Style) -> Span {
 pub fn Fit.depth(self, style: Style) -> Int { max(@text_outward.high, style.overshoot) }
 
 fn fit(items: [Item], at: Size, stops: [Int], style: Style) -> Fit {
+  proved require is_chain(items) and at < items.size
+  claim starts_well(result, items, at, style)
+
   item = items[at]
   before = items.get(at - 1)
   after = items.get(at + 1)
@@ -98,8 +168,24 @@ fn text_beside(item: Item, is_first: Bool, is_last: Bool, stops: [Int], style: S
 
 // A number that's too long for its span, and has a neighbor on each side, goes in a second row.
 fn lift_crowded_texts(items: [Item], edit fits: [Fit], style: Style) {
+  proved require fits.size == items.size
+  proved require is_chain(items)
+  proved require every at, each in fits { starts_well(each, items, at, style) }
+  claim are_fitted(fits, items, style)
+
+  spec before = fits
   var crowded = List<Size>(), first_row = style.overshoot
   for at, item in items {
+    invariant every each in crowded { each < at and is_crowded(items, each, style) }
+    invariant every i in 0..crowded.size, j in i + 1..crowded.size { crowded[i] < crowded[j] }
+    invariant every done in 0..at {
+      if is_crowded(items, done, style) {
+        crowded.has(done)
+      } else {
+        first_row >= fits[done].text_outward.high
+      }
+    }
+
     if 0 < at < items.size - 1 and not item.holds_text(style) {
       crowded.push(at)
     } else {
@@ -120,23 +206,48 @@ fn lift_crowded_texts(items: [Item], edit fits: [Fit], style: Style) {
   base = bend + longest_move.ceil_div(3)
 
   for link, at in crowded {
+    invariant fits.size == before.size
+    invariant every other in 0..fits.size {
+      crowded[..link].has(other) or fits[other] == before[other]
+    }
+
+    invariant every done in 0..link {
+      is_lifted(fits[crowded[done]], before[crowded[done]], items[crowded[done]], bend, base)
+        and fits[crowded[done]].text_along == given[done]
+    }
+
     fits[at].text_along = given[link]
     fits[at].text_outward = Span { low: base, high: base + items[at].text_depth }
     fits[at].leader = Leader { along: items[at].span.middle(), bend }
   }
+
+  proof lifting_clears(fits, before, items, bend, base, style)
 }
 
 // Slides spans apart until there's `gap` between each and the next, keeping their order and
 // lengths. Pushing them all up would do that, and so would pushing them all down. Halfway between
 // those, they stay centered on where they were.
 fn spread(wanted: [Span], gap: Int) -> List<Span> {
+  proved require gap >= 0 and every span in wanted { span.low <= span.high }
+  claim result.size == wanted.size
+  claim every at, span in result { span.high - span.low == wanted[at].high - wanted[at].low }
+  claim every j in 0..result.size, i in 0..j { result[i].high + gap <= result[j].low }
+
   var up = wanted.map(span => span.low)
   for at in 1..wanted.size {
+    invariant up.size == wanted.size
+    invariant every j in 0..min(at, up.size), i in 0..j { leaves_room(up, i, j, wanted, gap) }
+
     up[at] = max(up[at], up[at - 1] + wanted[at - 1].length() + gap)
   }
 
   var down = wanted.map(span => span.low)
   for at in reverse 1..wanted.size {
+    invariant down.size == wanted.size
+    invariant every i in max(at - 1, 0)..down.size, j in i + 1..down.size {
+      leaves_room(down, i, j, wanted, gap)
+    }
+
     down[at - 1] = min(down[at - 1], down[at] - wanted[at - 1].length() - gap)
   }
 

@@ -42,6 +42,14 @@ internal fn Span.is_inside(self, outer: Span) -> Bool {
   outer.low <= @low and @high <= outer.high and self != outer
 }
 
+// An equal span counts too.
+internal spec fn Span.covers(self, inner: Span) -> Bool {
+  @low <= inner.low and inner.high <= @high
+}
+
+// The two don't even touch.
+internal spec fn Span.is_apart(self, other: Span) -> Bool { @high < other.low or other.high < @low }
+
 pub fn Rect.at(point: Point) -> Rect {
   Rect { left: point.x, top: point.y, right: point.x, bottom: point.y }
 }

@@ -4,6 +4,7 @@ import ./chains
 import ./fitting { Fit, FittedChain, Item }
 import ./geometry { Rect, Side, Span }
 import ./request { Measurement }
+import ./rules
 import ./style { Style }
 import ./tiers { Block }
 
@@ -16,6 +17,7 @@ type Band { floor: Int, depth: Int }
 // Returns a place for each measurement, on the side that `sides` has for it.
 pub fn place(measurements: [Measurement], sides: [Side], body: Rect, style: Style) -> List<Place> {
   require sides.size == measurements.size
+  proved require every at, side in sides { can_go_on(measurements[at], side, body) }
   claim result.size == measurements.size
   claim every at, found in result { found.side == sides[at] }
 
@@ -36,6 +38,13 @@ pub fn place(measurements: [Measurement], sides: [Side], body: Rect, style: Styl
   }
 
   places.map(found => found else panic("every measurement is on one of the sides"))
+}
+
+// The measurement has some length along the side, and its points are in the body.
+pub spec fn can_go_on(measurement: Measurement, side: Side, body: Rect) -> Bool {
+  side.axis.along(measurement.from) != side.axis.along(measurement.to)
+    and rules.holds(body, measurement.from)
+    and rules.holds(body, measurement.to)
 }
 
 spec fn are_on_sides(places: [Place?], sides: [Side]) -> Bool {
@@ -79,6 +88,7 @@ fn place_side(
   taken: [Rect],
   style: Style,
 ) -> List<(Size, Place)> {
+  proved require every item in items { item.has_size() }
   claim every found in result { found.1.side == side }
 
   joined = chains.join(items.map(item => item.span))

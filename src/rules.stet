@@ -63,6 +63,10 @@ pub spec fn avoids(line: Segment, box: Rect) -> Bool {
     or min(line.from.y, line.to.y) > box.bottom
 }
 
+pub spec fn holds(box: Rect, point: Point) -> Bool {
+  box.left <= point.x <= box.right and box.top <= point.y <= box.bottom
+}
+
 // The rules below are ordinary functions, because `arrange` tests them on every layout.
 
 // On any one side, a span that's contained in another is nearer to the object.
