@@ -87,7 +87,16 @@ pub spec fn extent(items: [Item]) -> Span {
 }
 
 pub spec fn FittedChain.covers(self, fit: Fit, style: Style) -> Bool {
-  @reach.covers(fit.reach(style)) and @depth >= fit.depth(style)
+  @reach.low <= fit.start(style) and fit.end(style) <= @reach.high and @depth >= fit.depth(style)
+}
+
+// The ends of `Fit.reach`, in arithmetic that can't overflow.
+pub spec fn Fit.start(self, style: Style) -> Int {
+  min(@line.low - @dot_radius(style), @text_along.low)
+}
+
+pub spec fn Fit.end(self, style: Style) -> Int {
+  max(@line.high + @dot_radius(style), @text_along.high)
 }
 
 // The items have to meet end to end, from low to high. `stops` is where the side's extension lines
@@ -112,8 +121,11 @@ pub fn fit_chain(items: [Item], stops: [Int], style: Style) -> FittedChain {
 
 // All that the measurement takes up along its side.
 pub fn Fit.reach(self, style: Style) -> Span {
-  radius = if @low_end == :dot or @high_end == :dot { style.arrow_half_width } else { 0 }
-  @line.widened(radius).union(@text_along)
+  @line.widened(@dot_radius(style)).union(@text_along)
+}
+
+fn Fit.dot_radius(self, style: Style) -> Int {
+  if @low_end == :dot or @high_end == :dot { style.arrow_half_width } else { 0 }
 }
 
 // How far the measurement reaches beyond its dimension line.

@@ -113,6 +113,16 @@ internal fn Side.outward_span(self, rect: Rect) -> Span {
   }
 }
 
+// The outward coordinate of the box's edge on this side.
+internal spec fn Side.edge(self, rect: Rect) -> Int {
+  match self {
+    :top => -rect.top
+    :bottom => rect.bottom
+    :left => -rect.left
+    :right => rect.right
+  }
+}
+
 internal fn Side.rect(self, along: Span, outward: Span) -> Rect {
   claim @along_span(result) == along and @outward_span(result) == outward
 

@@ -1,6 +1,8 @@
 // Finds each measurement its place around the object, one side at a time.
 
-import ./chains
+part proofs/placing
+
+import ./chains { Chain }
 import ./fitting { Fit, FittedChain, Item }
 import ./geometry { Rect, Side, Span }
 import ./request { Measurement }
@@ -14,30 +16,29 @@ pub data Place { side: Side, tier: Size, offset: Int, fit: Fit }
 // The room that one tier needs.
 type Band { floor: Int, depth: Int }
 
-// Returns a place for each measurement, on the side that `sides` has for it.
-pub fn place(measurements: [Measurement], sides: [Side], body: Rect, style: Style) -> List<Place> {
-  require sides.size == measurements.size
-  proved require every at, side in sides { can_go_on(measurements[at], side, body) }
-  claim result.size == measurements.size
-  claim every at, found in result { found.side == sides[at] }
+// A box whose coordinates can't overflow.
+pub spec data Area { left: Int, top: Int, right: Int, bottom: Int }
 
-  var places = List<Place?>.filled(measurements.size, none)
-  for side in Side.all {
-    invariant are_on_sides(places, sides)
+pub spec fn Area.of(box: Rect) -> Area {
+  Area { left: box.left, top: box.top, right: box.right, bottom: box.bottom }
+}
 
-    var members = List<Size>()
-    for at, chosen in sides {
-      invariant every member in members { member < at and sides[member] == side }
+pub spec fn Area.is_apart(self, other: Area) -> Bool {
+  @right < other.left or other.right < @left or @bottom < other.top or other.bottom < @top
+}
 
-      if chosen == side { members.push(at) }
-    }
-
-    items = members.map(at => item_for(measurements[at], side, style))
-    taken = places.filter_map(earlier => earlier.map(each => each.bounds(style)))
-    for (at, found) in place_side(items, side, body, taken, style) { places[members[at]] = found }
+// What `Place.bounds` returns.
+pub spec fn Place.area(self, style: Style) -> Area {
+  start = @fit.start(style)
+  end = @fit.end(style)
+  near = @offset - style.arrow_half_width
+  far = @offset + @fit.depth(style)
+  match @side {
+    :top => Area { left: start, top: -far, right: end, bottom: -near }
+    :bottom => Area { left: start, top: near, right: end, bottom: far }
+    :left => Area { left: -far, top: start, right: -near, bottom: end }
+    :right => Area { left: near, top: start, right: far, bottom: end }
   }
-
-  places.map(found => found else panic("every measurement is on one of the sides"))
 }
 
 // The measurement has some length along the side, and its points are in the body.
@@ -47,10 +48,111 @@ pub spec fn can_go_on(measurement: Measurement, side: Side, body: Rect) -> Bool 
     and rules.holds(body, measurement.to)
 }
 
-spec fn are_on_sides(places: [Place?], sides: [Side]) -> Bool {
-  places.size == sides.size and every at, entry in places {
-    if entry is some(found) { found.side == sides[at] }
+// The place is made for the item, and is beyond the body.
+pub spec fn Place.suits(self, item: Item, body: Rect, style: Style) -> Bool {
+  @fit.suits(item, style)
+    and @fit.has_arrows_in(@side.along_span(body), item.span, style)
+    and @offset - style.arrow_half_width >= @side.edge(body) + style.point_gap + style.object_gap
+}
+
+// The two places keep out of each other's way, and this one is nearer if its span is in the
+// other's.
+pub spec fn Place.agrees_with(
+  self,
+  other: Place,
+  span: Span,
+  other_span: Span,
+  style: Style,
+) -> Bool {
+  if @side != other.side { return @area(style).is_apart(other.area(style)) }
+  if @tier < other.tier { return @ends_before(other, style) }
+  not span.is_inside(other_span)
+    and if @tier == other.tier {
+      @offset == other.offset and @fit.clears(other.fit)
+    } else {
+      other.ends_before(self, style)
+    }
+}
+
+pub spec fn Place.ends_before(self, outer: Place, style: Style) -> Bool {
+  @offset + @fit.depth(style) + style.text_gap < outer.offset - style.arrow_half_width
+}
+
+// Returns a place for each measurement, on the side that `sides` has for it.
+pub fn place(measurements: [Measurement], sides: [Side], body: Rect, style: Style) -> List<Place> {
+  require sides.size == measurements.size
+  proved require every at, side in sides { can_go_on(measurements[at], side, body) }
+  claim result.size == measurements.size
+  claim every at, found in result { is_placed(found, measurements[at], sides[at], body, style) }
+  claim every i, one in result, j, other in result {
+    i == j or are_placed_apart(one, other, measurements[i], measurements[j], style)
   }
+
+  var places = List<Place?>.filled(measurements.size, none)
+  for done, side in Side.all {
+    invariant are_placed(places, measurements, sides, body, style)
+    invariant every at, entry in places { (entry is none) == (Int(sides[at]) >= done) }
+
+    members = positions_of(side, sides)
+    items = members.map(at => item_for(measurements[at], side, style))
+    taken = places.filter_map(earlier => earlier.map(each => each.bounds(style)))
+    found = place_side(items, side, body, taken, style)
+
+    spec before = places
+    prove every entry in before {
+      if entry is some(earlier) { is_taken(earlier, taken, style) }
+    }
+
+    for count, (at, each) in found {
+      invariant is_filled_in(places, before, members, found[..count])
+
+      places[members[at]] = each
+    }
+
+    proof side_is_added(
+      places, before, members, found, items, taken, side, measurements, sides, body, style,
+    )
+  }
+
+  places.map(found => found else panic("every measurement is on one of the sides"))
+}
+
+pub spec fn is_placed(
+  place: Place,
+  measurement: Measurement,
+  side: Side,
+  body: Rect,
+  style: Style,
+) -> Bool {
+  place.side == side and place.suits(item_for(measurement, side, style), body, style)
+}
+
+pub spec fn are_placed_apart(
+  one: Place,
+  other: Place,
+  measurement: Measurement,
+  other_measurement: Measurement,
+  style: Style,
+) -> Bool {
+  one.agrees_with(
+    other,
+    measurement.span(one.side.axis),
+    other_measurement.span(other.side.axis),
+    style,
+  )
+}
+
+fn positions_of(side: Side, sides: [Side]) -> List<Size> {
+  claim are_positions_of(result, side, sides)
+
+  var members = List<Size>()
+  for at, chosen in sides {
+    invariant are_positions_of(members, side, sides[..at])
+
+    if chosen == side { members.push(at) }
+  }
+
+  members
 }
 
 pub fn is_text_turned(side: Side, style: Style) -> Bool {
@@ -65,11 +167,13 @@ pub fn Place.text(self) -> Rect {
 
 // The box around the dimension line, its arrows and its number.
 pub fn Place.bounds(self, style: Style) -> Rect {
+  claim Area.of(result) == @area(style)
+
   outward = Span { low: @offset - style.arrow_half_width, high: @offset + @fit.depth(style) }
   @side.rect(@fit.reach(style), outward)
 }
 
-fn item_for(measurement: Measurement, side: Side, style: Style) -> Item {
+pub fn item_for(measurement: Measurement, side: Side, style: Style) -> Item {
   span = measurement.span(side.axis)
   text = measurement.text
   if side.axis == :horizontal or is_text_turned(side, style) {
@@ -88,8 +192,8 @@ fn place_side(
   taken: [Rect],
   style: Style,
 ) -> List<(Size, Place)> {
-  proved require every item in items { item.has_size() }
-  claim every found in result { found.1.side == side }
+  proved require are_within(items, side, body)
+  claim is_side_placed(result, items, side, body, taken, style)
 
   joined = chains.join(items.map(item => item.span))
   stops = items.map(item => item.span.low) + items.map(item => item.span.high)
@@ -102,19 +206,43 @@ fn place_side(
   floors = fitted.map(chain => floor_under(chain.reach, side, body, taken, style))
   offsets = tier_offsets(fitted, floors, tier_of, style)
 
+  spec stack = Stack { joined, fitted, tier_of, offsets }
+  prove every chain in joined { fitting.is_chain(chain.map(member => items[member])) }
+  prove every at, chain in joined { is_fitted(chain, fitted[at], items, side, body, style) } by {
+    chain_is_fitted(chain, chain.map(member => items[member]), fitted[at], items, side, body, style)
+  }
+
+  prove every at, chain in fitted {
+    is_beyond(chain.reach, offsets[tier_of[at]] - style.arrow_half_width, side, body, taken, style)
+  }
+
+  proof blocks_are_stacked(stack, blocks, items.map(item => item.span), items, side, body, style)
+  prove stack.is_sound(items, side, body, taken, style)
+
   var places = List<(Size, Place)>()
   for at, tier in tier_of {
+    invariant every entry in places { stack.has(entry, side) }
+    invariant every chain in joined[..at], member in chain { has_entry(places, member) }
+
     for link, fit in fitted[at].fits {
+      invariant every entry in places { stack.has(entry, side) }
+      invariant every chain in joined[..at], member in chain { has_entry(places, member) }
+      invariant every member in joined[at][..link] { has_entry(places, member) }
+
       places.push((joined[at][link], Place { side, tier, offset: offsets[tier], fit }))
+      prove stack.gives(places[places.size - 1], at, link, side)
     }
   }
 
+  proof stack_is_placed(places, stack, items, side, body, taken, style)
   places
 }
 
 // The nearest that a chain may come to the object. A chain that runs past a corner has to go beyond
 // anything that the adjoining side has put there.
 fn floor_under(reach: Span, side: Side, body: Rect, taken: [Rect], style: Style) -> Int {
+  claim is_beyond(reach, result, side, body, taken, style)
+
   var floor = side.outward_span(body).high + style.point_gap + style.object_gap
   for box in taken {
     if side.along_span(box).widened(style.text_gap).overlaps(reach) {
@@ -127,8 +255,25 @@ fn floor_under(reach: Span, side: Side, body: Rect, taken: [Rect], style: Style)
 
 // Returns the outward coordinate of each tier's dimension lines.
 fn tier_offsets(fitted: [FittedChain], floors: [Int], tier_of: [Size], style: Style) -> List<Int> {
+  proved require fitted.size == tier_of.size and floors.size == tier_of.size
+  proved require every chain in fitted { chain.depth >= 0 }
+  claim every at, tier in tier_of {
+    tier < result.size and result[tier] - style.arrow_half_width >= floors[at]
+  }
+
+  claim every at, tier in tier_of, outer in tier + 1..result.size {
+    result[tier] + fitted[at].depth + style.text_gap < result[outer] - style.arrow_half_width
+  }
+
   var bands = List<Band>()
   for at, tier in tier_of {
+    invariant every band in bands { band.depth >= 0 }
+    invariant every done, used in tier_of[..at] {
+      used < bands.size
+        and bands[used].floor >= floors[done]
+        and bands[used].depth >= fitted[done].depth
+    }
+
     // A tier is only used once all of those inside it have been.
     if tier == bands.size {
       bands.push(Band { floor: floors[at], depth: fitted[at].depth })
@@ -141,6 +286,12 @@ fn tier_offsets(fitted: [FittedChain], floors: [Int], tier_of: [Size], style: St
 
   var offsets = List<Int>()
   for tier, band in bands {
+    invariant offsets.size == tier
+    invariant every done, offset in offsets { offset - style.arrow_half_width >= bands[done].floor }
+    invariant every outer in 0..tier, inner in 0..outer {
+      offsets[inner] + bands[inner].depth + style.text_gap < offsets[outer] - style.arrow_half_width
+    }
+
     var start = band.floor
     if tier > 0 {
       start = max(start, offsets[tier - 1] + bands[tier - 1].depth + style.clearance())

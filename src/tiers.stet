@@ -26,7 +26,7 @@ pub fn assign(blocks: [Block], gap: Int) -> List<Size> {
       }
 
       // A block's reach covers its spans, so blocks that are apart have nothing nested.
-      if not blocks[earlier].is_near(block, gap) { continue }
+      if not blocks[earlier].reach.widened(gap).overlaps(block.reach) { continue }
       is_taken[tier] = true
       if block.contains_any(blocks[earlier].spans) { nearest = max(nearest, tier + 1) }
     }
@@ -49,8 +49,8 @@ pub spec fn are_stacked(blocks: [Block], tiers: [Size], gap: Int) -> Bool {
   }
 }
 
-pub fn Block.is_near(self, other: Block, gap: Int) -> Bool {
-  @reach.widened(gap).overlaps(other.reach)
+pub spec fn Block.is_near(self, other: Block, gap: Int) -> Bool {
+  @reach.low - gap < other.reach.high and other.reach.low < @reach.high + gap
 }
 
 pub fn Block.contains_any(self, inner: [Span]) -> Bool {
