@@ -60,8 +60,6 @@ Time grows with the square of the number of measurements. 2,000 on one side took
 - There's one dimension for each measurement, in order, on a side that its placement allows.
 - Both ends of a dimension, and every piece of its extension lines, are exactly in line with its points.
 - No extension line crosses or touches any number.
-
-**Checked on every call,** which panics instead of returning a layout that breaks one:
 - On any one side, a span that's contained in another is nearer to the object.
 - No number overlaps another number or the outline.
 

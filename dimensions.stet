@@ -57,6 +57,7 @@ pub fn arrange(outline: [Point], measurements: [Measurement], style: Style? = no
     }
   }
 
+  // Spans nest, and numbers touch neither one another nor the outline.
   claim if succeeds { rules.is_legible(result.dimensions, outline) }
 
   request.check(outline, measurements)
@@ -68,12 +69,15 @@ pub fn arrange(outline: [Point], measurements: [Measurement], style: Style? = no
   texts = places.map(place => place.text())
   var dimensions = List<Dimension>(), bounds = body
   for at, place in places {
+    invariant dimensions.size == at and every done, dimension in dimensions {
+      drawing.depicts(dimension, places[done], measurements[done])
+    }
+
     dimensions.push(drawing.draw(measurements[at], place, texts, sizes))
     bounds = bounds.union(place.bounds(sizes))
   }
 
-  // No input is known to fail this. If one did, a wrong drawing could have the wrong part made.
-  if not rules.is_legible(dimensions, outline) { panic("the layout breaks one of its rules") }
+  proof drawing.all_are_legible(dimensions, places, measurements, outline, body, sizes)
   Layout { dimensions, bounds }
 }
 

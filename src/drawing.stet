@@ -1,5 +1,7 @@
 // Turns a measurement and its place into lines and arrowheads, in the drawing's coordinates.
 
+part proofs/drawing
+
 import ./gaps
 import ./geometry { Point, Rect, Segment, Side, Span }
 import ./placing { Place }
@@ -46,7 +48,7 @@ pub fn Dimension.lines(self) -> List<Segment> {
 
 // `texts` has the boxes of all the numbers in the drawing.
 pub fn draw(measurement: Measurement, place: Place, texts: [Rect], style: Style) -> Dimension {
-  claim result.side == place.side and result.text == place.text()
+  claim depicts(result, place, measurement)
   claim rules.lines_up(result, measurement)
   claim every text in texts { rules.extensions_avoid(result, text) }
 

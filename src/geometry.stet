@@ -123,6 +123,16 @@ internal spec fn Side.edge(self, rect: Rect) -> Int {
   }
 }
 
+// The outward coordinate of the edge that's opposite that one.
+internal spec fn Side.near_edge(self, rect: Rect) -> Int {
+  match self {
+    :top => -rect.bottom
+    :bottom => rect.top
+    :left => -rect.right
+    :right => rect.left
+  }
+}
+
 internal fn Side.rect(self, along: Span, outward: Span) -> Rect {
   claim @along_span(result) == along and @outward_span(result) == outward
 

@@ -67,7 +67,7 @@ pub spec fn holds(box: Rect, point: Point) -> Bool {
   box.left <= point.x <= box.right and box.top <= point.y <= box.bottom
 }
 
-// The rules below are ordinary functions, because `arrange` tests them on every layout.
+// The rules below are ordinary functions, so that rules.tests can try them on wrong layouts.
 
 // On any one side, a span that's contained in another is nearer to the object.
 pub fn is_nested(dimensions: [Dimension]) -> Bool {
@@ -76,7 +76,7 @@ pub fn is_nested(dimensions: [Dimension]) -> Bool {
   }))
 }
 
-fn is_contained(inner: Dimension, outer: Dimension) -> Bool {
+pub fn is_contained(inner: Dimension, outer: Dimension) -> Bool {
   (low, high) = extent(inner)
   (outer_low, outer_high) = extent(outer)
   outer_low <= low and high <= outer_high and (outer_low < low or high < outer_high)
@@ -91,7 +91,7 @@ fn extent(dimension: Dimension) -> (Int, Int) {
   }
 }
 
-fn is_nearer(inner: Dimension, outer: Dimension) -> Bool {
+pub fn is_nearer(inner: Dimension, outer: Dimension) -> Bool {
   match inner.side {
     :top => inner.line.from.y > outer.line.from.y
     :bottom => inner.line.from.y < outer.line.from.y
@@ -109,7 +109,7 @@ pub fn are_apart(texts: [Rect]) -> Bool {
   true
 }
 
-fn is_apart(a: Rect, b: Rect) -> Bool {
+pub fn is_apart(a: Rect, b: Rect) -> Bool {
   a.right < b.left or b.right < a.left or a.bottom < b.top or b.bottom < a.top
 }
 

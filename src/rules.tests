@@ -1,4 +1,4 @@
-// Tries the check on wrong layouts, since a check that passed everything would go unnoticed.
+// Tries the rules on wrong layouts, since a claim that allowed everything would go unnoticed.
 
 import ./fitting { Fit }
 import ./geometry { Span }

@@ -1,5 +1,5 @@
 // Lays out far more measurements than a drawing has room for, all on one side, in the shapes that
-// cost the most. `arrange` checks each layout itself.
+// cost the most.
 
 import dimensions { Measurement, Point, TextSize }
 import random

@@ -1,0 +1,91 @@
+// Carries what's proved of places, in each side's own coordinates, over to the rules about what's
+// drawn.
+
+part of drawing
+
+// The dimension is what its place describes.
+pub spec fn depicts(dimension: Dimension, place: Place, measurement: Measurement) -> Bool {
+  side = place.side
+  fit = place.fit
+  dimension.side == side
+    and dimension.tier == place.tier
+    and is_at(dimension.line.from, side, fit.line.low, place.offset)
+    and is_at(dimension.line.to, side, fit.line.high, place.offset)
+    and is_at(dimension.from.at, side, side.axis.along(measurement.from), place.offset)
+    and is_at(dimension.to.at, side, side.axis.along(measurement.to), place.offset)
+    and is_text_of(dimension.text, place)
+}
+
+spec fn is_at(point: Point, side: Side, along: Int, outward: Int) -> Bool {
+  match side {
+    :top => point.x == along and point.y == -outward
+    :bottom => point.x == along and point.y == outward
+    :left => point.y == along and point.x == -outward
+    :right => point.y == along and point.x == outward
+  }
+}
+
+pub spec fn is_text_of(text: Rect, place: Place) -> Bool {
+  place.side.along_span(text) == place.fit.text_along
+    and place.side.edge(text) == place.offset + place.fit.text_outward.high
+    and place.side.near_edge(text) == place.offset + place.fit.text_outward.low
+}
+
+// Each dimension depicts its place, and the places are as `placing.place` claims.
+pub spec fn are_drawn(
+  dimensions: [Dimension],
+  places: [Place],
+  measurements: [Measurement],
+  body: Rect,
+  style: Style,
+) -> Bool {
+  dimensions.size == places.size
+    and measurements.size == places.size
+    and (every at, place in places {
+      is_drawn(dimensions[at], place, measurements[at], body, style)
+    })
+    and (every i, one in places, j, other in places {
+      i == j or placing.are_placed_apart(one, other, measurements[i], measurements[j], style)
+    })
+}
+
+spec fn is_drawn(
+  dimension: Dimension,
+  place: Place,
+  measurement: Measurement,
+  body: Rect,
+  style: Style,
+) -> Bool {
+  depicts(dimension, place, measurement)
+    and placing.can_go_on(measurement, place.side, body)
+    and placing.is_placed(place, measurement, place.side, body, style)
+}
+
+pub proof fn all_are_legible(
+  dimensions: [Dimension],
+  places: [Place],
+  measurements: [Measurement],
+  outline: [Point],
+  body: Rect,
+  style: Style,
+) {
+  require are_drawn(dimensions, places, measurements, body, style)
+  require every corner in outline { rules.holds(body, corner) }
+  claim rules.is_legible(dimensions, outline)
+
+  prove every one in dimensions, other in dimensions {
+    one.side != other.side or not rules.is_contained(one, other) or rules.is_nearer(one, other)
+  } by {
+    cases one.side
+  }
+
+  prove every i, one in dimensions, j, other in dimensions {
+    i == j or rules.is_apart(one.text, other.text)
+  } by {
+    cases one.side
+  }
+
+  prove every dimension in dimensions { rules.is_outside(dimension.text, outline) } by {
+    cases dimension.side
+  }
+}
