@@ -57,11 +57,25 @@ pub fn arrange(outline: [Point], measurements: [Measurement], style: Style? = no
     }
   }
 
+  // An extension line loses only the stretches beside numbers, and always reaches its line.
+  claim if succeeds {
+    every at, dimension in result.dimensions {
+      rules.has_extensions(
+        dimension,
+        measurements[at],
+        result.dimensions.map(each => each.text),
+        style_for(measurements, style),
+      )
+        and rules.reaches_line(dimension.from, dimension)
+        and rules.reaches_line(dimension.to, dimension)
+    }
+  }
+
   // Spans nest, and numbers touch neither one another nor the outline.
   claim if succeeds { rules.is_legible(result.dimensions, outline) }
 
   request.check(outline, measurements)
-  sizes = style else styles.suiting(measurements.map(measurement => measurement.text))
+  sizes = style_for(measurements, style)
 
   body = box_around(outline, measurements)
   places = placing.place(measurements, sides.choose(outline, body, measurements), body, sizes)
@@ -71,14 +85,21 @@ pub fn arrange(outline: [Point], measurements: [Measurement], style: Style? = no
   for at, place in places {
     invariant dimensions.size == at and every done, dimension in dimensions {
       drawing.depicts(dimension, places[done], measurements[done])
+        and rules.has_extensions(dimension, measurements[done], texts, sizes)
     }
 
     dimensions.push(drawing.draw(measurements[at], place, texts, sizes))
     bounds = bounds.union(place.bounds(sizes))
   }
 
+  prove texts == dimensions.map(each => each.text)
+  proof drawing.all_reach_their_lines(dimensions, places, measurements, texts, body, sizes)
   proof drawing.all_are_legible(dimensions, places, measurements, outline, body, sizes)
   Layout { dimensions, bounds }
+}
+
+fn style_for(measurements: [Measurement], style: Style?) -> Style {
+  style else styles.suiting(measurements.map(measurement => measurement.text))
 }
 
 // A measured point may be outside the outline, as the center of an arc can be.

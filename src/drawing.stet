@@ -50,6 +50,7 @@ pub fn Dimension.lines(self) -> List<Segment> {
 pub fn draw(measurement: Measurement, place: Place, texts: [Rect], style: Style) -> Dimension {
   claim depicts(result, place, measurement)
   claim rules.lines_up(result, measurement)
+  claim rules.has_extensions(result, measurement, texts, style)
   claim every text in texts { rules.extensions_avoid(result, text) }
 
   side = place.side
@@ -93,13 +94,26 @@ fn draw_extension(point: Point, place: Place, texts: [Rect], style: Style) -> Li
   }
 
   claim every piece in result, text in texts { rules.avoids(piece, text) }
+  claim rules.is_whole(result, point, place.offset, place.side, texts, style)
 
   side = place.side
   along = side.axis.along(point)
   whole = Span { low: side.outward(point) + style.point_gap, high: place.offset + style.overshoot }
-  gaps.clear_parts(side, along, whole, texts, style.text_gap).map(part => {
+  parts = gaps.clear_parts(side, along, whole, texts, style.text_gap)
+  pieces = parts.map(part => {
     Segment { from: side.point(along, part.low), to: side.point(along, part.high) }
   })
+
+  prove every step in whole.low..whole.high {
+    if gaps.is_in_any(parts, step) { rules.has_step(pieces, step, side) }
+  }
+
+  prove every step in whole.low..whole.high, text in texts {
+    gaps.is_beside(text, side, along, step, style.text_gap)
+      == rules.is_beside(text, point, step, side, style.text_gap)
+  }
+
+  pieces
 }
 
 fn draw_leader(place: Place) -> List<Segment> {

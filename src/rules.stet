@@ -4,6 +4,7 @@
 import ./drawing { Dimension, End }
 import ./geometry { Point, Rect, Segment, Side }
 import ./request { Measurement }
+import ./style { Style }
 
 // A request is refused just when it doesn't meet this.
 pub spec fn is_drawable(outline: [Point], measurements: [Measurement]) -> Bool {
@@ -48,6 +49,82 @@ pub spec fn end_lines_up(end: End, point: Point, side: Side) -> Bool {
 
 pub spec fn is_in_line(a: Point, b: Point, side: Side) -> Bool {
   if side is :top | :bottom { a.x == b.x } else { a.y == b.y }
+}
+
+// Both extension lines are whole, apart from their gaps.
+pub spec fn has_extensions(
+  dimension: Dimension,
+  measurement: Measurement,
+  texts: [Rect],
+  style: Style,
+) -> Bool {
+  side = dimension.side
+  line = outward(dimension.line.from, side)
+  is_whole(dimension.from.extension, measurement.from, line, side, texts, style)
+    and is_whole(dimension.to.extension, measurement.to, line, side, texts, style)
+}
+
+// The pieces run from `point_gap` past the point to `overshoot` past the dimension line, whose
+// outward coordinate is `line`. A step of the way is only missing if it's within `text_gap` of a
+// number.
+pub spec fn is_whole(
+  pieces: [Segment],
+  point: Point,
+  line: Int,
+  side: Side,
+  texts: [Rect],
+  style: Style,
+) -> Bool {
+  first = outward(point, side) + style.point_gap
+  last = line + style.overshoot
+  (every piece in pieces {
+    first <= outward(piece.from, side) < outward(piece.to, side) <= last
+  })
+    and (every step in first..last {
+      has_step(pieces, step, side)
+        or any text in texts { is_beside(text, point, step, side, style.text_gap) }
+    })
+}
+
+// One of the pieces covers the stretch from `step` to one unit farther out.
+pub spec fn has_step(pieces: [Segment], step: Int, side: Side) -> Bool {
+  any piece in pieces { outward(piece.from, side) <= step < outward(piece.to, side) }
+}
+
+// That stretch of the line from `point` is within the margin around the box.
+pub spec fn is_beside(box: Rect, point: Point, step: Int, side: Side, margin: Int) -> Bool {
+  left = box.left - margin
+  top = box.top - margin
+  right = box.right + margin
+  bottom = box.bottom + margin
+  match side {
+    :top => left < point.x < right and top < -step <= bottom
+    :bottom => left < point.x < right and top <= step < bottom
+    :left => top < point.y < bottom and left < -step <= right
+    :right => top < point.y < bottom and left <= step < right
+  }
+}
+
+// The end is on the dimension line, and its extension line gets there, however many gaps it has.
+pub spec fn reaches_line(end: End, dimension: Dimension) -> Bool {
+  side = dimension.side
+  line = dimension.line
+  outward(line.from, side) == outward(end.at, side) == outward(line.to, side)
+    and along(line.from, side) <= along(end.at, side) <= along(line.to, side)
+    and has_step(end.extension, outward(end.at, side) - 1, side)
+}
+
+pub spec fn along(point: Point, side: Side) -> Int {
+  if side is :top | :bottom { point.x } else { point.y }
+}
+
+pub spec fn outward(point: Point, side: Side) -> Int {
+  match side {
+    :top => -point.y
+    :bottom => point.y
+    :left => -point.x
+    :right => point.x
+  }
 }
 
 // No piece of either extension line enters the box, or touches it.

@@ -89,3 +89,41 @@ pub proof fn all_are_legible(
     cases dimension.side
   }
 }
+
+// No number is within its margin of the place where an extension line meets its dimension line.
+pub proof fn all_reach_their_lines(
+  dimensions: [Dimension],
+  places: [Place],
+  measurements: [Measurement],
+  texts: [Rect],
+  body: Rect,
+  style: Style,
+) {
+  require are_drawn(dimensions, places, measurements, body, style)
+  require texts == dimensions.map(each => each.text)
+  require every at, each in dimensions {
+    rules.has_extensions(each, measurements[at], texts, style)
+  }
+
+  claim every each in dimensions {
+    rules.reaches_line(each.from, each) and rules.reaches_line(each.to, each)
+  }
+
+  prove every at, place in places, text in texts {
+    not rules.is_beside(text, measurements[at].from, place.offset - 1, place.side, style.text_gap)
+      and not rules.is_beside(
+        text,
+        measurements[at].to,
+        place.offset - 1,
+        place.side,
+        style.text_gap,
+      )
+  } by {
+    cases place.side
+  }
+
+  prove every at, each in dimensions {
+    rules.has_step(each.from.extension, places[at].offset - 1, each.side)
+      and rules.has_step(each.to.extension, places[at].offset - 1, each.side)
+  }
+}
