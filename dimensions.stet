@@ -71,6 +71,14 @@ pub fn arrange(outline: [Point], measurements: [Measurement], style: Style? = no
     }
   }
 
+  // Each number has the size that was given, and stands on its line or has a leader to its span.
+  claim if succeeds {
+    every at, dimension in result.dimensions {
+      rules.has_text_size(dimension, measurements[at])
+        and rules.is_number_attached(dimension, style_for(measurements, style))
+    }
+  }
+
   // Spans nest, and numbers touch neither one another nor the outline.
   claim if succeeds { rules.is_legible(result.dimensions, outline) }
 
@@ -84,7 +92,7 @@ pub fn arrange(outline: [Point], measurements: [Measurement], style: Style? = no
   var dimensions = List<Dimension>(), bounds = body
   for at, place in places {
     invariant dimensions.size == at and every done, dimension in dimensions {
-      drawing.depicts(dimension, places[done], measurements[done])
+      drawing.depicts(dimension, places[done], measurements[done], sizes)
         and rules.has_extensions(dimension, measurements[done], texts, sizes)
     }
 
@@ -94,6 +102,7 @@ pub fn arrange(outline: [Point], measurements: [Measurement], style: Style? = no
 
   prove texts == dimensions.map(each => each.text)
   proof drawing.all_reach_their_lines(dimensions, places, measurements, texts, body, sizes)
+  proof drawing.all_numbers_are_shown(dimensions, places, measurements, body, sizes)
   proof drawing.all_are_legible(dimensions, places, measurements, outline, body, sizes)
   Layout { dimensions, bounds }
 }

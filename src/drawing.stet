@@ -43,12 +43,21 @@ pub data Dimension {
 
 // Every line to stroke.
 pub fn Dimension.lines(self) -> List<Segment> {
+  claim result.size == 1 + @from.extension.size + @to.extension.size + @leader.size
+  claim every line: Segment {
+    result.has(line)
+      == (line == @line
+        or @from.extension.has(line)
+        or @to.extension.has(line)
+        or @leader.has(line))
+  }
+
   [@line] + @from.extension + @to.extension + @leader
 }
 
 // `texts` has the boxes of all the numbers in the drawing.
 pub fn draw(measurement: Measurement, place: Place, texts: [Rect], style: Style) -> Dimension {
-  claim depicts(result, place, measurement)
+  claim depicts(result, place, measurement, style)
   claim rules.lines_up(result, measurement)
   claim rules.has_extensions(result, measurement, texts, style)
   claim every text in texts { rules.extensions_avoid(result, text) }
@@ -117,6 +126,8 @@ fn draw_extension(point: Point, place: Place, texts: [Rect], style: Style) -> Li
 }
 
 fn draw_leader(place: Place) -> List<Segment> {
+  claim is_leader_of(result, place)
+
   leader = place.fit.leader else return []
   start = place.side.point(leader.along, place.offset)
   bend = place.side.point(leader.along, place.offset + leader.bend)

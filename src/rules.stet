@@ -114,6 +114,59 @@ pub spec fn reaches_line(end: End, dimension: Dimension) -> Bool {
     and has_step(end.extension, outward(end.at, side) - 1, side)
 }
 
+// The box has the text's size, turned if the dimension says so.
+pub spec fn has_text_size(dimension: Dimension, measurement: Measurement) -> Bool {
+  width = dimension.text.right - dimension.text.left
+  height = dimension.text.bottom - dimension.text.top
+  if dimension.is_text_turned {
+    width == measurement.text.height and height == measurement.text.width
+  } else {
+    width == measurement.text.width and height == measurement.text.height
+  }
+}
+
+// The number stands on its own dimension line, as near as the style allows, or else a leader joins
+// it to its span.
+pub spec fn is_number_attached(dimension: Dimension, style: Style) -> Bool {
+  if dimension.leader.size > 0 { return leads_to_number(dimension) }
+
+  side = dimension.side
+  line = dimension.line
+  (low, high) = along_extent(dimension.text, side)
+  near_edge(dimension.text, side) - outward(line.from, side)
+      == max(style.text_gap, style.arrow_half_width)
+    and along(line.from, side) <= low
+    and high <= along(line.to, side)
+}
+
+// The leader runs unbroken from the middle of the span to the middle of the number's near edge.
+pub spec fn leads_to_number(dimension: Dimension) -> Bool {
+  side = dimension.side
+  leader = dimension.leader
+  first = leader.first() else return false
+  tip = leader[leader.size - 1].to
+  (low, high) = along_extent(dimension.text, side)
+  middle = (along(dimension.from.at, side) + along(dimension.to.at, side)).floor_div(2)
+  along(first.from, side) == middle
+    and outward(first.from, side) == outward(dimension.line.from, side)
+    and (every at in 1..leader.size { leader[at].from == leader[at - 1].to })
+    and along(tip, side) == (low + high).floor_div(2)
+    and outward(tip, side) == near_edge(dimension.text, side)
+}
+
+spec fn along_extent(box: Rect, side: Side) -> (Int, Int) {
+  if side is :top | :bottom { (box.left, box.right) } else { (box.top, box.bottom) }
+}
+
+spec fn near_edge(box: Rect, side: Side) -> Int {
+  match side {
+    :top => -box.bottom
+    :bottom => box.top
+    :left => -box.right
+    :right => box.left
+  }
+}
+
 pub spec fn along(point: Point, side: Side) -> Int {
   if side is :top | :bottom { point.x } else { point.y }
 }

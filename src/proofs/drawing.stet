@@ -4,7 +4,12 @@
 part of drawing
 
 // The dimension is what its place describes.
-pub spec fn depicts(dimension: Dimension, place: Place, measurement: Measurement) -> Bool {
+pub spec fn depicts(
+  dimension: Dimension,
+  place: Place,
+  measurement: Measurement,
+  style: Style,
+) -> Bool {
   side = place.side
   fit = place.fit
   dimension.side == side
@@ -14,6 +19,20 @@ pub spec fn depicts(dimension: Dimension, place: Place, measurement: Measurement
     and is_at(dimension.from.at, side, side.axis.along(measurement.from), place.offset)
     and is_at(dimension.to.at, side, side.axis.along(measurement.to), place.offset)
     and is_text_of(dimension.text, place)
+    and dimension.is_text_turned == placing.is_text_turned(side, style)
+    and is_leader_of(dimension.leader, place)
+}
+
+// The second piece is left out if it would have no length.
+spec fn is_leader_of(pieces: [Segment], place: Place) -> Bool {
+  fit = place.fit
+  leader = fit.leader else return pieces.size == 0
+  middle = (fit.text_along.low + fit.text_along.high).floor_div(2)
+  1 <= pieces.size <= 2
+    and is_at(pieces[0].from, place.side, leader.along, place.offset)
+    and is_at(pieces[0].to, place.side, leader.along, place.offset + leader.bend)
+    and (pieces.size == 1 or pieces[1].from == pieces[0].to)
+    and is_at(pieces[pieces.size - 1].to, place.side, middle, place.offset + fit.text_outward.low)
 }
 
 spec fn is_at(point: Point, side: Side, along: Int, outward: Int) -> Bool {
@@ -56,7 +75,7 @@ spec fn is_drawn(
   body: Rect,
   style: Style,
 ) -> Bool {
-  depicts(dimension, place, measurement)
+  depicts(dimension, place, measurement, style)
     and placing.can_go_on(measurement, place.side, body)
     and placing.is_placed(place, measurement, place.side, body, style)
 }
@@ -126,4 +145,19 @@ pub proof fn all_reach_their_lines(
     rules.has_step(each.from.extension, places[at].offset - 1, each.side)
       and rules.has_step(each.to.extension, places[at].offset - 1, each.side)
   }
+}
+
+pub proof fn all_numbers_are_shown(
+  dimensions: [Dimension],
+  places: [Place],
+  measurements: [Measurement],
+  body: Rect,
+  style: Style,
+) {
+  require are_drawn(dimensions, places, measurements, body, style)
+  claim every at, each in dimensions { rules.has_text_size(each, measurements[at]) } by {
+    cases each.side
+  }
+
+  claim every each in dimensions { rules.is_number_attached(each, style) } by { cases each.side }
 }
