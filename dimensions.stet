@@ -51,9 +51,10 @@ pub fn arrange(outline: [Point], measurements: [Measurement], style: Style? = no
     }
   }
 
+  // No line or mark runs through a number.
   claim if succeeds {
     every one in result.dimensions, other in result.dimensions {
-      rules.extensions_avoid(one, other.text)
+      rules.extensions_avoid(one, other.text) and rules.stays_out_of(one, other.text)
     }
   }
 
@@ -103,6 +104,7 @@ pub fn arrange(outline: [Point], measurements: [Measurement], style: Style? = no
   prove texts == dimensions.map(each => each.text)
   proof drawing.all_reach_their_lines(dimensions, places, measurements, texts, body, sizes)
   proof drawing.all_numbers_are_shown(dimensions, places, measurements, body, sizes)
+  proof drawing.all_stay_out_of_numbers(dimensions, places, measurements, body, sizes)
   proof drawing.all_are_legible(dimensions, places, measurements, outline, body, sizes)
   Layout { dimensions, bounds }
 }

@@ -57,6 +57,7 @@ pub fn Dimension.lines(self) -> List<Segment> {
 
 // `texts` has the boxes of all the numbers in the drawing.
 pub fn draw(measurement: Measurement, place: Place, texts: [Rect], style: Style) -> Dimension {
+  proved require place.side.axis.along(measurement.from) != place.side.axis.along(measurement.to)
   claim depicts(result, place, measurement, style)
   claim rules.lines_up(result, measurement)
   claim rules.has_extensions(result, measurement, texts, style)

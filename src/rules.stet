@@ -1,7 +1,7 @@
 // The rules that a layout keeps, in the drawing's own x and y. They're written apart from the code
 // that lays it out, and call none of it.
 
-import ./drawing { Dimension, End }
+import ./drawing { Dimension, End, Mark }
 import ./geometry { Point, Rect, Segment, Side }
 import ./request { Measurement }
 import ./style { Style }
@@ -191,6 +191,29 @@ pub spec fn avoids(line: Segment, box: Rect) -> Bool {
     or min(line.from.x, line.to.x) > box.right
     or max(line.from.y, line.to.y) < box.top
     or min(line.from.y, line.to.y) > box.bottom
+}
+
+// The dimension line doesn't touch the box. The leader and the marks may touch it, but don't enter.
+pub spec fn stays_out_of(dimension: Dimension, box: Rect) -> Bool {
+  avoids(dimension.line, box)
+    and (every piece in dimension.leader { are_to_one_side([piece.from, piece.to], box, 0) })
+    and is_mark_outside(dimension.from.mark, box)
+    and is_mark_outside(dimension.to.mark, box)
+}
+
+pub spec fn is_mark_outside(mark: Mark, box: Rect) -> Bool {
+  match mark {
+    :arrow(head) => are_to_one_side([head.tip, head.corners[0], head.corners[1]], box, 0)
+    :dot(dot) => are_to_one_side([dot.center], box, dot.radius)
+  }
+}
+
+// The points are all at least `margin` past the same edge, and so is any shape between them.
+pub spec fn are_to_one_side(points: [Point], box: Rect, margin: Int) -> Bool {
+  (every point in points { point.x + margin <= box.left })
+    or (every point in points { point.x - margin >= box.right })
+    or (every point in points { point.y + margin <= box.top })
+    or (every point in points { point.y - margin >= box.bottom })
 }
 
 pub spec fn holds(box: Rect, point: Point) -> Bool {

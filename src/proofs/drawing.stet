@@ -21,6 +21,33 @@ pub spec fn depicts(
     and is_text_of(dimension.text, place)
     and dimension.is_text_turned == placing.is_text_turned(side, style)
     and is_leader_of(dimension.leader, place)
+    and is_mark_of(dimension.from.mark, measurement.from, measurement.to, place, style)
+    and is_mark_of(dimension.to.mark, measurement.to, measurement.from, place, style)
+}
+
+// `other` is the point at the span's other end.
+spec fn is_mark_of(mark: Mark, point: Point, other: Point, place: Place, style: Style) -> Bool {
+  side = place.side
+  along = side.axis.along(point)
+  is_low = along < side.axis.along(other)
+  ending = if is_low { place.fit.low_end } else { place.fit.high_end }
+  match mark {
+    :dot(dot) => ending == :dot
+      and is_at(dot.center, side, along, place.offset)
+      and dot.radius == style.arrow_half_width
+    :arrow(head) => {
+      base = if is_low == (ending == :arrow_inside) {
+        along + style.arrow_length
+      } else {
+        along - style.arrow_length
+      }
+
+      ending != :dot
+        and is_at(head.tip, side, along, place.offset)
+        and is_at(head.corners[0], side, base, place.offset - style.arrow_half_width)
+        and is_at(head.corners[1], side, base, place.offset + style.arrow_half_width)
+    }
+  }
 }
 
 // The second piece is left out if it would have no length.
@@ -160,4 +187,62 @@ pub proof fn all_numbers_are_shown(
   }
 
   claim every each in dimensions { rules.is_number_attached(each, style) } by { cases each.side }
+}
+
+pub proof fn all_stay_out_of_numbers(
+  dimensions: [Dimension],
+  places: [Place],
+  measurements: [Measurement],
+  body: Rect,
+  style: Style,
+) {
+  require are_drawn(dimensions, places, measurements, body, style)
+  claim every i, one in dimensions, j, other in dimensions {
+    rules.stays_out_of(one, other.text)
+  } by {
+    prove is_text_clear(other.text, places[j], places[i], body, style)
+    stays_out(one, places[i], measurements[i], other.text, places[j], body, style)
+  }
+}
+
+// The text belongs to `owner`, which is either the place itself or keeps clear of it.
+spec fn is_text_clear(text: Rect, owner: Place, place: Place, body: Rect, style: Style) -> Bool {
+  is_text_of(text, owner)
+    and owner.fit.text_along.low <= owner.fit.text_along.high
+    and max(style.text_gap, style.arrow_half_width)
+      <= owner.fit.text_outward.low
+      <= owner.fit.text_outward.high
+    and owner.offset > owner.side.edge(body)
+    and if owner.side != place.side {
+      place.area(style).is_apart(owner.area(style))
+    } else {
+      owner == place
+        or place.ends_before(owner, style)
+        or owner.ends_before(place, style)
+        or (owner.offset == place.offset and place.fit.clears(owner.fit))
+    }
+}
+
+proof fn stays_out(
+  dimension: Dimension,
+  place: Place,
+  measurement: Measurement,
+  text: Rect,
+  owner: Place,
+  body: Rect,
+  style: Style,
+) {
+  require is_drawn(dimension, place, measurement, body, style)
+  require is_text_clear(text, owner, place, body, style)
+  claim rules.stays_out_of(dimension, text)
+
+  prove rules.avoids(dimension.line, text) by { cases place.side }
+  prove every piece in dimension.leader {
+    rules.are_to_one_side([piece.from, piece.to], text, 0)
+  } by {
+    cases place.side
+  }
+
+  prove rules.is_mark_outside(dimension.from.mark, text) by { cases place.side }
+  prove rules.is_mark_outside(dimension.to.mark, text) by { cases place.side }
 }
