@@ -44,6 +44,7 @@ pub data Layout { dimensions: List<Dimension>, bounds: Rect }
 pub fn arrange(outline: [Point], measurements: [Measurement], style: Style? = none) -> Layout
     fails Problem {
   claim succeeds == rules.is_drawable(outline, measurements)
+  claim if fails problem { rules.is_true_of(problem, outline, measurements) }
   claim if succeeds {
     result.dimensions.size == measurements.size and every at, dimension in result.dimensions {
       rules.is_allowed(dimension.side, measurements[at])

@@ -3,7 +3,7 @@
 
 import ./drawing { Dimension, End, Mark }
 import ./geometry { Point, Rect, Segment, Side }
-import ./request { Measurement }
+import ./request { Measurement, Problem }
 import ./style { Style }
 
 // A request is refused just when it doesn't meet this.
@@ -24,6 +24,27 @@ pub spec fn is_measurable(measurement: Measurement) -> Bool {
     :along(:horizontal) | :on(:top) | :on(:bottom) => has_width
     :along(:vertical) | :on(:left) | :on(:right) => has_height
   }
+}
+
+// The entry that the problem names really has that fault.
+pub spec fn is_true_of(problem: Problem, outline: [Point], measurements: [Measurement]) -> Bool {
+  match problem {
+    :outline_out_of_range(at) => outline.get(at) is some(point) and not is_in_range(point)
+    :measurement_out_of_range(at) =>
+      measurements.get(at) is some(bad) and not (is_in_range(bad.from) and is_in_range(bad.to))
+    :slanted(at) => measurements.get(at) is some(bad) and is_slanted(bad)
+    :zero_length(at) => measurements.get(at) is some(bad)
+      and is_in_range(bad.from)
+      and is_in_range(bad.to)
+      and not is_slanted(bad)
+      and not is_measurable(bad)
+  }
+}
+
+spec fn is_slanted(measurement: Measurement) -> Bool {
+  measurement.placement is :anywhere
+    and measurement.from.x != measurement.to.x
+    and measurement.from.y != measurement.to.y
 }
 
 // The side is one that the measurement's placement allows.
