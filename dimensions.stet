@@ -43,6 +43,7 @@ pub data Layout { dimensions: List<Dimension>, bounds: Rect }
 // style, the sizes of arrowheads and gaps follow from the height of the tallest text.
 pub fn arrange(outline: [Point], measurements: [Measurement], style: Style? = none) -> Layout
     fails Problem {
+  claim terminates
   claim succeeds == rules.is_drawable(outline, measurements)
   claim if fails problem { rules.is_true_of(problem, outline, measurements) }
   claim if succeeds {

@@ -73,6 +73,7 @@ fn put_in_order(chains: [Chain], spans: [Span]) -> List<Chain> {
   var waiting_for = spans.map(outer => spans.count(span => span.is_inside(outer)))
   var ordered = List<Chain>()
   while not pending.is_empty() {
+    decreases pending.sum(chain => chain.size)
     invariant are_linked(pending, spans) and are_linked(ordered, spans)
     invariant every member in 0..spans.size {
       times_used(pending, member) + times_used(ordered, member) == 1
@@ -157,6 +158,7 @@ fn break_off(edit pending: List<Chain>, waiting_for: [Int], spans: ProofOnly<[Sp
   proved require are_linked(pending, spans) and waiting_for.size == spans.size
   claim are_linked(pending, spans) and is_linked(result, spans)
   claim every member in result { waiting_for[member] == 0 }
+  claim pending.sum(chain => chain.size) < (old pending).sum(chain => chain.size)
   claim any whole in old pending {
     every member in result { whole.has(member) }
   }

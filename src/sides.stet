@@ -87,6 +87,8 @@ fn groups_of(measurements: [Measurement], axes: [Axis]) -> List<Int> {
   for first in 0..measurements.size {
     var pending: List<Int> = [first]
     while pending.pop() is some(at) {
+      decreases (users.size, pending.size)
+
       for end in [measurements[at].from, measurements[at].to] {
         // A point is removed when it's first reached, so a later search finds nothing there.
         if users.swap_remove((axes[at], end)) is some(neighbors) {
