@@ -47,6 +47,7 @@ pub spec fn has_inside(chain: [Size], outer: Span, spans: [Span]) -> Bool {
 // own, which is the order that `tiers.assign` needs.
 pub fn join(spans: [Span]) -> List<Chain> {
   proved require every span in spans { span.low < span.high }
+  claim never panics except [Span.length]
   claim are_chains_of(result, spans) and are_in_order(result, spans)
 
   linked = link(spans)
@@ -62,6 +63,7 @@ pub fn join(spans: [Span]) -> List<Chain> {
 
 // Takes the chains with the shortest spans first, as far as nesting allows.
 fn put_in_order(chains: [Chain], spans: [Span]) -> List<Chain> {
+  proved require every span in spans { span.low < span.high }
   proved require are_chains_of(chains, spans) and counts_agree(chains, spans)
   claim are_chains_of(result, spans) and are_in_order(result, spans)
 
@@ -85,6 +87,7 @@ fn put_in_order(chains: [Chain], spans: [Span]) -> List<Chain> {
     invariant are_in_order(ordered, spans)
     invariant every done in ordered, chain in pending { not encloses(done, chain, spans) }
 
+    proof some_span_is_ready(pending, pending[0], pending[0][0], spans)
     ready = pending.find_where(chain => chain.all(at => waiting_for[at] == 0))
     next = if ready is some(at) {
       pending.remove(at)
@@ -156,6 +159,7 @@ fn link(spans: [Span]) -> List<Chain> {
 // matters more than chaining, so this breaks a chain, and removes and returns a part that's ready.
 fn break_off(edit pending: List<Chain>, waiting_for: [Int], spans: ProofOnly<[Span]>) -> Chain {
   proved require are_linked(pending, spans) and waiting_for.size == spans.size
+  proved require any chain in pending, member in chain { waiting_for[member] == 0 }
   claim are_linked(pending, spans) and is_linked(result, spans)
   claim every member in result { waiting_for[member] == 0 }
   claim pending.sum(chain => chain.size) < (old pending).sum(chain => chain.size)
@@ -180,6 +184,8 @@ fn break_off(edit pending: List<Chain>, waiting_for: [Int], spans: ProofOnly<[Sp
   }
 
   for at, chain in pending {
+    invariant every done in pending[..at], member in done { waiting_for[member] != 0 }
+
     start = chain.find_where(member => waiting_for[member] == 0) else continue
     var end = start + 1
     while end < chain.size and waiting_for[chain[end]] == 0 { end += 1 }
@@ -191,6 +197,8 @@ fn break_off(edit pending: List<Chain>, waiting_for: [Int], spans: ProofOnly<[Sp
     return copy whole[start..end]
   }
 
+  // The loop always returns.
+  prove false
   panic("the shortest pending span waits for nothing")
 }
 

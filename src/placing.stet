@@ -114,6 +114,8 @@ pub fn place(measurements: [Measurement], sides: [Side], body: Rect, style: Styl
     )
   }
 
+  // No measurement is left out, so this never panics.
+  prove every found in places { found is not none }
   places.map(found => found else panic("every measurement is on one of the sides"))
 }
 
@@ -256,6 +258,7 @@ fn floor_under(reach: Span, side: Side, body: Rect, taken: [Rect], style: Style)
 // Returns the outward coordinate of each tier's dimension lines.
 fn tier_offsets(fitted: [FittedChain], floors: [Int], tier_of: [Size], style: Style) -> List<Int> {
   proved require fitted.size == tier_of.size and floors.size == tier_of.size
+  proved require tiers.skips_none(tier_of)
   proved require every chain in fitted { chain.depth >= 0 }
   claim every at, tier in tier_of {
     tier < result.size and result[tier] - style.arrow_half_width >= floors[at]
@@ -275,6 +278,7 @@ fn tier_offsets(fitted: [FittedChain], floors: [Int], tier_of: [Size], style: St
     }
 
     // A tier is only used once all of those inside it have been.
+    prove tier <= bands.size
     if tier == bands.size {
       bands.push(Band { floor: floors[at], depth: fitted[at].depth })
     }

@@ -10,13 +10,18 @@ pub data Block { spans: List<Span>, reach: Span }
 // `gap` from the others. A block has to come after those that hold a span inside one of its own.
 pub fn assign(blocks: [Block], gap: Int) -> List<Size> {
   claim result.size == blocks.size and are_stacked(blocks, result, gap)
+  claim skips_none(result)
+  claim never panics except [Span.widened]
 
   var tiers = List<Size>()
   for at, block in blocks {
     invariant tiers.size == at and are_stacked(blocks, tiers, gap)
+    invariant skips_none(tiers) and every done, tier in tiers { tier <= done }
 
     var nearest = 0, is_taken = List.filled(at + 1, false)
     for earlier, tier in tiers {
+      invariant nearest == 0 or tiers.has(nearest - 1)
+      invariant every used, is_used in is_taken { not is_used or tiers.has(used) }
       invariant is_taken.size == at + 1 and every done in 0..earlier {
         if blocks[done].is_near(block, gap) {
           tiers[done] <= at
@@ -31,7 +36,12 @@ pub fn assign(blocks: [Block], gap: Int) -> List<Size> {
       if block.contains_any(blocks[earlier].spans) { nearest = max(nearest, tier + 1) }
     }
 
-    while is_taken[nearest] { nearest += 1 }
+    while is_taken[nearest] {
+      invariant nearest == 0 or tiers.has(nearest - 1)
+
+      nearest += 1
+    }
+
     tiers.push(nearest)
   }
 
@@ -46,6 +56,13 @@ pub spec fn are_stacked(blocks: [Block], tiers: [Size], gap: Int) -> Bool {
       tiers[earlier] != tiers[later]
         and (tiers[earlier] < tiers[later] or not blocks[later].contains_any(blocks[earlier].spans))
     }
+  }
+}
+
+// A tier is only used once the one inside it has been.
+pub spec fn skips_none(tiers: [Size]) -> Bool {
+  every at, tier in tiers {
+    tier == 0 or any earlier in 0..at { tiers[earlier] == tier - 1 }
   }
 }
 

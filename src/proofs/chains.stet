@@ -46,6 +46,23 @@ spec fn all_precede(earlier: [Chain], later: [Chain], spans: [Span]) -> Bool {
   every one in earlier, other in later { not encloses(one, other, spans) }
 }
 
+// A span that waits has a shorter one inside it, and that can't go on forever.
+proof fn some_span_is_ready(pending: [Chain], chain: [Size], member: Size, spans: [Span]) {
+  require are_linked(pending, spans) and every span in spans { span.low < span.high }
+  require (any each in pending { each == chain }) and chain.has(member)
+  decreases spans[member].high - spans[member].low
+  claim any each in pending, ready in each { count_inside(pending, spans[ready], spans) == 0 }
+
+  if pending.first_where(other => has_inside(other, spans[member], spans)) is some(other) {
+    if other.first_where(inner => spans[inner].is_inside(spans[member])) is some(inner) {
+      some_span_is_ready(pending, other, inner, spans)
+    }
+  } else {
+    prove every other in pending { count_inside_one(other, spans[member], spans) == 0 }
+    prove count_inside(pending, spans[member], spans) == 0
+  }
+}
+
 // A chain that waits for nothing contains no span that's still to come.
 proof fn goes_next(next: [Size], pending: [Chain], spans: [Span]) {
   require is_linked(next, spans)
