@@ -20,6 +20,13 @@ fn main() {
     low = rng.below(200)
     width(low * 50, (low + 1 + rng.below(30)) * 50)
   }))
+
+  // The sums are at their largest here, and would panic if they overflowed.
+  far = dimensions.max_length
+  run("the largest numbers", List.filled_by(count, at => {
+    span = if at % 2 == 0 { width(at, at + 2) } else { width(-far, far - at) }
+    Measurement { ..span, text: TextSize { width: far, height: far } }
+  }))
 }
 
 fn width(from: Int, to: Int) -> Measurement {
