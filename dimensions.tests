@@ -1,4 +1,4 @@
-import ./src/helpers { measure, plate, point }
+import ./src/helpers { measure, plate, point, polygon }
 
 fn segment(from: (Int, Int), to: (Int, Int)) -> Segment {
   Segment { from: point(from.0, from.1), to: point(to.0, to.1) }
@@ -82,4 +82,22 @@ test "an extension line has a gap where it would cross a number" {
     == [segment((100, 303), (100, 317)), segment((100, 335), (100, 347))]
 
   expect layout.dimensions[1].to.extension == [segment((400, 303), (400, 347))]
+}
+
+test "a measurement goes to the side where its lines don't cross the outline" {
+  // The floor of this notch is nearer to the bottom, but it's open to the top.
+  angle = polygon([(0, 0), (60, 0), (60, 250), (400, 250), (400, 300), (0, 300)])
+  expect arrange(angle, [measure((100, 250), (400, 250))]).dimensions[0].side == :top
+}
+
+test "spans that don't meet share a tier just when there's clear space between them" {
+  for (start, tier) in [(109, 0), (108, 1)] {
+    layout = arrange(plate(), [measure((0, 0), (100, 0)), measure((start, 0), (400, 0))])
+    expect layout.dimensions[1].tier == tier
+  }
+}
+
+test "a number moves away from an extension line at either end of another span" {
+  other = each(measure((150, 0), (400, 0)), measure((0, 0), (150, 0)))
+  expect arrange(plate(), [measure((100, 0), (130, 0)), other]).dimensions[0].text.right == 97
 }
