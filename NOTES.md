@@ -16,7 +16,7 @@
 - Tiers stand outside the box around the outline and the measured points. Nothing is placed in a notch or a hole.
 - Spans on one side that meet end to end are chained, the shortest with the shortest where there's a choice, and equal ones in the order that they were given. Two neighbors are only left unchained if chaining them, with the other chains as they are, would break rule 3.
 - A number sits on the side of its line that's away from the object, so on the bottom it's below its line.
-- Arrows flip outward when a span is shorter than two arrowheads and a text gap. Two such spans that meet share a dot.
+- Arrows flip outward when a span is shorter than two arrowheads and a text gap. Two such spans that are chained share a dot.
 - A number that's too long for its span moves past a free end of its chain. If both ends are free, it takes the one with fewer extension lines, or else the right or lower one. If neither is, it's lifted to a second row, with a leader.
 - Where two sides run past the same corner, the left or right side's tiers move out.
 - Each dimension is complete by itself, so neighbors may repeat an extension line or an end mark.

@@ -32,8 +32,77 @@ test "the choices hold in tangled drawings" {
 fn expect_choices(measurements: [Measurement], style: Style) {
   layout = dimensions.arrange([], measurements, style)
   for side in Side.all {
-    expect_chained(layout.dimensions.filter(each => each.side == side))
+    drawn = layout.dimensions.filter(each => each.side == side)
+    expect_chained(drawn)
+    for dimension in drawn {
+      expect_marks(dimension, drawn, style)
+      expect_number_placed(dimension, drawn, style)
+    }
   }
+}
+
+// Arrows flip outward in a tight span, and two tight spans in a chain share a dot.
+fn expect_marks(dimension: Dimension, drawn: [Dimension], style: Style) {
+  side = dimension.side
+  for end in [dimension.from, dimension.to] {
+    stop = along(end.at, side)
+    inward = if stop == low(dimension) { 1 } else { -1 }
+    neighbor = drawn.first_where(other => {
+      if inward > 0 { are_chained(other, dimension) } else { are_chained(dimension, other) }
+    })
+
+    is_flipped = is_tight(dimension, style)
+    if is_flipped and neighbor is some(other) and is_tight(other, style) {
+      expect end.mark == :dot(Dot { center: end.at, radius: style.arrow_half_width })
+      continue
+    }
+
+    :arrow(head) = end.mark else panic("an arrow was expected")
+    base = stop + style.arrow_length * if is_flipped { -inward } else { inward }
+    line = outward(end.at, side)
+    expect head.corners.map(corner => (along(corner, side), outward(corner, side) - line))
+      == [(base, -style.arrow_half_width), (base, Int(style.arrow_half_width))]
+
+    // An arrow always lies on a line, which is its own unless it has a neighbor.
+    expect neighbor is not none
+      or along(dimension.line.from, side) < base < along(dimension.line.to, side)
+  }
+}
+
+fn is_tight(dimension: Dimension, style: Style) -> Bool {
+  length(dimension) < 2 * style.arrow_length + style.text_gap
+}
+
+// A number is centered if it fits, and otherwise goes past a free end, or else is lifted.
+fn expect_number_placed(dimension: Dimension, drawn: [Dimension], style: Style) {
+  side = dimension.side
+  expect dimension.is_text_turned == (side is :left | :right and not style.keeps_text_upright)
+
+  (start, end) = extent(dimension.text, corner => along(corner, side))
+  size = end - start
+  margin = style.text_gap + if is_tight(dimension, style) { style.arrow_length } else { 0 }
+
+  // These are where it may start, with the one that wins a tie first.
+  var choices = List<Int>()
+  if size + 2 * style.text_gap <= length(dimension) {
+    choices.push((low(dimension) + high(dimension) - size).floor_div(2))
+  } else {
+    if not drawn.any(next => are_chained(dimension, next)) {
+      choices.push(high(dimension) + margin)
+    }
+
+    if not drawn.any(one => are_chained(one, dimension)) {
+      choices.push(low(dimension) - margin - size)
+    }
+  }
+
+  stops = drawn.map(low) + drawn.map(high)
+  best = choices.min_by(choice => {
+    stops.count(stop => choice - style.text_gap < stop < choice + size + style.text_gap)
+  })
+
+  expect dimension.leader.is_empty() == (best is not none)
+  if best is some(wanted) { expect start == wanted }
 }
 
 // Where spans meet, the shortest that ends is chained to the shortest that starts, and so on,
