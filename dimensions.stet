@@ -43,6 +43,8 @@ pub data Layout { dimensions: List<Dimension>, bounds: Rect }
 // style, the sizes of arrowheads and gaps follow from the height of the tallest text.
 pub fn arrange(outline: [Point], measurements: [Measurement], style: Style? = none) -> Layout
     fails Problem {
+  spec used_style = style_for(measurements, style)
+
   claim terminates
   claim succeeds == rules.is_drawable(outline, measurements)
   claim if fails problem { rules.is_true_of(problem, outline, measurements) }
@@ -63,12 +65,8 @@ pub fn arrange(outline: [Point], measurements: [Measurement], style: Style? = no
   // An extension line loses only the stretches beside numbers, and always reaches its line.
   claim if succeeds {
     every at, dimension in result.dimensions {
-      rules.has_extensions(
-        dimension,
-        measurements[at],
-        result.dimensions.map(each => each.text),
-        style_for(measurements, style),
-      )
+      numbers = result.dimensions.map(each => each.text)
+      rules.has_extensions(dimension, measurements[at], numbers, used_style)
         and rules.reaches_line(dimension.from, dimension)
         and rules.reaches_line(dimension.to, dimension)
     }
@@ -78,7 +76,7 @@ pub fn arrange(outline: [Point], measurements: [Measurement], style: Style? = no
   claim if succeeds {
     every at, dimension in result.dimensions {
       rules.has_text_size(dimension, measurements[at])
-        and rules.is_number_attached(dimension, style_for(measurements, style))
+        and rules.is_number_attached(dimension, used_style)
     }
   }
 
@@ -131,11 +129,7 @@ fn box_around(outline: [Point], measurements: [Measurement]) -> Rect {
   }
 
   var box = Rect.at(points.first() else Point { x: 0, y: 0 })
-  for at, point in points {
-    invariant every done in points[..at] { rules.holds(box, done) }
-
-    box = box.union(Rect.at(point))
-  }
+  for point in points { box = box.union(Rect.at(point)) }
 
   box
 }

@@ -194,6 +194,7 @@ fn break_off(edit pending: List<Chain>, waiting_for: [Int], spans: ProofOnly<[Sp
     if end < whole.size { pending.insert(at, copy whole[end..]) }
     if start > 0 { pending.insert(at, copy whole[..start]) }
     prove whole == whole[..start] + whole[start..end] + whole[end..]
+    proof uses_are_split(whole, start, end)
     return copy whole[start..end]
   }
 
@@ -252,13 +253,7 @@ fn add_all(edit inner: Innermost, chain: Chain, spans: [Span]) {
     inner.fits_in(outer) == ((old inner).fits_in(outer) or has_inside(chain, outer, spans))
   }
 
-  for at, member in chain {
-    invariant every outer in spans {
-      inner.fits_in(outer) == ((old inner).fits_in(outer) or has_inside(chain[..at], outer, spans))
-    }
-
-    inner.add(spans[member])
-  }
+  for member in chain { inner.add(spans[member]) }
 }
 
 fn contains_any(chain: Chain, inner: Innermost, spans: [Span]) -> Bool {

@@ -109,21 +109,9 @@ fn draw_extension(point: Point, place: Place, texts: [Rect], style: Style) -> Li
   side = place.side
   along = side.axis.along(point)
   whole = Span { low: side.outward(point) + style.point_gap, high: place.offset + style.overshoot }
-  parts = gaps.clear_parts(side, along, whole, texts, style.text_gap)
-  pieces = parts.map(part => {
+  gaps.clear_parts(side, along, whole, texts, style.text_gap).map(part => {
     Segment { from: side.point(along, part.low), to: side.point(along, part.high) }
   })
-
-  prove every step in whole.low..whole.high {
-    if gaps.is_in_any(parts, step) { rules.has_step(pieces, step, side) }
-  }
-
-  prove every step in whole.low..whole.high, text in texts {
-    gaps.is_beside(text, side, along, step, style.text_gap)
-      == rules.is_beside(text, point, step, side, style.text_gap)
-  }
-
-  pieces
 }
 
 fn draw_leader(place: Place) -> List<Segment> {

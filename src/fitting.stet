@@ -218,7 +218,6 @@ fn lift_crowded_texts(items: [Item], edit fits: [Fit], style: Style) {
   base = bend + longest_move.ceil_div(3)
 
   for link, at in crowded {
-    invariant fits.size == before.size
     invariant every other in 0..fits.size {
       crowded[..link].has(other) or fits[other] == before[other]
     }
@@ -247,7 +246,6 @@ fn spread(wanted: [Span], gap: Int) -> List<Span> {
 
   var up = wanted.map(span => span.low)
   for at in 1..wanted.size {
-    invariant up.size == wanted.size
     invariant every j in 0..min(at, up.size), i in 0..j { leaves_room(up, i, j, wanted, gap) }
 
     up[at] = max(up[at], up[at - 1] + wanted[at - 1].length() + gap)
@@ -255,7 +253,6 @@ fn spread(wanted: [Span], gap: Int) -> List<Span> {
 
   var down = wanted.map(span => span.low)
   for at in reverse 1..wanted.size {
-    invariant down.size == wanted.size
     invariant every i in max(at - 1, 0)..down.size, j in i + 1..down.size {
       leaves_room(down, i, j, wanted, gap)
     }

@@ -51,10 +51,6 @@ fn without(whole: Span, holes: [Span]) -> List<Span> {
 
   var parts = List<Span>(), start = whole.low
   for hole in holes {
-    invariant every step in whole.low..min(start, whole.high) {
-      is_in_any(parts, step) or is_in_any(holes, step)
-    }
-
     end = min(hole.low, whole.high)
     if start < end { parts.push(Span { low: start, high: end }) }
     start = max(start, hole.high)

@@ -90,6 +90,7 @@ pub fn place(measurements: [Measurement], sides: [Side], body: Rect, style: Styl
 
   var places = List<Place?>.filled(measurements.size, none)
   for done, side in Side.all {
+    // The sides so far keep every rule, and the next one stays clear of what they've taken.
     invariant are_placed(places, measurements, sides, body, style)
     invariant every at, entry in places { (entry is none) == (Int(sides[at]) >= done) }
 
@@ -99,10 +100,6 @@ pub fn place(measurements: [Measurement], sides: [Side], body: Rect, style: Styl
     found = place_side(items, side, body, taken, style)
 
     spec before = places
-    prove every entry in before {
-      if entry is some(earlier) { is_taken(earlier, taken, style) }
-    }
-
     for count, (at, each) in found {
       invariant is_filled_in(places, before, members, found[..count])
 
@@ -149,8 +146,6 @@ fn positions_of(side: Side, sides: [Side]) -> List<Size> {
 
   var members = List<Size>()
   for at, chosen in sides {
-    invariant are_positions_of(members, side, sides[..at])
-
     if chosen == side { members.push(at) }
   }
 
@@ -209,30 +204,22 @@ fn place_side(
   offsets = tier_offsets(fitted, floors, tier_of, style)
 
   spec stack = Stack { joined, fitted, tier_of, offsets }
-  prove every chain in joined { fitting.is_chain(chain.map(member => items[member])) }
   prove every at, chain in joined { is_fitted(chain, fitted[at], items, side, body, style) } by {
     chain_is_fitted(chain, chain.map(member => items[member]), fitted[at], items, side, body, style)
   }
 
-  prove every at, chain in fitted {
-    is_beyond(chain.reach, offsets[tier_of[at]] - style.arrow_half_width, side, body, taken, style)
-  }
-
   proof blocks_are_stacked(stack, blocks, items.map(item => item.span), items, side, body, style)
+
+  // The rules now hold between whole chains. The loop only hands each member its share.
   prove stack.is_sound(items, side, body, taken, style)
 
   var places = List<(Size, Place)>()
   for at, tier in tier_of {
-    invariant every entry in places { stack.has(entry, side) }
-    invariant every chain in joined[..at], member in chain { has_entry(places, member) }
-
     for link, fit in fitted[at].fits {
       invariant every entry in places { stack.has(entry, side) }
-      invariant every chain in joined[..at], member in chain { has_entry(places, member) }
       invariant every member in joined[at][..link] { has_entry(places, member) }
 
       places.push((joined[at][link], Place { side, tier, offset: offsets[tier], fit }))
-      prove stack.gives(places[places.size - 1], at, link, side)
     }
   }
 
@@ -290,12 +277,6 @@ fn tier_offsets(fitted: [FittedChain], floors: [Int], tier_of: [Size], style: St
 
   var offsets = List<Int>()
   for tier, band in bands {
-    invariant offsets.size == tier
-    invariant every done, offset in offsets { offset - style.arrow_half_width >= bands[done].floor }
-    invariant every outer in 0..tier, inner in 0..outer {
-      offsets[inner] + bands[inner].depth + style.text_gap < offsets[outer] - style.arrow_half_width
-    }
-
     var start = band.floor
     if tier > 0 {
       start = max(start, offsets[tier - 1] + bands[tier - 1].depth + style.clearance())

@@ -15,9 +15,6 @@ pub fn assign(blocks: [Block], gap: Int) -> List<Size> {
 
   var tiers = List<Size>()
   for at, block in blocks {
-    invariant tiers.size == at and are_stacked(blocks, tiers, gap)
-    invariant skips_none(tiers) and every done, tier in tiers { tier <= done }
-
     var nearest = 0, is_taken = List.filled(at + 1, false)
     for earlier, tier in tiers {
       invariant nearest == 0 or tiers.has(nearest - 1)
@@ -36,11 +33,7 @@ pub fn assign(blocks: [Block], gap: Int) -> List<Size> {
       if block.contains_any(blocks[earlier].spans) { nearest = max(nearest, tier + 1) }
     }
 
-    while is_taken[nearest] {
-      invariant nearest == 0 or tiers.has(nearest - 1)
-
-      nearest += 1
-    }
+    while is_taken[nearest] { nearest += 1 }
 
     tiers.push(nearest)
   }

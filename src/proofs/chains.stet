@@ -46,6 +46,16 @@ spec fn all_precede(earlier: [Chain], later: [Chain], spans: [Span]) -> Bool {
   every one in earlier, other in later { not encloses(one, other, spans) }
 }
 
+proof fn uses_are_split(whole: [Size], start: Int, end: Int) {
+  require 0 <= start <= end <= whole.size
+  claim every member: Int {
+    whole.count(each => each == member)
+      == whole[..start].count(each => each == member)
+        + whole[start..end].count(each => each == member)
+        + whole[end..].count(each => each == member)
+  }
+}
+
 // A span that waits has a shorter one inside it, and that can't go on forever.
 proof fn some_span_is_ready(pending: [Chain], chain: [Size], member: Size, spans: [Span]) {
   require are_linked(pending, spans) and every span in spans { span.low < span.high }
@@ -59,7 +69,6 @@ proof fn some_span_is_ready(pending: [Chain], chain: [Size], member: Size, spans
     }
   } else {
     prove every other in pending { count_inside_one(other, spans[member], spans) == 0 }
-    prove count_inside(pending, spans[member], spans) == 0
   }
 }
 
@@ -72,19 +81,6 @@ proof fn goes_next(next: [Size], pending: [Chain], spans: [Span]) {
 
   claim not encloses(next, next, spans)
   claim every chain in pending { not encloses(next, chain, spans) }
-
-  prove every member in next { count_inside(pending, spans[member], spans) >= 0 }
-  prove every member in next, chain in pending {
-    count_inside_one(chain, spans[member], spans) == 0
-  }
-}
-
-proof fn joined_encloses(one: [Size], next: [Size], other: [Size], spans: [Span]) {
-  claim encloses(other, one + next, spans)
-    == (encloses(other, one, spans) or encloses(other, next, spans))
-
-  claim encloses(one + next, other, spans)
-    == (encloses(one, other, spans) or encloses(next, other, spans))
 }
 
 proof fn stays_in_order(earlier: [Chain], later: [Chain], spans: [Span]) {
@@ -122,27 +118,16 @@ proof fn can_join(
   claim are_linked(whole, spans)
   claim every member in 0..spans.size { times_used(whole, member) == 1 } by {
     prove times_used(before, member) + times_used(after, member) == times_used(between, member)
-    prove ordered
-      == ordered[..first] + [ordered[first]] + between + [ordered[last]] + ordered[last + 1..]
   }
 
   claim are_in_order(whole, spans)
 
-  prove are_in_order(before, spans) and are_in_order(after, spans)
   prove are_in_order([joined], spans)
-  prove every chain in before { not encloses(chain, ordered[first], spans) }
   prove every chain in before { not encloses(chain, ordered[last], spans) }
-  prove every chain in before { not encloses(chain, joined, spans) } by {
-    joined_encloses(ordered[low], ordered[high], chain, spans)
-  }
+  prove every chain in before { not encloses(chain, joined, spans) }
 
-  prove all_precede(before, [joined], spans)
   prove all_precede([joined], after, spans)
   prove all_precede(before, after, spans)
-  stays_in_order(before, [joined], spans)
-  stays_in_order(before + [joined], after, spans)
   prove all_precede(ordered[..first], moved, spans)
-  prove all_precede(moved, ordered[last + 1..], spans)
-  stays_in_order(ordered[..first], moved, spans)
   stays_in_order(ordered[..first] + moved, ordered[last + 1..], spans)
 }

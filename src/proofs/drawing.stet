@@ -119,20 +119,8 @@ pub proof fn all_are_legible(
   require every corner in outline { rules.holds(body, corner) }
   claim rules.is_legible(dimensions, outline)
 
-  prove every one in dimensions, other in dimensions {
-    one.side != other.side or not rules.is_contained(one, other) or rules.is_nearer(one, other)
-  } by {
-    cases one.side
-  }
-
   prove every i, one in dimensions, j, other in dimensions {
     i == j or rules.is_apart(one.text, other.text)
-  } by {
-    cases one.side
-  }
-
-  prove every dimension in dimensions { rules.is_outside(dimension.text, outline) } by {
-    cases dimension.side
   }
 }
 
@@ -164,13 +152,6 @@ pub proof fn all_reach_their_lines(
         place.side,
         style.text_gap,
       )
-  } by {
-    cases place.side
-  }
-
-  prove every at, each in dimensions {
-    rules.has_step(each.from.extension, places[at].offset - 1, each.side)
-      and rules.has_step(each.to.extension, places[at].offset - 1, each.side)
   }
 }
 
@@ -182,11 +163,9 @@ pub proof fn all_numbers_are_shown(
   style: Style,
 ) {
   require are_drawn(dimensions, places, measurements, body, style)
-  claim every at, each in dimensions { rules.has_text_size(each, measurements[at]) } by {
-    cases each.side
-  }
+  claim every at, each in dimensions { rules.has_text_size(each, measurements[at]) }
 
-  claim every each in dimensions { rules.is_number_attached(each, style) } by { cases each.side }
+  claim every each in dimensions { rules.is_number_attached(each, style) }
 }
 
 pub proof fn all_stay_out_of_numbers(
@@ -200,7 +179,6 @@ pub proof fn all_stay_out_of_numbers(
   claim every i, one in dimensions, j, other in dimensions {
     rules.stays_out_of(one, other.text)
   } by {
-    prove is_text_clear(other.text, places[j], places[i], body, style)
     stays_out(one, places[i], measurements[i], other.text, places[j], body, style)
   }
 }

@@ -74,10 +74,4 @@ proof fn lifting_clears(
   claim are_fitted(fits, items, style)
 
   chain_is_sorted(items)
-  prove items.size == 0 or max(style.text_gap, style.arrow_half_width) < bend by {
-    prove items.size == 0 or not is_crowded(items, 0, style)
-  }
-
-  prove every at, each in fits { each.suits(items[at], style) }
-  prove every i, one in fits, j, other in fits { i == j or one.clears(other) }
 }

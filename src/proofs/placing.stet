@@ -96,8 +96,6 @@ proof fn chain_is_fitted(
   require fitting.are_fitted(fitted.fits, own, style)
   require every fit in fitted.fits { fitted.covers(fit, style) }
   claim is_fitted(chain, fitted, items, side, body, style)
-
-  if chain.size > 0 { prove side.along_span(body).covers(fitting.extent(own)) }
 }
 
 // All that `place_side` has decided. The first three lists have an entry for each chain.
@@ -196,20 +194,6 @@ proof fn blocks_are_stacked(
 
   claim every at in 0..joined.size, other in 0..joined.size {
     stack.is_pair_sound(at, other, spans, style)
-  }
-
-  prove every at, chain in joined, link, member in chain {
-    blocks[at].reach.covers(spans[member])
-  } by {
-    prove stack.fitted[at].covers(stack.fitted[at].fits[link], style)
-  }
-
-  prove every at, inner in joined, other, outer in joined {
-    if chains.encloses(outer, inner, spans) {
-      at < other
-        and blocks[at].is_near(blocks[other], style.clearance())
-        and blocks[other].contains_any(blocks[at].spans)
-    }
   }
 }
 
