@@ -52,20 +52,26 @@ demo/main.stet draws a whole window as SVG, and is a good start for your own dra
 | `from.mark`, `to.mark` | Fill the `:arrow`'s triangle or the `:dot`'s circle. |
 | `text` | Center the number in this box. If `is_text_turned`, turn it a quarter turn counterclockwise. |
 
-Time grows with the square of the number of measurements. 2,000 on one side took a quarter of a second, and 20,000 took about 20 seconds.
+Time grows with the square of the number of measurements. 2,000 on one side took about a tenth of a second, and 20,000 took up to 16 seconds.
 
 ## How sure you can be
-**Proved,** for every call that returns:
-- A request is refused only for the three reasons above, and always for those.
+**Proved,** for every outline, list of measurements and style. The claims are on `arrange` and `lines`, and src/rules.stet defines their terms. They cover each call that doesn't panic.
+- `arrange` finishes. It refuses a request only for the three reasons above, and always for those, and the `Problem` names an entry that has that fault.
 - There's one dimension for each measurement, in order, on a side that its placement allows.
 - Both ends of a dimension, and every piece of its extension lines, are exactly in line with its points.
-- No extension line crosses or touches any number.
+- An extension line runs from `point_gap` past its point to `overshoot` past its dimension line, and loses only stretches that are within `text_gap` of a number. It always reaches its dimension line.
 - On any one side, a span that's contained in another is nearer to the object.
-- No number overlaps another number or the outline.
+- No number overlaps or touches another number or the outline.
+- No dimension line or extension line touches a number. Leaders, arrowheads and dots may touch one, but never enter it.
+- Each text box has the size that you gave. It stands on its own dimension line, or else an unbroken leader runs to it from the middle of its span.
+- `lines()` has the dimension line, both extension lines and the leader, and nothing else.
+
+None of these is checked at run time. The proofs take your text sizes as true, and stop at the `Layout`, so they say nothing of stroke widths or of your drawing code.
 
 **Only tested,** on examples and generated drawings:
-- `arrange` finishes and doesn't panic, and a `Problem` names the right entry.
-- Extension lines reach their dimension lines, and lose only the stretches that are beside numbers.
-- Dimension lines, leaders, arrowheads and dots stay out of the numbers.
-- Each text box has the size that you gave, and `bounds` holds everything.
-- The choice of sides and chains, and where arrows and numbers move to.
+- `arrange` doesn't panic. Chaining the spans and choosing their tiers are proved not to, short of an overflow. That no sum overflows is tested at the largest coordinates and sizes, with up to 2,000 measurements.
+- Which side is chosen, where the placement leaves a choice.
+- Neighbors are chained unless nesting rules it out.
+- Marks are at the ends of their span, and arrows flip and numbers move as NOTES.md says.
+- An extension line stops a full `text_gap` short of a number, and `bounds` holds everything.
+- The sizes in the default style, and the spacing of tiers. These have only examples.
