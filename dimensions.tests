@@ -60,6 +60,13 @@ test "a chain shares one line, even if only one of its spans contains another" {
   expect layout.dimensions.map(each => each.line.from.y) == [-43, -43, -43, -17]
 }
 
+test "a span that nesting parts from its shortest neighbor is chained to another" {
+  // 140 to 400 has to be two tiers beyond 100 to 140, but nothing keeps it from 0 to 140.
+  spans = [(100, 140), (100, 360), (360, 400), (0, 140), (140, 400)]
+  layout = arrange(plate(), spans.map(((low, high)) => measure((low, 0), (high, 0))))
+  expect layout.dimensions.map(each => each.tier) == [0, 1, 1, 2, 2]
+}
+
 test "flipped arrows point back at their span, and a dot stands between two tight spans" {
   layout = arrange(plate(), [measure((110, 300), (100, 300)), measure((110, 300), (120, 300))])
   expect layout.dimensions[0].to.mark == arrow((100, 317), (91, 315), (91, 319))
