@@ -34,6 +34,7 @@ fn expect_choices(measurements: [Measurement], style: Style) {
   for side in Side.all {
     drawn = layout.dimensions.filter(each => each.side == side)
     expect_chained(drawn)
+    expect_no_chains_to_join(drawn)
     for dimension in drawn {
       expect_marks(dimension, drawn, style)
       expect_number_placed(dimension, drawn, style)
@@ -113,15 +114,26 @@ fn expect_chained(drawn: [Dimension]) {
     ending = by_length.filter(at => high(drawn[at]) == stop)
     starting = by_length.filter(at => low(drawn[at]) == stop)
     for rank, one in ending {
-      for other_rank, other in starting {
-        is_wanted = rank == other_rank
-          and not must_be_nearer(drawn, one, other)
-          and not must_be_nearer(drawn, other, one)
-
-        expect are_chained(drawn[one], drawn[other]) == is_wanted
-      }
+      next = starting.get(rank) else break
+      expect are_chained(drawn[one], drawn[next]) == can_share_tier(drawn, one, next)
     }
   }
+}
+
+// However the spans were paired, only nesting may keep apart two chains that meet end to end.
+fn expect_no_chains_to_join(drawn: [Dimension]) {
+  for one, ending in drawn {
+    for next, starting in drawn {
+      are_loose = high(ending) == low(starting)
+        and not drawn.any(other => are_chained(ending, other) or are_chained(other, starting))
+
+      if are_loose { expect not can_share_tier(drawn, one, next) }
+    }
+  }
+}
+
+fn can_share_tier(drawn: [Dimension], one: Int, other: Int) -> Bool {
+  not must_be_nearer(drawn, one, other) and not must_be_nearer(drawn, other, one)
 }
 
 // Whether nesting puts one dimension nearer than another, with the chains as they are. A path leads
