@@ -14,7 +14,7 @@
 ## Other rules that a user would notice
 - A measurement takes the side where fewer of its extension lines meet the outline. In a tie, measurements that share points go together to the side that's clearer, and then nearer, for all of them. The bottom and the left win a last tie.
 - Tiers stand outside the box around the outline and the measured points. Nothing is placed in a notch or a hole.
-- Spans on one side that meet end to end are chained, the shortest with the shortest where there's a choice, and equal ones in the order that they were given. Two neighbors are only left unchained if chaining them, with the other chains as they are, would break rule 3.
+- Spans on one side that meet end to end are chained, the shortest with the shortest where there's a choice, and equal ones in the order that they were given. A span that nesting parts from that neighbor may be chained to another. Two free ends that meet are only left unchained if chaining them, with the other chains as they are, would break rule 3.
 - A number sits on the side of its line that's away from the object, so on the bottom it's below its line.
 - Arrows flip outward when a span is shorter than two arrowheads and a text gap. Two such spans that are chained share a dot.
 - A number that's too long for its span moves past a free end of its chain. If both ends are free, it takes the one with fewer extension lines, or else the right or lower one. If neither is, it's lifted to a second row, with a leader.

@@ -58,6 +58,7 @@ pub fn join(spans: [Span]) -> List<Chain> {
     for at in 1..chain.size { rejoin(edit ordered, chain[at - 1], chain[at], spans) }
   }
 
+  join_loose_ends(edit ordered, spans)
   ordered
 }
 
@@ -217,13 +218,68 @@ fn rejoin(edit ordered: List<Chain>, one: Size, next: Size, spans: [Span]) {
   last = max(low, high)
 
   inner = spans_from_first(ordered[first..last], spans)
-  if contains_any(ordered[last], inner, spans) { return }
+  if not contains_any(ordered[last], inner, spans) { merge(edit ordered, low, high, inner, spans) }
+}
+
+// A span whose link stays broken may have other neighbors. This joins each chain to the first later
+// one that meets it, and that nesting doesn't keep after it.
+fn join_loose_ends(edit ordered: List<Chain>, spans: [Span]) {
+  proved require are_chains_of(ordered, spans) and are_in_order(ordered, spans)
+  proved require every span in spans { span.low < span.high }
+  claim are_chains_of(ordered, spans) and are_in_order(ordered, spans)
+
+  var at = 0
+  while at < ordered.size {
+    decreases ordered.size - at
+    invariant are_chains_of(ordered, spans) and are_in_order(ordered, spans)
+
+    if not join_to_later(edit ordered, at, spans) { at += 1 }
+  }
+}
+
+// Returns false if there's no chain to join.
+fn join_to_later(edit ordered: List<Chain>, first: Size, spans: [Span]) -> Bool {
+  proved require are_chains_of(ordered, spans) and are_in_order(ordered, spans)
+  proved require first < ordered.size and every span in spans { span.low < span.high }
+  claim are_chains_of(ordered, spans) and are_in_order(ordered, spans)
+  claim ordered.size == (old ordered).size - if result { 1 } else { 0 }
+
+  inner = spans_from_first(ordered[first..], spans)
+  for last in first + 1..ordered.size {
+    if contains_any(ordered[last], inner, spans) { continue }
+    for (low, high) in [(first, last), (last, first)] {
+      if leads_to(ordered[low], ordered[high], spans) {
+        merge(edit ordered, low, high, inner, spans)
+        return true
+      }
+    }
+  }
+
+  false
+}
+
+fn leads_to(one: Chain, next: Chain, spans: [Span]) -> Bool {
+  spans[one[one.size - 1]].high == spans[next[0]].low
+}
+
+// Makes one chain of those at `low` and `high`. `inner` is what `spans_from_first` gives, starting
+// at the earlier of the two.
+fn merge(edit ordered: List<Chain>, low: Size, high: Size, inner: Innermost, spans: [Span]) {
+  proved require are_chains_of(ordered, spans) and are_in_order(ordered, spans)
+  proved require can_merge(ordered, min(low, high), max(low, high), inner, spans)
+  proved require leads_to(ordered[low], ordered[high], spans)
+  claim are_chains_of(ordered, spans) and are_in_order(ordered, spans)
+  claim ordered.size == (old ordered).size - 1
+
+  first = min(low, high)
+  last = max(low, high)
 
   // Of the chains between the two, some have to stay after the first, and the rest can go before.
   before = ordered[first + 1..last].filter(chain => not contains_any(chain, inner, spans))
   after = ordered[first + 1..last].filter(chain => contains_any(chain, inner, spans))
   joined = ordered[low] + ordered[high]
   proof can_join(ordered, low, high, inner, before, after, spans)
+  proof each_goes_one_way(ordered[first + 1..last], inner, spans)
 
   rest = ordered.split_off(last + 1)
   ordered.truncate(first)

@@ -24,7 +24,13 @@ test "a chain is only broken at the link that's to blame" {
 
 test "a chain that only waits for two tangled ones isn't broken" {
   spans = spans_of([(0, 2), (2, 5), (4, 5), (5, 8), (3, 7), (7, 8)])
-  expect join(spans).has([0, 1])
+  expect join(spans).has([0, 1, 3])
+}
+
+test "a loose end takes the shortest neighbor that's left, at either end" {
+  pairs = [(2, 4), (2, 11), (11, 12), (4, 12), (0, 4), (1, 4)]
+  expect join(spans_of(pairs)).has([5, 3])
+  expect join(spans_of(pairs.map(((low, high)) => (-high, -low)))).has([3, 5])
 }
 
 type Start = Int where 0 <= it <= 8

@@ -42,6 +42,20 @@ spec fn is_passed_on(inner: Innermost, chain: [Size], spans: [Span]) -> Bool {
   not must_follow(chain, inner, spans) or has_all(inner, chain, spans)
 }
 
+// Nesting doesn't keep the chain at `last` after the one at `first`, even by way of others.
+spec fn can_merge(
+  ordered: [Chain],
+  first: Int,
+  last: Int,
+  inner: Innermost,
+  spans: [Span],
+) -> Bool {
+  0 <= first < last < ordered.size
+    and has_all(inner, ordered[first], spans)
+    and not must_follow(ordered[last], inner, spans)
+    and every chain in ordered[first + 1..last] { is_passed_on(inner, chain, spans) }
+}
+
 spec fn all_precede(earlier: [Chain], later: [Chain], spans: [Span]) -> Bool {
   every one in earlier, other in later { not encloses(one, other, spans) }
 }
@@ -89,6 +103,15 @@ proof fn stays_in_order(earlier: [Chain], later: [Chain], spans: [Span]) {
   claim are_in_order(earlier + later, spans)
 }
 
+proof fn each_goes_one_way(chains: [Chain], inner: Innermost, spans: [Span]) {
+  decreases chains.size
+  claim chains.size
+    == chains.count(chain => must_follow(chain, inner, spans))
+      + chains.count(chain => not must_follow(chain, inner, spans))
+
+  if chains.size > 0 { each_goes_one_way(chains[..chains.size - 1], inner, spans) }
+}
+
 proof fn can_join(
   ordered: [Chain],
   low: Int,
@@ -101,15 +124,13 @@ proof fn can_join(
   spec first = min(low, high)
   spec last = max(low, high)
 
-  require 0 <= first < last < ordered.size
+  require can_merge(ordered, first, last, inner, spans)
 
   spec between = ordered[first + 1..last]
   spec joined = ordered[low] + ordered[high]
 
   require are_chains_of(ordered, spans) and are_in_order(ordered, spans)
   require is_linked(joined, spans)
-  require has_all(inner, ordered[first], spans) and not must_follow(ordered[last], inner, spans)
-  require every chain in between { is_passed_on(inner, chain, spans) }
   require before == between.filter(chain => not must_follow(chain, inner, spans))
   require after == between.filter(chain => must_follow(chain, inner, spans))
 
