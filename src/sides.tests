@@ -43,6 +43,12 @@ test "measurements that share points stay together" {
   expect choose(plate(), body, holes[2..]) == [:bottom]
 }
 
+test "a measurement that asks for a side doesn't send its neighbor to the other" {
+  holes = [measure((100, 140), (200, 140)), measure((200, 140), (300, 290), :on(:top))]
+  expect choose(plate(), body, holes[..1]) == [:top]
+  expect choose(plate(), body, holes) == [:top, :top]
+}
+
 test "a sloping edge obstructs only the points that are behind it" {
   far = each(100, max_length)
   wedge = polygon([(-far, far), (far, -far), (far, far)])
