@@ -62,15 +62,20 @@ test "a sloping edge obstructs only the points that are behind it" {
 type Stop = Int where 0 <= it <= 4
 type Sketch { from: (Stop, Stop), to: (Stop, Stop), axis: Axis }
 
+const grid = Rect { left: 0, top: 0, right: 4, bottom: 4 }
+
+fn Sketch.measurement(self) -> Measurement {
+  Measurement {
+    ..measure((0, 0), (0, 0), :along(@axis)),
+    from: point(@from.0, @from.1),
+    to: point(@to.0, @to.1),
+  }
+}
+
 test "sides are chosen as NOTES.md says" (corners: List<(Stop, Stop)>, sketches: List<Sketch>) {
   outline = corners.map(((x, y)) => point(x, y))
-  measurements = sketches.map(sketch => Measurement {
-    ..measure((0, 0), (0, 0), :along(sketch.axis)),
-    from: point(sketch.from.0, sketch.from.1),
-    to: point(sketch.to.0, sketch.to.1),
-  })
-
-  for at, side in choose(outline, Rect { left: 0, top: 0, right: 4, bottom: 4 }, measurements) {
+  measurements = sketches.map(sketch => sketch.measurement())
+  for at, side in choose(outline, grid, measurements) {
     own = [measurements[at].from, measurements[at].to]
     shared_ends = ends_of_group(measurements[at], measurements)
     choices = if sketches[at].axis == :horizontal { [Side.bottom, :top] } else { [:left, :right] }
@@ -84,12 +89,32 @@ test "sides are chosen as NOTES.md says" (corners: List<(Stop, Stop)>, sketches:
   }
 }
 
+test "a measurement only leaves its own best side to join one of its group" (
+  corners: List<(Stop, Stop)>,
+  sketches: List<(Sketch, Side?)>,
+) {
+  outline = corners.map(((x, y)) => point(x, y))
+  measurements = sketches.map(((sketch, asked)) => {
+    var measurement = sketch.measurement()
+    if asked is some(side) { measurement.placement = :on(side) }
+    measurement
+  })
+
+  chosen = choose(outline, grid, measurements)
+  for at, side in chosen {
+    if choose(outline, grid, [measurements[at]]) == [side] { continue }
+    shared_ends = ends_of_group(measurements[at], measurements)
+    others = List.filled_by(chosen.size, other => other).filter(other => other != at)
+    expect others.any(other => chosen[other] == side and shared_ends.has(measurements[other].from))
+  }
+}
+
 // Both ends of each measurement that shares a point with the first, directly or through others.
 fn ends_of_group(first: Measurement, measurements: [Measurement]) -> List<Point> {
   var ends: List<Point> = [first.from, first.to]
   for _ in measurements {
     ends = measurements
-      .filter(each => each.placement == first.placement)
+      .filter(each => each.axis() == first.axis())
       .filter(each => ends.has(each.from) or ends.has(each.to))
       .flat_map(each => copy [each.from, each.to][..])
   }
