@@ -12,7 +12,7 @@
 5. No line or arrowhead runs through a number.
 
 ## Other rules that a user would notice
-- A measurement takes the side where fewer of its extension lines meet the outline. In a tie, measurements that share points go together to the side that's clearer, and then nearer, for all of them. The bottom and the left win a last tie.
+- A measurement takes the side where fewer of its extension lines meet the outline. In a tie, measurements that share points go together to the side that's clearer, and then nearer, for all of them. One that asks for a side only has a say in that if the other side wouldn't suit it better. The bottom and the left win a last tie.
 - Tiers stand outside the box around the outline and the measured points. Nothing is placed in a notch or a hole.
 - Spans on one side that meet end to end are chained, the shortest with the shortest where there's a choice, and equal ones in the order that they were given. A span that nesting parts from that neighbor may be chained to another. Two free ends that meet are only left unchained if chaining them, with the other chains as they are, would break rule 3.
 - A number sits on the side of its line that's away from the object, so on the bottom it's below its line.

@@ -7,6 +7,8 @@ import ./rules
 // What a side costs: how many extension lines meet the outline, and their total length.
 type Cost { obstructed: Int = 0, length: Int = 0 }
 
+Cost is Ordered
+
 // A measurement takes the side where fewer of its extension lines meet the outline. If that's a
 // tie, it takes the side that's best for its whole group, so that a chain isn't split between two.
 // `body` is the box around the object, and the measurements have to have passed `request.check`.
@@ -19,6 +21,9 @@ pub fn choose(outline: [Point], body: Rect, measurements: [Measurement]) -> List
 
   var group_costs = Map<(Int, Side), Cost>(), obstructed = Map<(Int, Side), Int>()
   for at, measurement in measurements {
+    // A measurement mustn't draw its group to a side where it won't be itself.
+    if asks_for_worse_side(measurement, outline, body) { continue }
+
     for side in sides_along(axes[at]) {
       cost = cost_of(measurement, side, outline, body)
       obstructed[(at, side)] = cost.obstructed
@@ -44,6 +49,12 @@ pub fn choose(outline: [Point], body: Rect, measurements: [Measurement]) -> List
 table sides_along(axis: Axis) -> [Side; 2] {
   :horizontal => [:bottom, :top]
   :vertical   => [:left, :right]
+}
+
+fn asks_for_worse_side(measurement: Measurement, outline: [Point], body: Rect) -> Bool {
+  :on(asked) = measurement.placement else return false
+  cost = cost_of(measurement, asked, outline, body)
+  sides_along(asked.axis).any(side => cost_of(measurement, side, outline, body) < cost)
 }
 
 fn cost_of(measurement: Measurement, side: Side, outline: [Point], body: Rect) -> Cost {

@@ -49,6 +49,12 @@ test "a measurement that asks for a side doesn't send its neighbor to the other"
   expect choose(plate(), body, holes) == [:top, :top]
 }
 
+test "a measurement that asks for its own best side still draws its neighbor there" {
+  holes = [measure((100, 160), (200, 160)), measure((200, 160), (300, 10), :on(:top))]
+  expect choose(plate(), body, holes[..1]) == [:bottom]
+  expect choose(plate(), body, holes) == [:top, :top]
+}
+
 test "a sloping edge obstructs only the points that are behind it" {
   far = each(100, max_length)
   wedge = polygon([(-far, far), (far, -far), (far, far)])
