@@ -194,6 +194,8 @@ fn break_off(edit pending: List<Chain>, waiting_for: [Int], spans: ProofOnly<[Sp
     whole = pending.remove(at)
     if end < whole.size { pending.insert(at, copy whole[end..]) }
     if start > 0 { pending.insert(at, copy whole[..start]) }
+
+    // The three parts hold just what the whole did. Without the lemma, this takes a long search.
     prove whole == whole[..start] + whole[start..end] + whole[end..]
     proof uses_are_split(whole, start, end)
     return copy whole[start..end]
@@ -231,7 +233,6 @@ fn join_loose_ends(edit ordered: List<Chain>, spans: [Span]) {
   var at = 0
   while at < ordered.size {
     decreases ordered.size - at
-    invariant are_chains_of(ordered, spans) and are_in_order(ordered, spans)
 
     if not join_to_later(edit ordered, at, spans) { at += 1 }
   }

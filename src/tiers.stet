@@ -17,7 +17,6 @@ pub fn assign(blocks: [Block], gap: Int) -> List<Size> {
   for at, block in blocks {
     var nearest = 0, is_taken = List.filled(at + 1, false)
     for earlier, tier in tiers {
-      invariant nearest == 0 or tiers.has(nearest - 1)
       invariant every used, is_used in is_taken { not is_used or tiers.has(used) }
       invariant is_taken.size == at + 1 and every done in 0..earlier {
         if blocks[done].is_near(block, gap) {

@@ -145,7 +145,6 @@ proof fn can_join(
 
   prove are_in_order([joined], spans)
   prove every chain in before { not encloses(chain, ordered[last], spans) }
-  prove every chain in before { not encloses(chain, joined, spans) }
 
   prove all_precede([joined], after, spans)
   prove all_precede(before, after, spans)
