@@ -71,7 +71,9 @@ None of these is checked at run time. The proofs take your text sizes as true, a
 **Only tested,** on examples and generated drawings:
 - `arrange` doesn't panic. Chaining the spans and choosing their tiers are proved not to, short of an overflow. That no sum overflows is tested at the largest coordinates and sizes, with up to 2,000 measurements.
 - Which side is chosen, where the placement leaves a choice.
+- Dimension lines stand clear of the outline, and `tier` counts them from the object outward.
 - Neighbors are chained unless nesting rules it out.
-- Marks are at the ends of their span, and arrows flip and numbers move as NOTES.md says.
+- Marks are at the ends of their span, and a number that fits is centered on it. Arrows flip and numbers move as NOTES.md says.
+- Numbers on the left and the right are turned, unless the style keeps them upright.
 - An extension line stops a full `text_gap` short of a number, and `bounds` holds everything.
 - The sizes in the default style, and the spacing of tiers. These have only examples.
