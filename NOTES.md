@@ -1,25 +1,35 @@
 # Notes
 
 ## Open questions about the spec
-- **Should a slanted pair of points be measured along its slope?** The spec speaks of sides, so there are four, and every dimension line is horizontal or vertical. A slanted pair is refused unless the caller asks for its width or its height, since a guess could put a true number on the wrong distance.
-- **Which of two equal spans is "contained in" the other?** Neither. Both are drawn, in different tiers.
-- **Should a measurement that asks for a side take its neighbors along?** It doesn't. If one of a row of holes near the bottom asks for the top, the rest stay on the bottom. Otherwise, moving just an overall width would move its details too.
-- **May an arrowhead touch a number?** It can, if `arrow_half_width` is at least `text_gap`. In the default style, that's for text that is 1 to 4, 7 or 8 units high. Otherwise, numbers would stand farther from their lines.
-- **May a leader lie on an extension line?** It does, if a tight span's middle is also measured to from an outer tier, as the demo's mullion is. The leader then looks like part of that line. Otherwise, it would have to start off center.
+- **When an edge chooses which way to face, how long are its extension lines?** They're taken to go on without end, as they are when a side is chosen. So the wall of a deep notch can face through the object, though its tiers would have fitted in the notch. Otherwise, the facing would depend on the sizes of the numbers.
+- **Is a point on the outline "inside the object"?** It is if its extension line sets off through the object or along the outline. Its tier then stands the usual distance beyond the place where that line comes out. Otherwise, it would stand just a text gap from the outline.
 
 ## Rules that must always hold
 1. Every measurement that I ask for is drawn, or the call fails and says which one it couldn't draw.
-2. A measurement's extension lines line up exactly with its two points, and reach its dimension line.
-3. On any one side, a span that's contained in another sits nearer the object.
+2. A measurement's extension lines line up exactly with its two points, and reach its dimension line. A sloped one may stray by one unit from the straight line through its point and its end.
+3. On any one side or sloping edge, a span that's contained in another sits nearer the object.
 4. No number overlaps another number or the outline.
 5. No line or arrowhead runs through a number.
+6. A sloped dimension's two ends are its two points, moved by exactly the same amount.
 
 ## Other rules that a user would notice
-- A measurement takes the side where fewer of its extension lines meet the outline. In a tie, measurements that share points go together to the side that's clearer, and then nearer, for all of them. One that asks for a side only has a say in that if the other side wouldn't suit it better. The bottom and the left win a last tie.
-- Tiers stand outside the box around the outline and the measured points. Nothing is placed in a notch or a hole.
+- A measurement takes the side where fewer of its extension lines meet the outline. In a tie, measurements that share points go together to the side that's clearer, and then nearer, for all of them. One that asks for a side only has a say in that if the other side wouldn't suit it better. The bottom and the left win a last tie. Sloped measurements have no say.
+- A measurement that asks for a side takes no neighbors along.
+- A side's tiers stand outside the box around the outline, the measured points and all that's drawn for sloped measurements, so never in a notch or a hole. If `text_gap` is so large that a sloped number would leave a gap where an extension line meets its dimension line, they stand farther out, to keep rule 2.
+- Equal spans take different tiers.
 - Spans on one side that meet end to end are chained, the shortest with the shortest where there's a choice, and equal ones in the order that they were given. A span that nesting parts from that neighbor may be chained to another. Two free ends that meet are only left unchained if chaining them, with the other chains as they are, would break rule 3.
-- A number sits on the side of its line that's away from the object, so on the bottom it's below its line.
+- A number sits on the side of its line that's away from the object, so on the bottom it's below its line. An arrowhead may touch its box.
 - Arrows flip outward when a span is shorter than two arrowheads and a text gap. Two such spans that are chained share a dot.
-- A number that's too long for its span moves past a free end of its chain. If both ends are free, it takes the one with fewer extension lines, counting those of every tier, or else the right or lower one. If neither is, it's lifted to a second row, with a leader.
+- A number that's too long for its span moves past a free end of its chain. If both ends are free, it takes the one with fewer extension lines, counting those of every tier, or else the right or lower one. If neither is, it's lifted to a second row, with a leader, which may lie on an extension line.
 - Where two sides run past the same corner, the left or right side's tiers move out. A side's tiers also move out to keep `text_gap` plus `tier_gap` from those across a very thin object.
 - Each dimension is complete by itself, so neighbors may repeat an extension line or an end mark.
+
+### Along a slope
+- Sloped measurements are taken longest first, and equal ones in the order that they were given. Each joins the first edge whose line passes within two units of both its points, or else starts an edge on the line through its own.
+- An edge counts as a side, with its own tiers from 0. The rules above for chains, tiers, arrows, dots, moved numbers and leaders apply along it. Whether spans meet or nest is judged along the edge, with no rounding.
+- Extension lines are square to their edge, and may cross the outline and other lines. The whole edge faces the way where fewer of them meet the outline, then the way where the outline reaches less far beyond it, then downward. The outline isn't met within `point_gap` of a point, or within two units.
+- A tier's line stands at least `point_gap + object_gap + arrow_half_width` beyond its points or, for points inside the object, beyond the place where their extension lines first come out of it. It may stand in a notch or a cut-off corner.
+- A tier moves out to the first place where its lines, leaders, marks and numbers are outside the outline, and `text_gap` from it and from those of other edges. Where two edges want the same room, the one that was started later keeps it.
+- Numbers are upright. A number's length and depth are what its box covers along the edge and square to it, and its nearest corner is at the usual distance from its line. A leader ends where it meets the box, heading for its center.
+- Every extension line, sloped or straight, has gaps for every number.
+- Coordinates are whole, so positions are rounded, and padded by a few units where that could make things overlap.
