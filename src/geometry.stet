@@ -50,6 +50,16 @@ internal spec fn Span.covers(self, inner: Span) -> Bool {
 // The two don't even touch.
 internal spec fn Span.is_apart(self, other: Span) -> Bool { @high < other.low or other.high < @low }
 
+// The move from the segment's start to its end.
+internal fn Segment.step(self) -> Point { Point { x: @to.x - @from.x, y: @to.y - @from.y } }
+
+internal fn Segment.squared_length(self) -> Int {
+  step = @step()
+  step.x * step.x + step.y * step.y
+}
+
+internal fn Segment.length(self) -> F64 { F64(@squared_length()).sqrt() }
+
 pub fn Rect.at(point: Point) -> Rect {
   Rect { left: point.x, top: point.y, right: point.x, bottom: point.y }
 }

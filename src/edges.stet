@@ -1,0 +1,94 @@
+// Gathers sloped measurements into edges, and picks the way that each edge faces. Coordinates
+// aren't rounded here, so a tie is always seen as one.
+
+import ./geometry { Point, Segment, Side }
+import ./request { Measurement }
+import ./style { Style }
+
+// Whole coordinates can seldom lie exactly on a slope, so a point that's this near counts as on it.
+pub const tolerance = 2
+
+// `line` runs from left to right, and is never level or plumb. So the edge faces either partly up,
+// and its `side` is the top, or partly down.
+pub data Edge { line: Segment, side: Side }
+
+// `members` are positions in the list of measurements, in order.
+pub data Group { edge: Edge, members: List<Size> }
+
+// Returns the edges in the order that they were started. The measurements all have to be slanted.
+pub fn gather(outline: [Point], measurements: [Measurement], style: Style) -> List<Group> {
+  var longest_first = List.filled_by(measurements.size, at => at)
+  longest_first.sort_by(at => -line_of(measurements[at]).squared_length())
+
+  var groups = List<Group>()
+  for at in longest_first {
+    line = line_of(measurements[at])
+    if edit groups.first_where(each => each.edge.passes_near(line)) is some(group) {
+      group.members.push(at)
+    } else {
+      groups.push(Group { edge: Edge { line, side: :bottom }, members: [at] })
+    }
+  }
+
+  for edit group in groups {
+    group.members.sort()
+    ends = group.members.flat_map(at => copy [measurements[at].from, measurements[at].to][..])
+    upward = Edge { ..group.edge, side: :top }
+    if upward.cost(ends, outline, style) < group.edge.cost(ends, outline, style) {
+      group.edge = upward
+    }
+  }
+
+  groups
+}
+
+fn line_of(measurement: Measurement) -> Segment {
+  from = measurement.from
+  to = measurement.to
+  if from.x < to.x { Segment { from, to } } else { Segment { from: to, to: from } }
+}
+
+// A point's coordinates from the edge's left end, each multiplied by the edge's length to keep it
+// whole. They fit in an Int for any point that's in range.
+
+pub fn Edge.along(self, point: Point) -> Int {
+  step = @line.step()
+  step.x * (point.x - @line.from.x) + step.y * (point.y - @line.from.y)
+}
+
+fn Edge.outward(self, point: Point) -> Int {
+  step = @line.step()
+  downward = step.x * (point.y - @line.from.y) - step.y * (point.x - @line.from.x)
+  if @side == :top { -downward } else { downward }
+}
+
+fn Edge.passes_near(self, other: Segment) -> Bool {
+  limit = i128(@line.squared_length()) * tolerance * tolerance
+  [other.from, other.to].all(point => i128(@outward(point)) * @outward(point) <= limit)
+}
+
+// How many extension lines meet the outline, and how far the outline reaches beyond the edge.
+fn Edge.cost(self, ends: [Point], outline: [Point], style: Style) -> (Int, Int) {
+  // A point that was rounded to just inside the object mustn't count as being behind the outline.
+  gap = F64(max(style.point_gap, tolerance)) * @line.length()
+  start = i128(gap.to_int() else panic("a gap times a length fits in an Int"))
+
+  obstructed = ends.count(end => @meets(outline, @along(end), start + @outward(end)))
+  (obstructed, outline.map(corner => @outward(corner)).max() else 0)
+}
+
+// Whether the line that runs outward at `along` crosses or touches the outline beyond `start`.
+fn Edge.meets(self, outline: [Point], along: Int, start: i128) -> Bool {
+  for at, corner in outline {
+    ends = [corner, outline[(at + 1) % outline.size]]
+    aside = ends.map(end => i128(@along(end)) - along)
+    beyond = ends.map(end => @outward(end) - start)
+    if aside[0] == 0 and beyond[0] > 0 { return true }
+
+    // This is the weighted average that `sides.is_obstructed` explains.
+    is_across = aside[0].sign() * aside[1].sign() < 0
+    if is_across and beyond[0] * aside[1].abs() + beyond[1] * aside[0].abs() > 0 { return true }
+  }
+
+  false
+}

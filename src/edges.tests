@@ -1,0 +1,72 @@
+import ./helpers { measure, point, polygon, slotted_plate, window, workshop, worktop }
+import ./request { max_length }
+
+fn members(measurements: [Measurement]) -> List<List<Size>> {
+  gather([], measurements, workshop).map(group => group.members)
+}
+
+fn facing(outline: [Point], measurements: [Measurement]) -> Side {
+  [group] = gather(outline, measurements, workshop) else panic("one edge was expected")
+  group.edge.side
+}
+
+test "the longest measurement starts an edge, which runs from left to right" {
+  parts = [measure((200, 0), (333, 100)), measure((600, 300), (200, 0))]
+  [group] = gather([], parts, workshop) else panic("one edge was expected")
+  expect group.edge.line == Segment { from: point(200, 0), to: point(600, 300) }
+  expect group.members == [0, 1]
+}
+
+test "a measurement joins an edge just when both its points are within two units" {
+  // (10, 10) is exactly two units off this line, and (7, 8) is 2.2.
+  long = measure((0, 0), (400, 300))
+  expect members([long, measure((10, 10), (410, 305))]) == [[0, 1]]
+  expect members([long, measure((7, 8), (40, 30))]) == [[0], [1]]
+  expect members([long, measure((4, 3), (47, 38))]) == [[0], [1]]
+}
+
+test "equal measurements start edges in order, and a shorter one joins the first that's near" {
+  between = measure((0, 2), (40, 32))
+  expect members([between, measure((0, 4), (400, 304)), measure((0, 0), (400, 300))])
+    == [[0, 1], [2]]
+}
+
+test "an edge faces the way where fewer extension lines meet the outline" {
+  expect facing(window(), [measure((200, 0), (600, 300))]) == :top
+  expect facing(worktop(), [measure((900, 620), (620, 900))]) == :bottom
+  expect facing(slotted_plate(), [measure((200, 0), (440, 320))]) == :top
+}
+
+test "all of an edge's extension lines count" {
+  // This reaches farther below the edge than above it, but is only in the way above the short one.
+  hook = polygon([(70, -10), (-900, -700), (-900, 900), (-1000, -800), (130, 0)])
+  long = measure((-400, -300), (800, 600))
+  expect facing(hook, [long]) == :top
+  expect facing(hook, [long, measure((40, 30), (80, 60))]) == :bottom
+}
+
+test "an extension line that only touches a corner meets the outline" {
+  // The outline reaches much farther below the edge than above it.
+  touching = polygon([(30, -40), (-900, 0), (-900, 900)])
+  expect facing(touching, [measure((0, 0), (400, 300))]) == :bottom
+
+  missing = polygon([(29, -40), (-900, 0), (-900, 900)])
+  expect facing(missing, [measure((0, 0), (400, 300))]) == :top
+}
+
+test "a point that's rounded to just inside the object still faces out of it" {
+  inside = [measure((800, 719), (700, 819))]
+  expect gather(worktop(), inside, Style { ..workshop, point_gap: each(0, 5) })[0].edge.side
+    == :bottom
+}
+
+test "in a tie it faces the way where the outline reaches less far, and then downward" {
+  expect facing(window(), [measure((210, 70), (530, 310))]) == :top
+  expect facing(window(), [measure((60, 400), (300, 640))]) == :bottom
+  expect facing([], [measure((0, 0), (400, each(300, -300)))]) == :bottom
+
+  far = max_length
+  square = polygon([(-far, -far), (far, -far), (far, far), (-far, far)])
+  expect facing(square, [measure((-far, -far), (far, far))]) == :bottom
+  expect facing(square, [measure((-far, -far), (far, far - 1))]) == :top
+}
