@@ -50,6 +50,8 @@ internal spec fn Span.covers(self, inner: Span) -> Bool {
 // The two don't even touch.
 internal spec fn Span.is_apart(self, other: Span) -> Bool { @high < other.low or other.high < @low }
 
+internal fn Point.plus(self, step: Point) -> Point { Point { x: @x + step.x, y: @y + step.y } }
+
 // The move from the segment's start to its end.
 internal fn Segment.step(self) -> Point { Point { x: @to.x - @from.x, y: @to.y - @from.y } }
 
@@ -58,7 +60,11 @@ internal fn Segment.squared_length(self) -> Int {
   step.x * step.x + step.y * step.y
 }
 
-internal fn Segment.length(self) -> F64 { F64(@squared_length()).sqrt() }
+internal fn Segment.length(self) -> F64 {
+  x = F64(@step().x)
+  y = F64(@step().y)
+  (x * x + y * y).sqrt()
+}
 
 pub fn Rect.at(point: Point) -> Rect {
   Rect { left: point.x, top: point.y, right: point.x, bottom: point.y }
