@@ -23,7 +23,12 @@ pub data End { at: Point, mark: Mark, extension: List<Segment> }
 
 // All that's drawn for one measurement.
 pub data Dimension {
+  // A sloped dimension has `:top` if it's above its edge, and `:bottom` if it's below.
   side: Side,
+
+  // Only a sloped dimension has this. It joins the two points that started its edge, from left to
+  // right, and is the same for all the dimensions on that edge.
+  edge: Segment? = none,
 
   // Tier 0 is the nearest to the object.
   tier: Size,
@@ -40,6 +45,8 @@ pub data Dimension {
   // This leads from the span to a number that was lifted out of a chain, and is usually empty.
   leader: List<Segment>,
 }
+
+pub fn Dimension.is_sloped(self) -> Bool { @edge is not none }
 
 // Every line to stroke.
 pub fn Dimension.lines(self) -> List<Segment> {

@@ -3,6 +3,7 @@
 
 import ./edges { Edge }
 import ./geometry { Point, Rect, Segment }
+import ./request { TextSize }
 
 // Rounding a point moves it by up to the square root of a half. The rest allows for the floats.
 pub const rounding = 0.75
@@ -32,10 +33,22 @@ fn direction_of(line: Segment) -> Direction {
   Direction { x: F64(step.x) / line.length(), y: F64(step.y) / line.length() }
 }
 
+// How far an upright number reaches in this direction, from one corner to the opposite one.
+pub fn Direction.covered_by(self, text: TextSize) -> F64 {
+  F64(text.width) * @x.abs() + F64(text.height) * @y.abs()
+}
+
 pub fn Frame.spot(self, point: Point) -> Spot {
   x = F64(point.x - @origin.x)
   y = F64(point.y - @origin.y)
   Spot { along: x * @along.x + y * @along.y, outward: x * @outward.x + y * @outward.y }
+}
+
+// The spot that's halfway between two points.
+pub fn Frame.between(self, a: Point, b: Point) -> Spot {
+  one = @spot(a)
+  other = @spot(b)
+  Spot { along: (one.along + other.along) / 2.0, outward: (one.outward + other.outward) / 2.0 }
 }
 
 // The whole move that's nearest to this one.
@@ -47,6 +60,13 @@ pub fn Frame.step(self, along: F64, outward: F64) -> Point {
 }
 
 pub fn Frame.point(self, along: F64, outward: F64) -> Point { @origin.plus(@step(along, outward)) }
+
+// The upright box of this size whose center is nearest to the spot.
+pub fn Frame.box(self, along: F64, outward: F64, size: TextSize) -> Rect {
+  left = @origin.x + whole(along * @along.x + outward * @outward.x - F64(size.width) / 2.0)
+  top = @origin.y + whole(along * @along.y + outward * @outward.y - F64(size.height) / 2.0)
+  Rect { left, top, right: left + size.width, bottom: top + size.height }
+}
 
 // The nearest whole number.
 pub fn whole(number: F64) -> Int {

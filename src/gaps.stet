@@ -43,7 +43,7 @@ pub fn clear_parts(
   without(outward, holes)
 }
 
-fn without(whole: Span, holes: [Span]) -> List<Span> {
+pub fn without(whole: Span, holes: [Span]) -> List<Span> {
   proved require every i in 0..holes.size, j in i..holes.size { holes[i].low <= holes[j].low }
   claim every part in result { whole.low <= part.low < part.high <= whole.high }
   claim every part in result, hole in holes { not hole.overlaps(part) }

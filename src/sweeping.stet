@@ -2,7 +2,7 @@
 // shapes.
 
 import ./frames { Frame, Spot }
-import ./geometry { Point }
+import ./geometry { Point, Rect }
 
 // A convex polygon, a line or a point, with all that's within `radius` of it.
 pub data Shape { corners: List<Point>, radius: Int = 0 }
@@ -24,6 +24,8 @@ fn Stretch.include(edit self, middle: F64, radius: F64 = 0.0) {
   @low = min(@low, middle - radius)
   @high = max(@high, middle + radius)
 }
+
+pub fn Shape.of(box: Rect) -> Shape { Shape { corners: copy box.corners()[..] } }
 
 pub fn Shape.seen_from(self, frame: Frame) -> Hull {
   corners = @corners.map(corner => frame.spot(corner))
