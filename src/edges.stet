@@ -32,7 +32,7 @@ pub fn gather(outline: [Point], measurements: [Measurement], style: Style) -> Li
 
   for edit group in groups {
     group.members.sort()
-    ends = group.members.flat_map(at => copy [measurements[at].from, measurements[at].to][..])
+    ends = group.members.flat_map(at => measurements[at].points())
     upward = Edge { ..group.edge, side: :top }
     if upward.cost(ends, outline, style) < group.edge.cost(ends, outline, style) {
       group.edge = upward

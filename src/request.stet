@@ -46,6 +46,8 @@ internal fn Measurement.axis(self) -> Axis? {
   }
 }
 
+internal fn Measurement.points(self) -> List<Point> { [@from, @to] }
+
 internal fn Measurement.span(self, axis: Axis) -> Span {
   Span.between(axis.along(@from), axis.along(@to))
 }

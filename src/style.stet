@@ -42,6 +42,9 @@ pub fn Style.for_text_height(height: PositiveLength) -> Style {
 // The space between one chain and another.
 internal fn Style.clearance(self) -> Int { @text_gap + @tier_gap }
 
+// From the object to the dimension lines of a first tier that has nothing in its way.
+internal fn Style.first_distance(self) -> Int { @point_gap + @object_gap + @arrow_half_width }
+
 // Proportions that suit the tallest of the texts.
 pub fn suiting(texts: [TextSize]) -> Style {
   var height = 1

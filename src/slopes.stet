@@ -1,0 +1,130 @@
+// Finds each sloped measurement its place, one edge at a time, and draws it.
+
+import ./chains { Chain }
+import ./drawing { Dimension }
+import ./edges { Edge }
+import ./fitting { Item }
+import ./frames { Frame, whole }
+import ./geometry { Point, Span }
+import ./request { Measurement }
+import ./slope_drawing { Place }
+import ./style { Style }
+import ./sweeping { Scene, Shape }
+import ./tiers { Block }
+
+// A tier keeps this much more than a text gap from what's around it. That allows for rounding its
+// shift, and leaves each extension line a last step that no number hides.
+const slack = 2.0
+
+// Returns a dimension for each measurement. They all have to be slanted.
+pub fn arrange(outline: [Point], measurements: [Measurement], style: Style) -> List<Dimension> {
+  var found = List<Place?>.filled(measurements.size, none), taken = List<Shape>()
+
+  // The edge that was started last has the first choice of room.
+  for group in edges.gather(outline, measurements, style).reversed() {
+    members = group.members.map(at => measurements[at])
+    for (at, place) in place_edge(group.edge, members, outline, edit taken, style) {
+      found[group.members[at]] = place
+    }
+  }
+
+  places = found.map(place => place else panic("every measurement is on one of the edges"))
+  texts = List.filled_by(places.size, at => places[at].text(measurements[at].text))
+  List.filled_by(places.size, at => slope_drawing.draw(measurements[at], places[at], texts, style))
+}
+
+// Returns each measurement's position in the list, and its place. `taken` is what the edges before
+// this one have filled, and this one's shapes are added to it.
+fn place_edge(
+  edge: Edge,
+  measurements: [Measurement],
+  outline: [Point],
+  edit taken: List<Shape>,
+  style: Style,
+) -> List<(Size, Place)> {
+  frame = Frame.of(edge)
+  scene = Scene(frame, outline, taken)
+
+  var placed = List<(Size, Place)>(), inner_edge: F64? = none
+  for tier in stack(edge, measurements, style) {
+    shapes = tier.flat_map(((at, place)) => {
+      slope_drawing.shapes_of(slope_drawing.sketch(measurements[at], place, style))
+    })
+
+    // The tier starts with its ends on its points, and slides out from there.
+    hulls = shapes.map(shape => shape.seen_from(frame))
+    var floor = 0.0, far_edge = 0.0
+    for hull in hulls {
+      far_edge = max(far_edge, hull.outward.high)
+      if inner_edge is some(inner) {
+        floor = max(floor, inner + F64(style.clearance()) - hull.outward.low)
+      }
+    }
+
+    for point in tier.flat_map(((at, _)) => measurements[at].points()) {
+      spot = frame.spot(point)
+      far_edge = max(far_edge, spot.outward + F64(style.overshoot))
+      floor = max(floor, scene.way_out(spot, F64(edges.tolerance)) + F64(style.first_distance()))
+    }
+
+    shift = frame.step(0.0, scene.first_clear(hulls, floor, F64(style.text_gap) + slack))
+    inner_edge = far_edge + frame.spot(frame.origin.plus(shift)).outward
+    for (at, place) in tier { placed.push((at, Place { ..place, shift })) }
+    for shape in shapes {
+      taken.push(Shape { ..shape, corners: shape.corners.map(corner => corner.plus(shift)) })
+    }
+  }
+
+  placed
+}
+
+// Chains and fits the measurements as on a side, and returns the places in each tier, with no
+// shift. Whether spans meet or nest is judged before they're rounded, which could hide a
+// difference.
+fn stack(edge: Edge, measurements: [Measurement], style: Style) -> List<List<(Size, Place)>> {
+  frame = Frame.of(edge)
+  exact = measurements.map(each => Span.between(edge.along(each.from), edge.along(each.to)))
+  items = List.filled_by(exact.size, at => {
+    span = Span { low: in_units(exact[at].low, edge), high: in_units(exact[at].high, edge) }
+    slope_drawing.item_for(span, measurements[at].text, frame)
+  })
+
+  joined = join(exact)
+  stops = items.map(item => item.span.low) + items.map(item => item.span.high)
+  fitted = joined.map(chain => fitting.fit_chain(chain.map(at => items[at]), stops, style))
+  blocks = List.filled_by(joined.size, at => {
+    Block { spans: joined[at].map(member => exact[member]), reach: fitted[at].reach }
+  })
+
+  var stacked = List<List<(Size, Place)>>()
+  for at, tier in tiers.assign(blocks, style.clearance()) {
+    var crest = -F64.infinity()
+    for point in joined[at].flat_map(member => measurements[member].points()) {
+      crest = max(crest, frame.spot(point).outward)
+    }
+
+    if tier == stacked.size { stacked.push([]) }
+    for link, member in joined[at] {
+      span = items[member].span
+      fit = fitted[at].fits[link]
+      stacked[tier].push(
+        (member, Place { edge, tier, shift: Point { x: 0, y: 0 }, span, crest, fit })
+      )
+    }
+  }
+
+  stacked
+}
+
+fn in_units(along: Int, edge: Edge) -> Int { whole(F64(along) / edge.line.length()) }
+
+// Two points that are both near an edge can be square to it, and then their span has no length.
+// It's inside any span that it meets, so it's a chain by itself, and comes before the others.
+fn join(spans: [Span]) -> List<Chain> {
+  var joined = List<Chain>(), rest = List<Size>()
+  for at, span in spans {
+    if span.low < span.high { rest.push(at) } else { joined.push([at]) }
+  }
+
+  joined + chains.join(rest.map(at => spans[at])).map(chain => chain.map(link => rest[link]))
+}
