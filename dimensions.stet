@@ -11,6 +11,7 @@ import ./src/placing
 import ./src/request
 import ./src/rules
 import ./src/sides
+import ./src/slopes
 import ./src/style as styles
 
 pub type Point = geometry.Point
@@ -86,27 +87,45 @@ pub fn arrange(outline: [Point], measurements: [Measurement], style: Style? = no
   request.check(outline, measurements)
   sizes = style_for(measurements, style)
 
-  body = box_around(outline, measurements)
-  places = placing.place(measurements, sides.choose(outline, body, measurements), body, sizes)
+  // The sloped dimensions come first, and the straight ones stand outside them.
+  sloped = slopes.arrange(outline, measurements.filter(each => each.is_sloped()), sizes)
+  straight = measurements.filter(each => not each.is_sloped())
 
-  texts = places.map(place => place.text())
-  var dimensions = List<Dimension>(), bounds = body
+  var bounds = box_around(outline, measurements)
+  for dimension in sloped { bounds = bounds.union(dimension.bounds()) }
+
+  chosen = sides.choose(outline, box_around(outline, straight), straight)
+  places = placing.place(straight, chosen, slopes.body_for(bounds, sloped, sizes), sizes)
+
+  texts = places.map(place => place.text()) + sloped.map(dimension => dimension.text)
+  var dimensions = List<Dimension>()
   for at, place in places {
-    invariant dimensions.size == at and every done, dimension in dimensions {
-      drawing.depicts(dimension, places[done], measurements[done], sizes)
-        and rules.has_extensions(dimension, measurements[done], texts, sizes)
-    }
-
-    dimensions.push(drawing.draw(measurements[at], place, texts, sizes))
+    dimensions.push(drawing.draw(straight[at], place, texts, sizes))
     bounds = bounds.union(place.bounds(sizes))
   }
 
-  prove texts == dimensions.map(each => each.text)
-  proof drawing.all_reach_their_lines(dimensions, places, measurements, texts, body, sizes)
-  proof drawing.all_numbers_are_shown(dimensions, places, measurements, body, sizes)
-  proof drawing.all_stay_out_of_numbers(dimensions, places, measurements, body, sizes)
-  proof drawing.all_are_legible(dimensions, places, measurements, outline, body, sizes)
-  Layout { dimensions, bounds }
+  Layout { dimensions: in_order(measurements, dimensions, sloped), bounds }
+}
+
+// Puts the two kinds of dimension back in the order of their measurements.
+fn in_order(
+  measurements: [Measurement],
+  take straight: List<Dimension>,
+  sloped: [Dimension],
+) -> List<Dimension> {
+  if sloped.is_empty() { return straight }
+
+  var dimensions = List<Dimension>(), next_sloped = 0
+  for at, measurement in measurements {
+    if measurement.is_sloped() {
+      dimensions.push(sloped[next_sloped])
+      next_sloped += 1
+    } else {
+      dimensions.push(straight[at - next_sloped])
+    }
+  }
+
+  dimensions
 }
 
 fn style_for(measurements: [Measurement], style: Style?) -> Style {

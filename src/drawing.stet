@@ -62,6 +62,22 @@ pub fn Dimension.lines(self) -> List<Segment> {
   [@line] + @from.extension + @to.extension + @leader
 }
 
+// The box around all that's drawn.
+pub fn Dimension.bounds(self) -> Rect {
+  var box = @text.union(@from.mark.bounds()).union(@to.mark.bounds())
+  for line in @lines() { box = box.union(Rect.at(line.from)).union(Rect.at(line.to)) }
+
+  box
+}
+
+fn Mark.bounds(self) -> Rect {
+  match self {
+    :arrow(head) =>
+      Rect.at(head.tip).union(Rect.at(head.corners[0])).union(Rect.at(head.corners[1]))
+    :dot(dot) => Rect.at(dot.center).widened(dot.radius)
+  }
+}
+
 // `texts` has the boxes of all the numbers in the drawing.
 pub fn draw(measurement: Measurement, place: Place, texts: [Rect], style: Style) -> Dimension {
   proved require place.side.axis.along(measurement.from) != place.side.axis.along(measurement.to)

@@ -84,6 +84,15 @@ internal fn Rect.corners(self) -> [Point; 4] {
   ]
 }
 
+internal fn Rect.widened(self, margin: Int) -> Rect {
+  Rect {
+    left: @left - margin,
+    top: @top - margin,
+    right: @right + margin,
+    bottom: @bottom + margin,
+  }
+}
+
 pub fn Rect.union(self, other: Rect) -> Rect {
   Rect {
     left: min(@left, other.left),

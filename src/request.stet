@@ -12,8 +12,8 @@ pub type Length = Int where 0 <= it <= max_length
 pub data TextSize { width: Length, height: Length }
 
 // Where a measurement may go. `anywhere` needs two points that are level or plumb. The others take
-// any pair, and measure its width or its height.
-pub type Placement = anywhere | along(Axis) | on(Side)
+// any pair. `along` and `on` measure its width or its height, and `along_slope` its true length.
+pub type Placement = anywhere | along(Axis) | on(Side) | along_slope
 
 pub data Measurement { from: Point, to: Point, text: TextSize, placement: Placement = :anywhere }
 
@@ -29,22 +29,25 @@ Problem is Shown {
     match self {
       :outline_out_of_range(at) => "point {at} of the outline has a coordinate beyond ±{max_length}"
       :measurement_out_of_range(at) => "measurement {at} has a coordinate beyond ±{max_length}"
-      :slanted(at) => "measurement {at} is slanted, so its placement has to name an axis or a side"
+      :slanted(at) =>
+        "measurement {at} is slanted, so its placement has to name an axis, a side or the slope"
       :zero_length(at) => "measurement {at} has no length along its axis"
     }
   }
 }
 
-// Returns none for a slanted pair whose placement doesn't say which way to measure it.
+// Returns none for a slanted pair whose placement names no axis.
 internal fn Measurement.axis(self) -> Axis? {
   match @placement {
     :on(side) => side.axis
     :along(axis) => axis
-    :anywhere if @from.y == @to.y => :horizontal
-    :anywhere if @from.x == @to.x => :vertical
-    :anywhere => none
+    :anywhere | :along_slope if @from.y == @to.y => :horizontal
+    :anywhere | :along_slope if @from.x == @to.x => :vertical
+    :anywhere | :along_slope => none
   }
 }
+
+pub fn Measurement.is_sloped(self) -> Bool { @placement is :along_slope and @axis() is none }
 
 internal fn Measurement.points(self) -> List<Point> { [@from, @to] }
 
@@ -61,6 +64,8 @@ pub fn check(outline: [Point], measurements: [Measurement]) {
     if not is_in_range(measurement.from) or not is_in_range(measurement.to) {
       fail Problem.measurement_out_of_range(at)
     }
+
+    if measurement.is_sloped() { continue }
 
     // Guessing an axis could put a true number on the wrong distance.
     axis = measurement.axis() else fail Problem.slanted(at)

@@ -12,6 +12,16 @@ test "a slanted pair needs an axis or a side" {
   expect check(plate(), [good[0], measure((0, 0), (3, 4))]) fails :slanted(1)
 }
 
+test "only a slanted pair is measured along its slope" {
+  asked = [(3, 4), (3, 0), (0, 4)].map(to => measure((0, 0), to, :along_slope))
+  check(plate(), asked)
+  expect asked.map(each => each.is_sloped()) == [true, false, false]
+  expect check(
+    [],
+    [measure((0, 0), (max_length + 1, 5), :along_slope)],
+  ) fails :measurement_out_of_range(0)
+}
+
 test "a measurement with no length is refused" {
   expect check(plate(), [measure((2, 2), (2, 2))]) fails :zero_length(0)
   expect check(plate(), [measure((0, 0), (9, 0), :on(:left))]) fails :zero_length(0)

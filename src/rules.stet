@@ -21,6 +21,7 @@ pub spec fn is_measurable(measurement: Measurement) -> Bool {
   has_height = measurement.from.y != measurement.to.y
   is_in_range(measurement.from) and is_in_range(measurement.to) and match measurement.placement {
     :anywhere => has_width != has_height
+    :along_slope => has_width or has_height
     :along(:horizontal) | :on(:top) | :on(:bottom) => has_width
     :along(:vertical) | :on(:left) | :on(:right) => has_height
   }
@@ -52,7 +53,7 @@ pub spec fn is_allowed(side: Side, measurement: Measurement) -> Bool {
   match measurement.placement {
     :on(asked) => side == asked
     :along(axis) => (side is :top | :bottom) == (axis is :horizontal)
-    :anywhere => (side is :top | :bottom) == (measurement.from.y == measurement.to.y)
+    :anywhere | :along_slope => (side is :top | :bottom) == (measurement.from.y == measurement.to.y)
   }
 }
 

@@ -5,7 +5,7 @@ import ./drawing { Dimension }
 import ./edges { Edge }
 import ./fitting { Item }
 import ./frames { Frame, whole }
-import ./geometry { Point, Span }
+import ./geometry { Point, Rect, Span }
 import ./request { Measurement }
 import ./slope_drawing { Place }
 import ./style { Style }
@@ -31,6 +31,16 @@ pub fn arrange(outline: [Point], measurements: [Measurement], style: Style) -> L
   places = found.map(place => place else panic("every measurement is on one of the edges"))
   texts = List.filled_by(places.size, at => places[at].text(measurements[at].text))
   List.filled_by(places.size, at => slope_drawing.draw(measurements[at], places[at], texts, style))
+}
+
+// The box that the sides' tiers stand outside. It's just `inner`, unless the text gap is so wide
+// that a sloped number's gap would take the end off a straight extension line.
+pub fn body_for(inner: Rect, sloped: [Dimension], style: Style) -> Rect {
+  margin = max(0, style.text_gap + 1 - style.first_distance())
+  var body = inner
+  for dimension in sloped { body = body.union(dimension.text.widened(margin)) }
+
+  body
 }
 
 // Returns each measurement's position in the list, and its place. `taken` is what the edges before

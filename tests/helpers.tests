@@ -21,11 +21,11 @@ const stops = [-40, -39, -30, 0, 12, 45, 150, 156]
 
 pub fn point_at(place: (Stop, Stop)) -> Point { Point { x: stops[place.0], y: stops[place.1] } }
 
-// Returns none for a sketch with no length to measure, which `arrange` refuses.
+// Returns none for a sketch with no length to measure, which `arrange` refuses. None is sloped.
 pub fn measurement_of(sketch: Sketch) -> Measurement? {
   from = point_at(sketch.from)
   var to = point_at(sketch.to)
-  if sketch.placement is :anywhere and from.x != to.x { to.y = from.y }
+  if sketch.placement is :anywhere | :along_slope and from.x != to.x { to.y = from.y }
 
   text = TextSize { width: sketch.width, height: sketch.height }
   measurement = Measurement { from, to, text, placement: sketch.placement }
@@ -78,7 +78,7 @@ pub fn usual_style(measurements: [Measurement]) -> Style {
 
 pub fn is_horizontal(measurement: Measurement) -> Bool {
   match measurement.placement {
-    :anywhere => measurement.from.y == measurement.to.y
+    :anywhere | :along_slope => measurement.from.y == measurement.to.y
     :along(axis) => axis == :horizontal
     :on(side) => side is :top | :bottom
   }

@@ -1,0 +1,169 @@
+// Worked examples of sloped dimensions. Their figures are exact geometry, rounded, so an answer may
+// differ from them by 3 in x and in y, or by 6 in a second tier.
+
+import dimensions { Dimension, End, Measurement, Placement, Point, Rect, Side, Style, TextSize }
+
+const style = Style {
+  arrow_length: 15,
+  arrow_half_width: 5,
+  text_gap: 5,
+  object_gap: 20,
+  tier_gap: 10,
+  point_gap: 5,
+  overshoot: 10,
+}
+
+const window = polygon([(0, 0), (200, 0), (600, 300), (600, 700), (0, 700)])
+const rake = measure((200, 0), (600, 300))
+
+fn polygon(corners: [(Int, Int)]) -> List<Point> { corners.map(((x, y)) => Point { x, y }) }
+
+fn measure(from: (Int, Int), to: (Int, Int), placement: Placement = :along_slope) -> Measurement {
+  ends = polygon([from, to])
+  Measurement { from: ends[0], to: ends[1], text: TextSize { width: 30, height: 20 }, placement }
+}
+
+fn drawn(outline: [Point], measurements: [Measurement]) -> List<Dimension> {
+  dimensions.arrange(outline, measurements, style).dimensions
+}
+
+fn expect_near(found: Point, wanted: (Int, Int), tolerance: Int = 3) {
+  expect (found.x - wanted.0).abs() <= tolerance and (found.y - wanted.1).abs() <= tolerance
+}
+
+fn expect_ends(dimension: Dimension, from: (Int, Int), to: (Int, Int), tolerance: Int = 3) {
+  expect_near(dimension.from.at, from, tolerance)
+  expect_near(dimension.to.at, to, tolerance)
+}
+
+fn center(box: Rect) -> Point {
+  Point { x: (box.left + box.right) / 2, y: (box.top + box.bottom) / 2 }
+}
+
+fn arrow_points_right(end: End) -> Bool {
+  :arrow(head) = end.mark else panic("an arrow was expected")
+  head.corners.all(corner => corner.x < head.tip.x)
+}
+
+// How far the point is above the rake, times 5.
+fn beyond_rake(point: Point) -> Int { 3 * (point.x - 200) - 4 * point.y }
+
+test "a rake is measured along its slope, from either end" {
+  found = drawn(window, [rake])[0]
+  expect found.is_sloped() and found.tier == 0 and not found.is_text_turned
+  expect_ends(found, (218, -24), (618, 276))
+  expect not arrow_points_right(found.from) and arrow_points_right(found.to)
+  expect_near(center(found.text), (431, 108))
+
+  [first] = found.from.extension else panic("one piece was expected")
+  expect_near(first.from, (203, -4))
+  expect_near(first.to, (224, -32))
+
+  [second] = found.to.extension else panic("one piece was expected")
+  expect_near(second.from, (603, 296))
+  expect_near(second.to, (624, 268))
+
+  swapped = drawn(window, [measure((600, 300), (200, 0))])[0]
+  expect swapped == Dimension { ..found, from: found.to, to: found.from }
+}
+
+test "the parts of a rake are chained inside the whole" {
+  found = drawn(window, [rake, measure((200, 0), (333, 100)), measure((333, 100), (600, 300))])
+  expect found.map(each => each.tier) == [1, 0, 0]
+  expect found.all(each => each.edge == found[0].edge)
+  expect found[1].to.at == found[2].from.at
+  expect_near(found[1].to.at, (351, 76))
+  expect_ends(found[0], (253, -71), (653, 229), 6)
+}
+
+test "a short sloped span has flipped arrows, and its number past the right end" {
+  found = drawn(window, [measure((200, 0), (216, 12))])[0]
+  expect_ends(found, (218, -24), (234, -12))
+  expect arrow_points_right(found.from) and not arrow_points_right(found.to)
+  expect_near(center(found.text), (278, -7))
+}
+
+test "a worktop's diagonal stands in the empty corner" {
+  worktop =
+    polygon([(0, 0), (3200, 0), (3200, 620), (900, 620), (620, 900), (620, 2400), (0, 2400)])
+  found = drawn(worktop, [measure((900, 620), (620, 900))])[0]
+  expect_ends(found, (921, 641), (641, 921))
+  expect_near(center(found.text), (797, 797))
+}
+
+test "straight dimensions stand outside sloped ones, and have gaps for their numbers" {
+  straight = [
+    measure((0, 0), (200, 0), :anywhere),
+    measure((600, 300), (600, 700), :anywhere),
+    measure((200, 0), (431, 300), :on(:top)),
+  ]
+
+  found = drawn(window, [rake] + straight)
+  expect found.map(each => each.is_sloped()) == [true, false, false, false]
+  expect found[0] == drawn(window, [rake])[0]
+  expect found[1..].map(each => each.side) == [Side.top, :right, :top]
+  expect found[1].to.at == found[3].from.at
+  expect_ends(found[1], (0, -62), (200, -62))
+  expect_ends(found[2], (654, 300), (654, 700))
+
+  [below, above] = found[3].to.extension else panic("one gap was expected")
+  expect_near(below.to, (431, 123))
+  expect_near(above.from, (431, 93))
+
+  alone = drawn(window, straight)
+  expect (alone[0].from.at.y, alone[1].from.at.x, alone[2].from.at.y) == (-30, 630, -30)
+}
+
+test "a pane's edge is measured outside the frame, and the rake beyond it" {
+  pane = measure((210, 70), (530, 310))
+  alone = drawn(window, [pane])[0]
+  expect_ends(alone, (258, 6), (578, 246))
+
+  both = drawn(window, [pane, rake])
+  expect both[0] == alone
+  expect beyond_rake(both[1].from.at)
+    > beyond_rake(Point { x: alone.text.right, y: alone.text.top })
+}
+
+test "a narrow slot's wall is measured beyond the whole plate" {
+  plate =
+    polygon([(0, 0), (200, 0), (440, 320), (470, 320), (230, 0), (600, 0), (600, 700), (0, 700)])
+  at = drawn(plate, [measure((200, 0), (440, 320))])[0].from.at
+  expect at.x > 200 and at.y < 0 and 4 * (at.x - 200) - 3 * at.y > 5 * 320
+}
+
+test "a level or plumb pair is treated as if it had no placement" {
+  to = each((200, 0), (0, 700))
+  expect dimensions.arrange(window, [measure((0, 0), to)], style)
+    == dimensions.arrange(window, [measure((0, 0), to, :anywhere)], style)
+
+  expect drawn(window, [measure((5, 5), (5, 5))]) fails :zero_length(0)
+}
+
+test "the longest slope is drawn, facing down and to the left" {
+  longest = measure((-1_000_000_000, -1_000_000_000), (1_000_000_000, 999_999_999))
+  expect_ends(drawn([], [longest])[0], (-1_000_000_021, -999_999_979), (999_999_979, 1_000_000_020))
+}
+
+test "the bounds hold a sloped dimension, and nothing more" {
+  expect dimensions.arrange(window, [rake], style).bounds
+    == Rect { left: 0, top: -32, right: 624, bottom: 700 }
+
+  expect dimensions.arrange([], [measure((1000, 1000), (1400, 1300))], style).bounds
+    == Rect { left: 976, top: 1000, right: 1400, bottom: 1332 }
+}
+
+test "a sloped point outside the outline doesn't send a straight dimension to another side" {
+  hole = measure((100, 400), (200, 400), :anywhere)
+  expect drawn(window, [hole])[0].side == :bottom
+  expect drawn(window, [hole, measure((0, 2000), (40, 2030))])[0].side == :bottom
+}
+
+test "a sloped number's gap never takes the end off a straight extension line" {
+  // This number is the highest thing in the drawing, and is right under the top's first tier.
+  airy = Style { ..style, text_gap: 50 }
+  roof = measure((0, 0), (600, 10))
+  width = measure((0, 0), (300, 5), :on(:top))
+  end = dimensions.arrange(window, [roof, width], airy).dimensions[1].to
+  expect end.extension.any(piece => piece.from.y > end.at.y >= piece.to.y)
+}
