@@ -31,19 +31,22 @@ pub fn item_for(span: Span, text: TextSize, frame: Frame) -> Item {
 // `texts` has the boxes of all the sloped numbers.
 pub fn draw(measurement: Measurement, place: Place, texts: [Rect], style: Style) -> Dimension {
   var dimension = sketch(measurement, place, style)
-  frame = Frame.of(place.edge)
   line = dimension.line
-
-  // A line that runs past an end is rounded, and so may pass a little beyond that end.
-  lean = (frame.spot(measurement.from).outward - frame.spot(measurement.to).outward).abs()
   overshoots = [dimension.from.at, dimension.to.at].map(at => {
-    least = if at == line.from or at == line.to { 0.0 } else { lean + 2.0 * rounding }
+    least = if at == line.from or at == line.to { 0.0 } else { miss(measurement, place.edge) }
     max(F64(style.overshoot), least)
   })
 
   dimension.from.extension = extension(measurement.from, place.shift, overshoots[0], texts, style)
   dimension.to.extension = extension(measurement.to, place.shift, overshoots[1], texts, style)
   dimension
+}
+
+// How far a dimension line may miss an end that it runs past. Its tails follow the edge, though one
+// point may be farther out than the other.
+pub fn miss(measurement: Measurement, edge: Edge) -> F64 {
+  frame = Frame.of(edge)
+  (frame.spot(measurement.from).outward - frame.spot(measurement.to).outward).abs() + 2.0 * rounding
 }
 
 // All but the extension lines, which have to wait until every number has its place.

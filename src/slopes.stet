@@ -71,10 +71,11 @@ fn place_edge(
       }
     }
 
-    for point in tier.flat_map(((at, _)) => measurements[at].points()) {
-      spot = frame.spot(point)
-      far_edge = max(far_edge, spot.outward + F64(style.overshoot))
-      floor = max(floor, scene.way_out(spot, F64(edges.tolerance)) + F64(style.first_distance()))
+    for (at, _) in tier {
+      floor = max(floor, floor_under(measurements[at], edge, scene, style))
+      for point in measurements[at].points() {
+        far_edge = max(far_edge, frame.spot(point).outward + F64(style.overshoot))
+      }
     }
 
     shift = frame.step(0.0, scene.first_clear(hulls, floor, F64(style.text_gap) + slack))
@@ -86,6 +87,18 @@ fn place_edge(
   }
 
   placed
+}
+
+// The nearest that a dimension line may come to its points.
+fn floor_under(measurement: Measurement, edge: Edge, scene: Scene, style: Style) -> F64 {
+  // Even in the tightest style, it has to be beyond the start of both extension lines.
+  var floor = F64(style.point_gap) + slope_drawing.miss(measurement, edge)
+  for point in measurement.points() {
+    depth = scene.way_out(Frame.of(edge).spot(point), F64(edges.tolerance))
+    floor = max(floor, depth + F64(style.first_distance()))
+  }
+
+  floor
 }
 
 // Chains and fits the measurements as on a side, and returns the places in each tier, with no
