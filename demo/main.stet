@@ -32,6 +32,7 @@ fn main() {
     note((0, 0), (1100, 0)),
     note((1100, 0), (1800, 500), :along(:horizontal)),
     note((1100, 0), (1800, 500), :along(:vertical)),
+    note((1100, 0), (1800, 500), :along_slope),
     note((1800, 500), (1800, 1300)),
     note((1740, 1240), (1740, 1300)),
   ]
@@ -42,8 +43,12 @@ fn main() {
 fn polygon(corners: [(Int, Int)]) -> List<Point> { corners.map(((x, y)) => Point { x, y }) }
 
 fn note(from: (Int, Int), to: (Int, Int), placement: dimensions.Placement = :anywhere) -> Note {
-  is_height = from.0 == to.0 or placement is :along(:vertical)
-  label = "{if is_height { (to.1 - from.1).abs() } else { (to.0 - from.0).abs() }}"
+  width = (to.0 - from.0).abs()
+  height = (to.1 - from.1).abs()
+  label = match placement {
+    :along_slope => F64(width).hypot(F64(height)).to_fixed(0)
+    else => "{if width == 0 or placement is :along(:vertical) { height } else { width }}"
+  }
 
   // A monospaced digit is three fifths as wide as its font's size. Ask your own font for its sizes.
   text = TextSize { width: (label.size * font_size * 3).ceil_div(5), height: font_size }

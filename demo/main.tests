@@ -6,6 +6,8 @@ test "the picture shows every size of the window" {
   expect code == 0
 
   svg = stdout.out.utf8_lossy()
-  expect svg.starts_with("<svg ") and svg.count("</text>") == 16
-  expect svg.contains(">1800</text>") and svg.contains(">500</text>")
+  expect svg.starts_with("<svg ") and svg.count("</text>") == 17
+  expect svg.contains(">1800</text>")
+    and svg.contains(">500</text>")
+    and svg.contains(">860</text>")
 }
