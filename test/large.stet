@@ -1,5 +1,5 @@
-// Lays out far more measurements than a drawing has room for, all on one side, in the shapes that
-// cost the most.
+// Lays out far more measurements than a drawing has room for, on one side or along slopes, in the
+// shapes that cost the most.
 
 import dimensions { Measurement, Point, TextSize }
 import random
@@ -27,6 +27,35 @@ fn main() {
     span = if at % 2 == 0 { width(at, at + 2) } else { width(-far, far - at) }
     Measurement { ..span, text: TextSize { width: far, height: far } }
   }))
+
+  run("one tight sloping chain", List.filled_by(count, at => slope(at, at + 1)))
+  run("all nested on a slope", List.filled_by(count, at => slope(0, at + 1)))
+  run("a gap for every number", List.filled_by(count, at => {
+    low = at % 3 * 2 - 2
+    Measurement { ..slope(low, low + 2), text: TextSize { width: 300, height: 120 } }
+  }))
+
+  run("a fan of edges", List.filled_by(count, at => {
+    Measurement { ..slope(0, 1), to: Point { x: 50_000, y: at * 20 + 20 } }
+  }))
+
+  run("scattered edges with the largest numbers", List.filled_by(count, _ => {
+    ends =
+      List.filled_by(2, _ => Point { x: rng.below(2 * far) - far, y: rng.below(2 * far) - far })
+    text = TextSize { width: far, height: far }
+    Measurement { from: ends[0], to: ends[1], text, placement: :along_slope }
+  }))
+
+  run("slopes and sides with the largest numbers", List.filled_by(count, at => {
+    span = if at % 2 == 0 { slope(at / 2, at / 2 + 1) } else { width(-far, far - at) }
+    Measurement { ..span, text: TextSize { width: far, height: far } }
+  }))
+}
+
+// These are in steps of five units, along one edge.
+fn slope(from: Int, to: Int) -> Measurement {
+  ends = [from, to].map(at => Point { x: 4 * at, y: 3 * at })
+  Measurement { ..width(0, 0), from: ends[0], to: ends[1], placement: :along_slope }
 }
 
 fn width(from: Int, to: Int) -> Measurement {
