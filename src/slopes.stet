@@ -7,7 +7,9 @@ import ./fitting { Item }
 import ./frames { Frame, whole }
 import ./geometry { Point, Rect, Span }
 import ./request { Measurement }
+import ./slope_check
 import ./slope_drawing { Place }
+import ./slope_rules
 import ./style { Style }
 import ./sweeping { Scene, Shape }
 import ./tiers { Block }
@@ -18,6 +20,8 @@ const slack = 2.0
 
 // Returns a dimension for each measurement. They all have to be slanted.
 pub fn arrange(outline: [Point], measurements: [Measurement], style: Style) -> List<Dimension> {
+  claim slope_rules.are_legible(result, measurements, outline)
+
   var found = List<Place?>.filled(measurements.size, none), taken = List<Shape>()
 
   // The edge that was started last has the first choice of room.
@@ -30,7 +34,15 @@ pub fn arrange(outline: [Point], measurements: [Measurement], style: Style) -> L
 
   places = found.map(place => place else panic("every measurement is on one of the edges"))
   texts = List.filled_by(places.size, at => places[at].text(measurements[at].text))
-  List.filled_by(places.size, at => slope_drawing.draw(measurements[at], places[at], texts, style))
+  dimensions = List.filled_by(places.size, at => {
+    slope_drawing.draw(measurements[at], places[at], texts, style)
+  })
+
+  if not slope_check.passes(dimensions, measurements, outline) {
+    panic("the padding leaves room for all rounding")
+  }
+
+  dimensions
 }
 
 // The box that the sides' tiers stand outside. It's just `inner`, unless the text gap is so wide
