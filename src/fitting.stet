@@ -32,9 +32,11 @@ pub spec fn Item.has_size(self) -> Bool {
   @span.low < @span.high and @text_length >= 0 and @text_depth >= 0
 }
 
+// On a slope, rounding can leave a span with no length.
 pub spec fn is_chain(items: [Item]) -> Bool {
-  (every item in items { item.has_size() })
-    and (every at in 1..items.size { items[at - 1].span.high == items[at].span.low })
+  (every item in items {
+    item.span.low <= item.span.high and item.text_length >= 0 and item.text_depth >= 0
+  }) and (every at in 1..items.size { items[at - 1].span.high == items[at].span.low })
 }
 
 // The line covers the span, and the number has its size. It stands on the line, or else has a

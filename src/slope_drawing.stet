@@ -9,6 +9,8 @@ import ./frames { Frame, rounding, whole }
 import ./gaps
 import ./geometry { Point, Rect, Segment, Span }
 import ./request { Measurement, TextSize }
+import ./rules
+import ./slope_rules
 import ./style { Style }
 import ./sweeping { Shape }
 
@@ -21,15 +23,21 @@ const text_margin = 2.0 * rounding
 
 // The number is given room for its box to be rounded in any direction.
 pub fn item_for(span: Span, text: TextSize, frame: Frame) -> Item {
+  require span.low <= span.high
+  claim result.span == span and result.text_length >= 0 and result.text_depth >= 0
+
   Item {
     span,
-    text_length: whole((frame.along.covered_by(text) + 2.0 * rounding).ceil()),
-    text_depth: whole((text_margin + frame.outward.covered_by(text) + rounding).ceil()),
+    text_length: Size(whole((frame.along.covered_by(text) + 2.0 * rounding).ceil())),
+    text_depth: Size(whole((text_margin + frame.outward.covered_by(text) + rounding).ceil())),
   }
 }
 
 // `texts` has the boxes of all the sloped numbers.
 pub fn draw(measurement: Measurement, place: Place, texts: [Rect], style: Style) -> Dimension {
+  claim result.is_sloped() and rules.has_text_size(result, measurement)
+  claim slope_rules.lines_up(result, measurement)
+
   var dimension = sketch(measurement, place, style)
   line = dimension.line
   overshoots = [dimension.from.at, dimension.to.at].map(at => {
@@ -51,6 +59,10 @@ pub fn miss(measurement: Measurement, edge: Edge) -> F64 {
 
 // All but the extension lines, which have to wait until every number has its place.
 pub fn sketch(measurement: Measurement, place: Place, style: Style) -> Dimension {
+  claim result.is_sloped() and rules.has_text_size(result, measurement)
+  claim result.from.at == measurement.from.plus(place.shift)
+  claim result.to.at == measurement.to.plus(place.shift)
+
   edge = place.edge
   fit = place.fit
   frame = Frame.of(edge)
@@ -139,6 +151,11 @@ fn extension(
   texts: [Rect],
   style: Style,
 ) -> List<Segment> {
+  claim every piece in result {
+    slope_rules.is_within_a_unit(piece.from, point, point.plus(shift))
+      and slope_rules.is_within_a_unit(piece.to, point, point.plus(shift))
+  }
+
   line = Segment { from: point, to: point.plus(shift) }
   frame = Frame.out_along(line)
   steps = whole(line.length().ceil())
@@ -162,14 +179,37 @@ fn extension(
 
 // The point, moved by `step / steps` of the shift.
 fn part_way(point: Point, shift: Point, step: Int, steps: Int) -> Point {
-  point.plus(Point { x: share(shift.x, step, steps), y: share(shift.y, step, steps) })
+  require steps > 0
+  claim slope_rules.is_within_a_unit(result, point, point.plus(shift))
+
+  moved = Point { x: share(shift.x, step, steps), y: share(shift.y, step, steps) }
+  proof rounding_stays_near(shift.x, shift.y, moved.x, moved.y, step, steps)
+  point.plus(moved)
 }
 
 // The nearest whole number to `amount * step / steps`.
 fn share(amount: Int, step: Int, steps: Int) -> Int {
   require steps > 0
+  claim 2 * (result * steps - amount * step).abs() <= steps
 
   Int((2 * i128(amount) * step + steps).floor_div(2 * i128(steps)))
+}
+
+// (a, b) is within half a unit each way of a point on the line toward (x, y).
+proof fn rounding_stays_near(x: Int, y: Int, a: Int, b: Int, step: Int, steps: Int) {
+  require steps > 0
+  require 2 * (a * steps - x * step).abs() <= steps and 2 * (b * steps - y * step).abs() <= steps
+  claim (x * b - y * a) * (x * b - y * a) <= x * x + y * y
+
+  spec off = x * b - y * a
+  spec off_x = a * steps - x * step
+  spec off_y = b * steps - y * step
+  prove off * steps == x * off_y - y * off_x
+  prove 2 * (x * off_y).abs() <= x.abs() * steps
+  prove 2 * (y * off_x).abs() <= y.abs() * steps
+  prove 2 * off.abs() * steps <= (x.abs() + y.abs()) * steps
+  prove off.abs() <= max(x.abs(), y.abs())
+  prove off * off <= x * x or off * off <= y * y
 }
 
 // What has to keep clear of the outline and of other edges, which is all but the extension lines.

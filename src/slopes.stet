@@ -7,6 +7,7 @@ import ./fitting { Item }
 import ./frames { Frame, whole }
 import ./geometry { Point, Rect, Span }
 import ./request { Measurement }
+import ./rules
 import ./slope_check
 import ./slope_drawing { Place }
 import ./slope_rules
@@ -21,6 +22,11 @@ const slack = 2.0
 // Returns a dimension for each measurement. They all have to be slanted.
 pub fn arrange(outline: [Point], measurements: [Measurement], style: Style) -> List<Dimension> {
   claim slope_rules.are_legible(result, measurements, outline)
+  claim every at, each in result {
+    each.is_sloped()
+      and rules.has_text_size(each, measurements[at])
+      and slope_rules.lines_up(each, measurements[at])
+  }
 
   var found = List<Place?>.filled(measurements.size, none), taken = List<Shape>()
 
@@ -156,6 +162,8 @@ fn in_units(along: Int, edge: Edge) -> Int { whole(F64(along) / edge.line.length
 // Two points that are both near an edge can be square to it, and then their span has no length.
 // It's inside any span that it meets, so it's a chain by itself, and comes before the others.
 fn join(spans: [Span]) -> List<Chain> {
+  claim chains.are_linked(result, spans)
+
   var joined = List<Chain>(), rest = List<Size>()
   for at, span in spans {
     if span.low < span.high { rest.push(at) } else { joined.push([at]) }
