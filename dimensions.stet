@@ -7,10 +7,12 @@ pub module
 
 import ./src/drawing
 import ./src/geometry
+import ./src/mixing
 import ./src/placing
 import ./src/request
 import ./src/rules
 import ./src/sides
+import ./src/slope_rules
 import ./src/slopes
 import ./src/style as styles
 
@@ -51,81 +53,97 @@ pub fn arrange(outline: [Point], measurements: [Measurement], style: Style? = no
   claim if fails problem { rules.is_true_of(problem, outline, measurements) }
   claim if succeeds {
     result.dimensions.size == measurements.size and every at, dimension in result.dimensions {
-      rules.is_allowed(dimension.side, measurements[at])
-        and rules.lines_up(dimension, measurements[at])
+      dimension.is_sloped() == rules.is_sloped(measurements[at])
+        and if dimension.is_sloped() {
+          slope_rules.lines_up(dimension, measurements[at])
+        } else {
+          rules.is_allowed(dimension.side, measurements[at])
+            and rules.lines_up(dimension, measurements[at])
+        }
     }
   }
 
   // No line or mark runs through a number.
   claim if succeeds {
     every one in result.dimensions, other in result.dimensions {
-      rules.extensions_avoid(one, other.text) and rules.stays_out_of(one, other.text)
+      if one.is_sloped() and other.is_sloped() {
+        slope_rules.stays_out_of(one, other.text)
+      } else {
+        rules.extensions_avoid(one, other.text) and rules.stays_out_of(one, other.text)
+      }
     }
   }
 
-  // An extension line loses only the stretches beside numbers, and always reaches its line.
+  // A straight extension line loses only the stretches beside numbers, and always reaches its line.
+  // A sloped one reaches its end.
   claim if succeeds {
     every at, dimension in result.dimensions {
       numbers = result.dimensions.map(each => each.text)
-      rules.has_extensions(dimension, measurements[at], numbers, used_style)
-        and rules.reaches_line(dimension.from, dimension)
-        and rules.reaches_line(dimension.to, dimension)
+      if dimension.is_sloped() {
+        slope_rules.reaches_ends(dimension, measurements[at])
+      } else {
+        rules.has_extensions(dimension, measurements[at], numbers, used_style)
+          and rules.reaches_line(dimension.from, dimension)
+          and rules.reaches_line(dimension.to, dimension)
+      }
     }
   }
 
-  // Each number has the size that was given, and stands on its line or has a leader to its span.
+  // Each number has the size that was given. A straight one stands on its line or has a leader to
+  // its span.
   claim if succeeds {
     every at, dimension in result.dimensions {
       rules.has_text_size(dimension, measurements[at])
-        and rules.is_number_attached(dimension, used_style)
+        and (dimension.is_sloped() or rules.is_number_attached(dimension, used_style))
     }
   }
 
   // Spans nest, and numbers touch neither one another nor the outline.
   claim if succeeds { rules.is_legible(result.dimensions, outline) }
+  claim if succeeds {
+    every i, one in result.dimensions, j, other in result.dimensions {
+      slope_rules.is_nested(one, measurements[i], other, measurements[j])
+        and (not one.is_sloped() or slope_rules.is_outside(one.text, outline))
+    }
+  }
 
   request.check(outline, measurements)
   sizes = style_for(measurements, style)
 
   // The sloped dimensions come first, and the straight ones stand outside them.
-  sloped = slopes.arrange(outline, measurements.filter(each => each.is_sloped()), sizes)
-  straight = measurements.filter(each => not each.is_sloped())
+  sloped_ones = measurements.filter(each => each.is_sloped())
+  sloped = slopes.arrange(outline, sloped_ones, sizes)
 
   var bounds = box_around(outline, measurements)
-  for dimension in sloped { bounds = bounds.union(dimension.bounds()) }
+  spec object = bounds
+  for at, dimension in sloped {
+    invariant rules.holds_box(bounds, object)
+    invariant every done in sloped[..at] { rules.holds_all(bounds, done) }
 
-  chosen = sides.choose(outline, box_around(outline, straight), straight)
-  places = placing.place(straight, chosen, slopes.body_for(bounds, sloped, sizes), sizes)
+    bounds = bounds.union(dimension.bounds())
+  }
+
+  // Sloped measurements have no say in the sides.
+  straight_ones = measurements.filter(each => not each.is_sloped())
+  chosen = sides.choose(outline, box_around(outline, straight_ones), straight_ones)
+  body = mixing.body_for(bounds, sloped, sizes)
+  places = placing.place(straight_ones, chosen, body, sizes)
+  for place in places { bounds = bounds.union(place.bounds(sizes)) }
 
   texts = places.map(place => place.text()) + sloped.map(dimension => dimension.text)
-  var dimensions = List<Dimension>()
-  for at, place in places {
-    dimensions.push(drawing.draw(straight[at], place, texts, sizes))
-    bounds = bounds.union(place.bounds(sizes))
-  }
+  straight = drawing.draw_all(straight_ones, places, texts, sizes)
+  proof mixing.straight_are_sound(
+    straight, places, straight_ones, sloped, texts, outline, body, sizes,
+  )
+  proof mixing.sloped_are_sound(sloped, sloped_ones, texts, outline, sizes)
+  proof mixing.kinds_add_up(measurements)
 
-  Layout { dimensions: in_order(measurements, dimensions, sloped), bounds }
-}
-
-// Puts the two kinds of dimension back in the order of their measurements.
-fn in_order(
-  measurements: [Measurement],
-  take straight: List<Dimension>,
-  sloped: [Dimension],
-) -> List<Dimension> {
-  if sloped.is_empty() { return straight }
-
-  var dimensions = List<Dimension>(), next_sloped = 0
-  for at, measurement in measurements {
-    if measurement.is_sloped() {
-      dimensions.push(sloped[next_sloped])
-      next_sloped += 1
-    } else {
-      dimensions.push(straight[at - next_sloped])
-    }
-  }
-
-  dimensions
+  spec drawn = straight
+  dimensions = mixing.in_order(measurements, straight, sloped)
+  proof mixing.merging_is_sound(dimensions, measurements, drawn, sloped, texts, outline, sizes)
+  proof mixing.texts_are_numbers(dimensions, measurements, drawn, sloped, texts, outline, sizes)
+  proof mixing.sound_is_legible(dimensions, measurements, texts, outline, sizes)
+  Layout { dimensions, bounds }
 }
 
 fn style_for(measurements: [Measurement], style: Style?) -> Style {

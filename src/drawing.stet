@@ -64,8 +64,17 @@ pub fn Dimension.lines(self) -> List<Segment> {
 
 // The box around all that's drawn.
 pub fn Dimension.bounds(self) -> Rect {
+  claim rules.holds_all(result, self)
+
   var box = @text.union(@from.mark.bounds()).union(@to.mark.bounds())
-  for line in @lines() { box = box.union(Rect.at(line.from)).union(Rect.at(line.to)) }
+  spec start = box
+  lines = @lines()
+  for at, line in lines {
+    invariant rules.holds_box(box, start)
+      and every done in lines[..at] { rules.holds_line(box, done) }
+
+    box = box.union(Rect.at(line.from)).union(Rect.at(line.to))
+  }
 
   box
 }
@@ -76,6 +85,24 @@ fn Mark.bounds(self) -> Rect {
       Rect.at(head.tip).union(Rect.at(head.corners[0])).union(Rect.at(head.corners[1]))
     :dot(dot) => Rect.at(dot.center).widened(dot.radius)
   }
+}
+
+// Draws each measurement at its place.
+pub fn draw_all(
+  measurements: [Measurement],
+  places: [Place],
+  texts: [Rect],
+  style: Style,
+) -> List<Dimension> {
+  proved require places.size == measurements.size and every at, place in places {
+    place.side.axis.along(measurements[at].from) != place.side.axis.along(measurements[at].to)
+  }
+
+  claim result.size == places.size and every at, each in result {
+    is_complete(each, places[at], measurements[at], texts, style)
+  }
+
+  List.filled_by(places.size, at => draw(measurements[at], places[at], texts, style))
 }
 
 // `texts` has the boxes of all the numbers in the drawing.

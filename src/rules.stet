@@ -48,6 +48,12 @@ spec fn is_slanted(measurement: Measurement) -> Bool {
     and measurement.from.y != measurement.to.y
 }
 
+pub spec fn is_sloped(measurement: Measurement) -> Bool {
+  measurement.placement is :along_slope
+    and measurement.from.x != measurement.to.x
+    and measurement.from.y != measurement.to.y
+}
+
 // The side is one that the measurement's placement allows.
 pub spec fn is_allowed(side: Side, measurement: Measurement) -> Bool {
   match measurement.placement {
@@ -242,13 +248,48 @@ pub spec fn holds(box: Rect, point: Point) -> Bool {
   box.left <= point.x <= box.right and box.top <= point.y <= box.bottom
 }
 
+pub spec fn holds_box(outer: Rect, box: Rect) -> Bool {
+  outer.left <= box.left
+    and outer.top <= box.top
+    and box.right <= outer.right
+    and box.bottom <= outer.bottom
+}
+
+// All that's drawn for the dimension is in the box.
+pub spec fn holds_all(box: Rect, dimension: Dimension) -> Bool {
+  holds_box(box, dimension.text)
+    and holds_line(box, dimension.line)
+    and (every piece in dimension.from.extension { holds_line(box, piece) })
+    and (every piece in dimension.to.extension { holds_line(box, piece) })
+    and (every piece in dimension.leader { holds_line(box, piece) })
+    and holds_mark(box, dimension.from.mark)
+    and holds_mark(box, dimension.to.mark)
+}
+
+pub spec fn holds_line(box: Rect, line: Segment) -> Bool {
+  holds(box, line.from) and holds(box, line.to)
+}
+
+spec fn holds_mark(box: Rect, mark: Mark) -> Bool {
+  match mark {
+    :arrow(head) =>
+      holds(box, head.tip) and holds(box, head.corners[0]) and holds(box, head.corners[1])
+    :dot(dot) => box.left + dot.radius <= dot.center.x <= box.right - dot.radius
+      and box.top + dot.radius <= dot.center.y <= box.bottom - dot.radius
+  }
+}
+
 // The rules below are ordinary functions, so that rules.tests can try them on wrong layouts.
 
 // On any one side, a span that's contained in another is nearer to the object.
 pub fn is_nested(dimensions: [Dimension]) -> Bool {
   dimensions.all(inner => dimensions.all(outer => {
-    inner.side != outer.side or not is_contained(inner, outer) or is_nearer(inner, outer)
+    not share_side(inner, outer) or not is_contained(inner, outer) or is_nearer(inner, outer)
   }))
+}
+
+pub fn share_side(a: Dimension, b: Dimension) -> Bool {
+  a.edge is none and b.edge is none and a.side == b.side
 }
 
 pub fn is_contained(inner: Dimension, outer: Dimension) -> Bool {
@@ -297,7 +338,11 @@ pub fn is_outside(text: Rect, outline: [Point]) -> Bool {
     or outline.all(corner => corner.y > text.bottom)
 }
 
+// slope_rules.stet says how sloped dimensions nest, and keep outside the outline.
 pub fn is_legible(dimensions: [Dimension], outline: [Point]) -> Bool {
-  texts = dimensions.map(dimension => dimension.text)
-  is_nested(dimensions) and are_apart(texts) and texts.all(text => is_outside(text, outline))
+  is_nested(dimensions)
+    and are_apart(dimensions.map(dimension => dimension.text))
+    and dimensions.all(
+      dimension => dimension.edge is not none or is_outside(dimension.text, outline)
+    )
 }

@@ -39,14 +39,15 @@ pub fn draw(measurement: Measurement, place: Place, texts: [Rect], style: Style)
   claim slope_rules.lines_up(result, measurement)
 
   var dimension = sketch(measurement, place, style)
-  line = dimension.line
-  overshoots = [dimension.from.at, dimension.to.at].map(at => {
-    least = if at == line.from or at == line.to { 0.0 } else { miss(measurement, place.edge) }
-    max(F64(style.overshoot), least)
+  from = dimension.from.at
+  to = dimension.to.at
+  overshoots = [from, to].map(at => {
+    is_flush = at == dimension.line.from or at == dimension.line.to
+    max(F64(style.overshoot), if is_flush { 0.0 } else { miss(measurement, place.edge) })
   })
 
-  dimension.from.extension = extension(measurement.from, place.shift, overshoots[0], texts, style)
-  dimension.to.extension = extension(measurement.to, place.shift, overshoots[1], texts, style)
+  dimension.from.extension = extension(measurement.from, from, overshoots[0], texts, style)
+  dimension.to.extension = extension(measurement.to, to, overshoots[1], texts, style)
   dimension
 }
 
@@ -146,17 +147,17 @@ fn leader(measurement: Measurement, place: Place) -> List<Segment> {
 // exactly at the dimension line.
 fn extension(
   point: Point,
-  shift: Point,
+  end: Point,
   overshoot: F64,
   texts: [Rect],
   style: Style,
 ) -> List<Segment> {
   claim every piece in result {
-    slope_rules.is_within_a_unit(piece.from, point, point.plus(shift))
-      and slope_rules.is_within_a_unit(piece.to, point, point.plus(shift))
+    slope_rules.is_within_a_unit(piece.from, point, end)
+      and slope_rules.is_within_a_unit(piece.to, point, end)
   }
 
-  line = Segment { from: point, to: point.plus(shift) }
+  line = Segment { from: point, to: end }
   frame = Frame.out_along(line)
   steps = whole(line.length().ceil())
   step = line.length() / F64(steps)
@@ -171,17 +172,18 @@ fn extension(
   all = Span { low: whole(F64(style.point_gap) / step), high: steps + whole(overshoot / step) }
   gaps.without(all, holes)
     .map(part => Segment {
-      from: part_way(point, shift, part.low, steps),
-      to: part_way(point, shift, part.high, steps),
+      from: part_way(point, end, part.low, steps),
+      to: part_way(point, end, part.high, steps),
     })
     .filter(piece => piece.from != piece.to)
 }
 
-// The point, moved by `step / steps` of the shift.
-fn part_way(point: Point, shift: Point, step: Int, steps: Int) -> Point {
+// The point that's `step / steps` of the way to the end.
+fn part_way(point: Point, end: Point, step: Int, steps: Int) -> Point {
   require steps > 0
-  claim slope_rules.is_within_a_unit(result, point, point.plus(shift))
+  claim slope_rules.is_within_a_unit(result, point, end)
 
+  shift = Segment { from: point, to: end }.step()
   moved = Point { x: share(shift.x, step, steps), y: share(shift.y, step, steps) }
   proof rounding_stays_near(shift.x, shift.y, moved.x, moved.y, step, steps)
   point.plus(moved)
@@ -209,7 +211,12 @@ proof fn rounding_stays_near(x: Int, y: Int, a: Int, b: Int, step: Int, steps: I
   prove 2 * (y * off_x).abs() <= y.abs() * steps
   prove 2 * off.abs() * steps <= (x.abs() + y.abs()) * steps
   prove off.abs() <= max(x.abs(), y.abs())
-  prove off * off <= x * x or off * off <= y * y
+  squares_rise(off.abs(), max(x.abs(), y.abs()))
+}
+
+proof fn squares_rise(small: Int, large: Int) {
+  require 0 <= small <= large
+  claim small * small <= large * large
 }
 
 // What has to keep clear of the outline and of other edges, which is all but the extension lines.

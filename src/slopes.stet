@@ -5,7 +5,7 @@ import ./drawing { Dimension }
 import ./edges { Edge }
 import ./fitting { Item }
 import ./frames { Frame, whole }
-import ./geometry { Point, Rect, Span }
+import ./geometry { Point, Span }
 import ./request { Measurement }
 import ./rules
 import ./slope_check
@@ -49,16 +49,6 @@ pub fn arrange(outline: [Point], measurements: [Measurement], style: Style) -> L
   }
 
   dimensions
-}
-
-// The box that the sides' tiers stand outside. It's just `inner`, unless the text gap is so wide
-// that a sloped number's gap would take the end off a straight extension line.
-pub fn body_for(inner: Rect, sloped: [Dimension], style: Style) -> Rect {
-  margin = max(0, style.text_gap + 1 - style.first_distance())
-  var body = inner
-  for dimension in sloped { body = body.union(dimension.text.widened(margin)) }
-
-  body
 }
 
 // Returns each measurement's position in the list, and its place. `taken` is what the edges before

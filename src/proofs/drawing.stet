@@ -12,7 +12,8 @@ pub spec fn depicts(
 ) -> Bool {
   side = place.side
   fit = place.fit
-  dimension.side == side
+  dimension.edge is none
+    and dimension.side == side
     and dimension.tier == place.tier
     and is_at(dimension.line.from, side, fit.line.low, place.offset)
     and is_at(dimension.line.to, side, fit.line.high, place.offset)
@@ -23,6 +24,20 @@ pub spec fn depicts(
     and is_leader_of(dimension.leader, place)
     and is_mark_of(dimension.from.mark, measurement.from, measurement.to, place, style)
     and is_mark_of(dimension.to.mark, measurement.to, measurement.from, place, style)
+}
+
+// What `draw` claims.
+pub spec fn is_complete(
+  dimension: Dimension,
+  place: Place,
+  measurement: Measurement,
+  texts: [Rect],
+  style: Style,
+) -> Bool {
+  depicts(dimension, place, measurement, style)
+    and rules.lines_up(dimension, measurement)
+    and rules.has_extensions(dimension, measurement, texts, style)
+    and every text in texts { rules.extensions_avoid(dimension, text) }
 }
 
 // `other` is the point at the span's other end.
@@ -77,6 +92,15 @@ pub spec fn is_text_of(text: Rect, place: Place) -> Bool {
     and place.side.near_edge(text) == place.offset + place.fit.text_outward.low
 }
 
+// A sloped number is far enough from the first tier on any side that its gap stops short of it.
+pub spec fn leaves_room(text: Rect, body: Rect, style: Style) -> Bool {
+  room = style.point_gap + style.object_gap + style.arrow_half_width - style.text_gap
+  body.left - room < text.left
+    and body.top - room < text.top
+    and text.right < body.right + room
+    and text.bottom < body.bottom + room
+}
+
 // Each dimension depicts its place, and the places are as `placing.place` claims.
 pub spec fn are_drawn(
   dimensions: [Dimension],
@@ -95,7 +119,7 @@ pub spec fn are_drawn(
     })
 }
 
-spec fn is_drawn(
+pub spec fn is_drawn(
   dimension: Dimension,
   place: Place,
   measurement: Measurement,
@@ -134,7 +158,10 @@ pub proof fn all_reach_their_lines(
   style: Style,
 ) {
   require are_drawn(dimensions, places, measurements, body, style)
-  require texts == dimensions.map(each => each.text)
+  require every text in texts {
+    leaves_room(text, body, style) or any each in dimensions { each.text == text }
+  }
+
   require every at, each in dimensions {
     rules.has_extensions(each, measurements[at], texts, style)
   }
@@ -223,4 +250,20 @@ proof fn stays_out(
 
   prove rules.is_mark_outside(dimension.from.mark, text) by { cases place.side }
   prove rules.is_mark_outside(dimension.to.mark, text) by { cases place.side }
+}
+
+// A straight dimension is beyond the body, and so is clear of any that's all within it.
+pub proof fn clears_inner(
+  dimension: Dimension,
+  place: Place,
+  measurement: Measurement,
+  inner: Dimension,
+  body: Rect,
+  style: Style,
+) {
+  require is_drawn(dimension, place, measurement, body, style) and rules.holds_all(body, inner)
+  claim rules.is_apart(dimension.text, inner.text) by { cases place.side }
+  claim rules.stays_out_of(dimension, inner.text) by { cases place.side }
+  claim rules.stays_out_of(inner, dimension.text) by { cases place.side }
+  claim rules.extensions_avoid(inner, dimension.text) by { cases place.side }
 }

@@ -1,0 +1,56 @@
+// Puts sloped and straight dimensions together in one drawing.
+
+part proofs/mixing
+
+import ./drawing { Dimension }
+import ./geometry { Point, Rect }
+import ./placing { Place }
+import ./request { Measurement }
+import ./rules
+import ./slope_rules
+import ./style { Style }
+
+// The box that the sides' tiers stand outside. It's just `inner`, unless the text gap is so wide
+// that a sloped number's gap would take the end off a straight extension line.
+pub fn body_for(inner: Rect, sloped: [Dimension], style: Style) -> Rect {
+  claim rules.holds_box(result, inner)
+  claim every each in sloped { drawing.leaves_room(each.text, result, style) }
+
+  margin = max(0, style.text_gap + 1 - style.first_distance())
+  var body = inner
+  for dimension in sloped { body = body.union(dimension.text.widened(margin)) }
+
+  body
+}
+
+// Puts the two kinds of dimension back in the order of their measurements.
+pub fn in_order(
+  measurements: [Measurement],
+  take straight: List<Dimension>,
+  sloped: [Dimension],
+) -> List<Dimension> {
+  proved require sloped.size == sloped_before(measurements, measurements.size)
+  proved require straight.size + sloped.size == measurements.size
+  claim is_merged(result, measurements, old straight, sloped)
+
+  if sloped.is_empty() { return straight }
+
+  var dimensions = List<Dimension>(), next_sloped = 0
+  for at, measurement in measurements {
+    invariant next_sloped == sloped_before(measurements, at) and dimensions.size == at
+    invariant every done, each in dimensions { is_from(each, done, measurements, straight, sloped) }
+    invariant every done in 0..next_sloped { done < sloped.size and dimensions.has(sloped[done]) }
+    invariant every done in 0..at - next_sloped {
+      done < straight.size and dimensions.has(straight[done])
+    }
+
+    if measurement.is_sloped() {
+      dimensions.push(sloped[next_sloped])
+      next_sloped += 1
+    } else {
+      dimensions.push(straight[at - next_sloped])
+    }
+  }
+
+  dimensions
+}

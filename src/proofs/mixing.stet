@@ -1,0 +1,282 @@
+// Carries what's proved of each kind of dimension over to a drawing that has both.
+
+part of mixing
+
+pub spec fn sloped_before(measurements: [Measurement], at: Int) -> Int {
+  if 0 <= at <= measurements.size { measurements[..at].count(each => each.is_sloped()) } else { 0 }
+}
+
+// Where the measurement comes among those of its own kind.
+spec fn rank(measurements: [Measurement], at: Int) -> Int {
+  if measurements.get(at) is some(each) and each.is_sloped() {
+    sloped_before(measurements, at)
+  } else {
+    at - sloped_before(measurements, at)
+  }
+}
+
+spec fn is_from(
+  dimension: Dimension,
+  at: Int,
+  measurements: [Measurement],
+  straight: [Dimension],
+  sloped: [Dimension],
+) -> Bool {
+  own = rank(measurements, at)
+  0 <= at < measurements.size
+    and if measurements[at].is_sloped() {
+      0 <= own < sloped.size and dimension == sloped[own]
+    } else {
+      0 <= own < straight.size and dimension == straight[own]
+    }
+}
+
+pub spec fn is_merged(
+  dimensions: [Dimension],
+  measurements: [Measurement],
+  straight: [Dimension],
+  sloped: [Dimension],
+) -> Bool {
+  dimensions.size == measurements.size
+    and (every at, each in dimensions { is_from(each, at, measurements, straight, sloped) })
+    and (every each in straight { dimensions.has(each) })
+    and (every each in sloped { dimensions.has(each) })
+}
+
+proof fn ranks_rise(measurements: [Measurement]) {
+  claim every j in 0..measurements.size, i in 0..j {
+    measurements[i].is_sloped() != measurements[j].is_sloped()
+      or rank(measurements, i) < rank(measurements, j)
+  }
+}
+
+proof fn rank_finds(
+  measurements: [Measurement],
+  at: Int,
+  straight: [Measurement],
+  sloped: [Measurement],
+) {
+  require straight == measurements.filter(each => not each.is_sloped())
+  require sloped == measurements.filter(each => each.is_sloped())
+  require 0 <= at < measurements.size
+
+  spec own = rank(measurements, at)
+  claim if measurements[at].is_sloped() {
+    0 <= own < sloped.size and sloped[own] == measurements[at]
+  } else {
+    0 <= own < straight.size and straight[own] == measurements[at]
+  }
+
+  prove measurements == measurements[..at] + measurements[at..]
+  filter_join(measurements[..at], measurements[at..], each => each.is_sloped())
+  filter_join(measurements[..at], measurements[at..], each => not each.is_sloped())
+  kinds_add_up(measurements[..at])
+  prove measurements[at..] == [measurements[at]] + measurements[at + 1..]
+  filter_join([measurements[at]], measurements[at + 1..], each => each.is_sloped())
+  filter_join([measurements[at]], measurements[at + 1..], each => not each.is_sloped())
+}
+
+pub proof fn kinds_add_up(measurements: [Measurement]) {
+  claim measurements.count(each => each.is_sloped())
+      + measurements.count(each => not each.is_sloped())
+    == measurements.size
+}
+
+// The rules about one dimension. `texts` has all the numbers in the drawing.
+pub spec fn is_sound(
+  dimension: Dimension,
+  measurement: Measurement,
+  texts: [Rect],
+  outline: [Point],
+  style: Style,
+) -> Bool {
+  (dimension.edge is not none) == rules.is_sloped(measurement)
+    and rules.has_text_size(dimension, measurement)
+    and if dimension.edge is none {
+      rules.is_allowed(dimension.side, measurement)
+        and rules.lines_up(dimension, measurement)
+        and rules.has_extensions(dimension, measurement, texts, style)
+        and rules.reaches_line(dimension.from, dimension)
+        and rules.reaches_line(dimension.to, dimension)
+        and rules.is_number_attached(dimension, style)
+        and rules.is_outside(dimension.text, outline)
+    } else {
+      slope_rules.lines_up(dimension, measurement)
+        and slope_rules.reaches_ends(dimension, measurement)
+        and slope_rules.is_outside(dimension.text, outline)
+    }
+}
+
+// The rules about two dimensions, which may be the same one.
+pub spec fn agree(
+  one: Dimension,
+  measured: Measurement,
+  other: Dimension,
+  around: Measurement,
+) -> Bool {
+  if one.edge is not none and other.edge is not none {
+    slope_rules.stays_out_of(one, other.text)
+      and slope_rules.is_nested(one, measured, other, around)
+  } else {
+    rules.extensions_avoid(one, other.text)
+      and rules.stays_out_of(one, other.text)
+      and (not rules.share_side(one, other)
+        or not rules.is_contained(one, other)
+        or rules.is_nearer(one, other))
+  }
+}
+
+pub spec fn are_sound(
+  dimensions: [Dimension],
+  measurements: [Measurement],
+  texts: [Rect],
+  outline: [Point],
+  style: Style,
+) -> Bool {
+  dimensions.size == measurements.size
+    and (every at, each in dimensions { is_sound(each, measurements[at], texts, outline, style) })
+    and (every i, one in dimensions, j, other in dimensions {
+      agree(one, measurements[i], other, measurements[j])
+        and (i == j or rules.is_apart(one.text, other.text))
+    })
+}
+
+pub spec fn kinds_agree(straight: [Dimension], sloped: [Dimension]) -> Bool {
+  every one in straight, other in sloped {
+    rules.is_apart(one.text, other.text)
+      and rules.extensions_avoid(one, other.text)
+      and rules.stays_out_of(one, other.text)
+      and rules.extensions_avoid(other, one.text)
+      and rules.stays_out_of(other, one.text)
+  }
+}
+
+pub proof fn straight_are_sound(
+  straight: [Dimension],
+  places: [Place],
+  measurements: [Measurement],
+  sloped: [Dimension],
+  texts: [Rect],
+  outline: [Point],
+  body: Rect,
+  style: Style,
+) {
+  require drawing.are_drawn(straight, places, measurements, body, style)
+  require every at, each in straight {
+    drawing.is_complete(each, places[at], measurements[at], texts, style)
+      and rules.is_allowed(each.side, measurements[at])
+      and not rules.is_sloped(measurements[at])
+  }
+
+  require texts == straight.map(each => each.text) + sloped.map(each => each.text)
+  require every corner in outline { rules.holds(body, corner) }
+  require every each in sloped {
+    rules.holds_all(body, each) and drawing.leaves_room(each.text, body, style)
+  }
+
+  claim are_sound(straight, measurements, texts, outline, style)
+  claim kinds_agree(straight, sloped)
+
+  prove every each in straight { texts.has(each.text) }
+  prove every each in sloped { texts.has(each.text) }
+
+  drawing.all_reach_their_lines(straight, places, measurements, texts, body, style)
+  drawing.all_numbers_are_shown(straight, places, measurements, body, style)
+  drawing.all_stay_out_of_numbers(straight, places, measurements, body, style)
+  drawing.all_are_legible(straight, places, measurements, outline, body, style)
+  prove every at, one in straight, other in sloped {
+    rules.is_apart(one.text, other.text)
+      and rules.stays_out_of(one, other.text)
+      and rules.extensions_avoid(other, one.text)
+      and rules.stays_out_of(other, one.text)
+  } by {
+    drawing.clears_inner(one, places[at], measurements[at], other, body, style)
+  }
+}
+
+pub proof fn sloped_are_sound(
+  sloped: [Dimension],
+  measurements: [Measurement],
+  texts: [Rect],
+  outline: [Point],
+  style: Style,
+) {
+  require slope_rules.are_legible(sloped, measurements, outline)
+  require every at, each in sloped {
+    each.edge is not none
+      and rules.is_sloped(measurements[at])
+      and rules.has_text_size(each, measurements[at])
+      and slope_rules.lines_up(each, measurements[at])
+  }
+
+  claim are_sound(sloped, measurements, texts, outline, style)
+}
+
+pub proof fn merging_is_sound(
+  dimensions: [Dimension],
+  measurements: [Measurement],
+  straight: [Dimension],
+  sloped: [Dimension],
+  texts: [Rect],
+  outline: [Point],
+  style: Style,
+) {
+  spec straight_ones = measurements.filter(each => not each.is_sloped())
+  spec sloped_ones = measurements.filter(each => each.is_sloped())
+
+  require is_merged(dimensions, measurements, straight, sloped)
+  require are_sound(straight, straight_ones, texts, outline, style)
+  require are_sound(sloped, sloped_ones, texts, outline, style)
+  require kinds_agree(straight, sloped)
+
+  claim are_sound(dimensions, measurements, texts, outline, style)
+
+  ranks_rise(measurements)
+  prove every at, each in dimensions {
+    is_sound(each, measurements[at], texts, outline, style)
+  } by {
+    rank_finds(measurements, at, straight_ones, sloped_ones)
+  }
+
+  prove every i, one in dimensions, j, other in dimensions {
+    agree(one, measurements[i], other, measurements[j])
+      and (i == j or rules.is_apart(one.text, other.text))
+  } by {
+    rank_finds(measurements, i, straight_ones, sloped_ones)
+    rank_finds(measurements, j, straight_ones, sloped_ones)
+  }
+}
+
+// A gap that's beside one of the texts is beside one of the drawing's numbers.
+pub proof fn texts_are_numbers(
+  dimensions: [Dimension],
+  measurements: [Measurement],
+  straight: [Dimension],
+  sloped: [Dimension],
+  texts: [Rect],
+  outline: [Point],
+  style: Style,
+) {
+  spec numbers = dimensions.map(each => each.text)
+
+  require are_sound(dimensions, measurements, texts, outline, style)
+  require is_merged(dimensions, measurements, straight, sloped)
+  require texts == straight.map(each => each.text) + sloped.map(each => each.text)
+
+  claim every at, each in dimensions {
+    each.edge is not none or rules.has_extensions(each, measurements[at], numbers, style)
+  }
+
+  prove every text in texts { numbers.has(text) }
+}
+
+pub proof fn sound_is_legible(
+  dimensions: [Dimension],
+  measurements: [Measurement],
+  texts: [Rect],
+  outline: [Point],
+  style: Style,
+) {
+  require are_sound(dimensions, measurements, texts, outline, style)
+  claim rules.is_legible(dimensions, outline)
+}
