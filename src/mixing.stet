@@ -38,7 +38,6 @@ pub fn in_order(
   var dimensions = List<Dimension>(), next_sloped = 0
   for at, measurement in measurements {
     invariant next_sloped == sloped_before(measurements, at) and dimensions.size == at
-    invariant every done, each in dimensions { is_from(each, done, measurements, straight, sloped) }
     invariant every done in 0..next_sloped { done < sloped.size and dimensions.has(sloped[done]) }
     invariant every done in 0..at - next_sloped {
       done < straight.size and dimensions.has(straight[done])

@@ -78,10 +78,6 @@ fn is_outside(text: Rect, outline: [Point]) -> Bool {
   corner = Point { x: text.left, y: text.top }
   var winding = 0
   for at, from in outline {
-    invariant every done in 0..at { slope_rules.avoids(slope_rules.side_of(outline, done), text) }
-    invariant winding
-      == range_list(0, at).sum(done => slope_rules.turn(slope_rules.side_of(outline, done), corner))
-
     to = outline[if at + 1 == outline.size { 0 } else { at + 1 }]
     if not avoids(Segment { from, to }, text) { return false }
     if from.y <= corner.y < to.y and aside(corner, from, to) > 0 { winding += 1 }

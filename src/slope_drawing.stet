@@ -206,10 +206,16 @@ proof fn rounding_stays_near(x: Int, y: Int, a: Int, b: Int, step: Int, steps: I
   spec off = x * b - y * a
   spec off_x = a * steps - x * step
   spec off_y = b * steps - y * step
+
+  // The point on the line drops out, which leaves just the two rounding errors.
   prove off * steps == x * off_y - y * off_x
   prove 2 * (x * off_y).abs() <= x.abs() * steps
   prove 2 * (y * off_x).abs() <= y.abs() * steps
+
+  // So `off` is at most half of |x| + |y|,
   prove 2 * off.abs() * steps <= (x.abs() + y.abs()) * steps
+
+  // and that's at most the larger of the two.
   prove off.abs() <= max(x.abs(), y.abs())
   squares_rise(off.abs(), max(x.abs(), y.abs()))
 }

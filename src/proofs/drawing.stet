@@ -262,8 +262,8 @@ pub proof fn clears_inner(
   style: Style,
 ) {
   require is_drawn(dimension, place, measurement, body, style) and rules.holds_all(body, inner)
-  claim rules.is_apart(dimension.text, inner.text) by { cases place.side }
-  claim rules.stays_out_of(dimension, inner.text) by { cases place.side }
-  claim rules.stays_out_of(inner, dimension.text) by { cases place.side }
-  claim rules.extensions_avoid(inner, dimension.text) by { cases place.side }
+  claim rules.is_apart(dimension.text, inner.text)
+  claim rules.stays_out_of(dimension, inner.text)
+  claim rules.stays_out_of(inner, dimension.text)
+  claim rules.extensions_avoid(inner, dimension.text)
 }

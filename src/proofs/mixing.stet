@@ -68,10 +68,7 @@ proof fn rank_finds(
   }
 
   prove measurements == measurements[..at] + measurements[at..]
-  filter_join(measurements[..at], measurements[at..], each => each.is_sloped())
-  filter_join(measurements[..at], measurements[at..], each => not each.is_sloped())
   kinds_add_up(measurements[..at])
-  prove measurements[at..] == [measurements[at]] + measurements[at + 1..]
   filter_join([measurements[at]], measurements[at + 1..], each => each.is_sloped())
   filter_join([measurements[at]], measurements[at + 1..], each => not each.is_sloped())
 }
@@ -176,9 +173,6 @@ pub proof fn straight_are_sound(
 
   claim are_sound(straight, measurements, texts, outline, style)
   claim kinds_agree(straight, sloped)
-
-  prove every each in straight { texts.has(each.text) }
-  prove every each in sloped { texts.has(each.text) }
 
   drawing.all_reach_their_lines(straight, places, measurements, texts, body, style)
   drawing.all_numbers_are_shown(straight, places, measurements, body, style)
