@@ -130,7 +130,9 @@ pub fn arrange(outline: [Point], measurements: [Measurement], style: Style? = no
   places = placing.place(straight_ones, chosen, body, sizes)
   for place in places { bounds = bounds.union(place.bounds(sizes)) }
 
-  texts = places.map(place => place.text()) + sloped.map(dimension => dimension.text)
+  var texts = places.map(place => place.text())
+  texts.append(sloped.map(dimension => dimension.text))
+
   straight = drawing.draw_all(straight_ones, places, texts, sizes)
   proof mixing.straight_are_sound(
     straight, places, straight_ones, sloped, texts, outline, body, sizes,
@@ -157,16 +159,10 @@ fn box_around(outline: [Point], measurements: [Measurement]) -> Rect {
     rules.holds(result, each.from) and rules.holds(result, each.to)
   }
 
-  var points = copy outline
-  for at, measurement in measurements {
-    invariant every corner in outline { points.has(corner) }
-    invariant every each in measurements[..at] { points.has(each.from) and points.has(each.to) }
-
-    points.extend([measurement.from, measurement.to])
-  }
-
-  var box = Rect.at(points.first() else Point { x: 0, y: 0 })
-  for point in points { box = box.union(Rect.at(point)) }
+  first = outline.first() else measurements.first()?.from else Point { x: 0, y: 0 }
+  var box = Rect.at(first)
+  for corner in outline { box = box.union(Rect.at(corner)) }
+  for each in measurements { box = box.union(Rect.at(each.from)).union(Rect.at(each.to)) }
 
   box
 }

@@ -28,6 +28,8 @@ pub fn arrange(outline: [Point], measurements: [Measurement], style: Style) -> L
       and slope_rules.lines_up(each, measurements[at])
   }
 
+  if measurements.is_empty() { return [] }
+
   var found = List<Place?>.filled(measurements.size, none), taken = List<Shape>()
 
   // The edge that was started last has the first choice of room.
