@@ -71,7 +71,7 @@ fn Edge.passes_near(self, other: Segment) -> Bool {
 fn Edge.cost(self, ends: [Point], outline: [Point], style: Style) -> (Int, Int) {
   // A point that was rounded to just inside the object mustn't count as being behind the outline.
   gap = F64(max(style.point_gap, tolerance)) * @line.length()
-  start = i128(gap.to_int() else panic("a gap times a length fits in an Int"))
+  start = i128(gap.round().to_int() else panic("a gap times a length fits in an Int"))
 
   obstructed = ends.count(end => @meets(outline, @along(end), start + @outward(end)))
   (obstructed, outline.map(corner => @outward(corner)).max() else 0)

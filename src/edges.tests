@@ -60,6 +60,13 @@ test "a point that's rounded to just inside the object still faces out of it" {
     == :bottom
 }
 
+test "the outline isn't met within two units of even the shortest edge" {
+  // Upward it's 1.5 away, and downward it touches at 2.8.
+  tangle = polygon([(5, 3), (-2, 3), (-1, -4), (1, 2), (-2, -2), (-5, -4)])
+  style = Style { ..workshop, point_gap: 0 }
+  expect gather(tangle, [measure((0, 1), (1, 2))], style)[0].edge.side == :top
+}
+
 test "in a tie it faces the way where the outline reaches less far, and then downward" {
   expect facing(window(), [measure((210, 70), (530, 310))]) == :top
   expect facing(window(), [measure((60, 400), (300, 640))]) == :bottom

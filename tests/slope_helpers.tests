@@ -9,7 +9,9 @@ pub data Drawing { outline: List<Point>, measurements: List<Measurement>, style:
 pub fn drawing_of(seed: Int) -> Drawing {
   var rng = random.new(seed)
   reach = [6, 40, 300, 300, 2_000, dimensions.max_length - 2][rng.below(6)]
-  most = [1, 3, 12, 30, min(reach, 1_000_000)][rng.below(5)]
+  sizes = [1, 3, 12, 30, min(reach, dimensions.max_length / 3)]
+  most = sizes[rng.below(5)]
+  tallest = if rng.below(3) == 0 { sizes[rng.below(5)] } else { most }
   outline = List.filled_by(rng.below(9), _ => somewhere(edit rng, reach))
 
   var measurements = List<Measurement>()
@@ -17,7 +19,15 @@ pub fn drawing_of(seed: Int) -> Drawing {
     // This is one of the outline's edges or any line, with stops that are on it or nearly so.
     corner = rng.below(outline.size + 2)
     from = outline.get(corner) else somewhere(edit rng, reach)
-    to = outline.get(corner + 1) else somewhere(edit rng, reach)
+    var to = outline.get(corner + 1) else somewhere(edit rng, reach)
+
+    // Some slopes are as slight or as steep as can be.
+    match rng.below(8) {
+      0 => to.x = from.x - from.x.sign()
+      1 => to.y = from.y - from.y.sign()
+      else => {}
+    }
+
     is_rough = rng.below(3) == 0
     var stops: List<Point> = [from], share = 0
     for _ in 0..rng.below(7) {
@@ -35,7 +45,7 @@ pub fn drawing_of(seed: Int) -> Drawing {
 
     for (a, b) in pairs {
       if stops[a] == stops[b] { continue }
-      text = TextSize { width: rng.below(3 * most + 1), height: rng.below(most + 1) }
+      text = TextSize { width: rng.below(3 * tallest + 1), height: rng.below(tallest + 1) }
       axis = if stops[a].x == stops[b].x { dimensions.Axis.vertical } else { :horizontal }
       placement: Placement = if rng.below(6) == 0 { :along(axis) } else { :along_slope }
       measurements.push(Measurement { from: stops[a], to: stops[b], text, placement })
