@@ -30,6 +30,7 @@
 - Extension lines are square to their edge, and may cross the outline and other lines. The whole edge faces the way where fewer of them meet the outline, then the way where the outline reaches less far beyond it, then downward. The outline isn't met within `point_gap` of a point, or within two units.
 - A tier's line stands at least `point_gap + object_gap + arrow_half_width` beyond its points or, for points inside the object, beyond the place where their extension lines first come out of it. It may stand in a notch or a cut-off corner.
 - A tier moves out to the first place where its lines, leaders, marks and numbers are outside the outline, and `text_gap` from it and from those of other edges. Where two edges want the same room, the one that was started later keeps it.
+- Two points that are both near an edge can be square to it. Their span then has no length, is inside any span that it meets, and is never chained.
 - Numbers are upright. A number's length and depth are what its box covers along the edge and square to it, and its nearest corner is at the usual distance from its line. A leader ends where it meets the box, heading for its center.
 - Every extension line, sloped or straight, has gaps for every number.
 - Coordinates are whole, so positions are rounded, and padded by a few units where that could make things overlap.

@@ -1,5 +1,5 @@
 # dimensions
-A Stet package that arranges dimension lines and their numbers around a drawing. You give it the outline, the pairs of points to measure and the size of each number's text. It picks a side for each measurement, joins neighbors into chains, nests short spans inside long ones, and moves arrows and numbers out of tight gaps. You get back lines, arrowheads and text boxes, to draw with whatever you like.
+A Stet package that arranges dimension lines and their numbers around a drawing. You give it the outline, the pairs of points to measure and the size of each number's text. It picks a side for each measurement, joins neighbors into chains, nests short spans inside long ones, and moves arrows and numbers out of tight gaps. It can also measure the true length of a sloping edge. You get back lines, arrowheads and text boxes, to draw with whatever you like.
 
 Add it to your project with `stet add PATH/TO/THIS/FOLDER drawing/dimensions`.
 
@@ -38,7 +38,7 @@ demo/main.stet draws a whole window as SVG, and is a good start for your own dra
 ## What you give
 - **Coordinates** are whole numbers from -1,000,000,000 to 1,000,000,000, so choose a unit that's fine enough, such as a tenth of a pixel. x grows to the right, and y downward. Text sizes are in the same unit.
 - **The outline** is the corners of a closed polygon. For a curve, give a polygon that encloses it.
-- **A measurement's `placement`** is `:anywhere` unless you set it. `:on(:top)` asks for a side. Dimension lines are horizontal or vertical, so a slanted pair of points needs a side, or else `:along(:horizontal)` or `:along(:vertical)`, and then its width or its height is measured.
+- **A measurement's `placement`** is `:anywhere` unless you set it. `:on(:top)` asks for a side. A slanted pair of points needs a placement. `:along_slope` measures the straight distance between them. A side, `:along(:horizontal)` or `:along(:vertical)` measures their width or their height. For a horizontal or vertical pair, `:along_slope` is the same as `:anywhere`.
 - **A style** is optional, and by default suits your tallest text. To change one thing, pass `Style { ..Style.for_text_height(12), keeps_text_upright: true }` as the third argument. src/style.stet has the other fields.
 
 `arrange` fails with a `Problem` that gives the position of the bad entry if a coordinate is out of range, a slanted pair has no placement, or a measurement has no length.
@@ -52,28 +52,39 @@ demo/main.stet draws a whole window as SVG, and is a good start for your own dra
 | `from.mark`, `to.mark` | Fill the `:arrow`'s triangle or the `:dot`'s circle. |
 | `text` | Center the number in this box. If `is_text_turned`, turn it a quarter turn counterclockwise. |
 
-Time grows with the square of the number of measurements. 2,000 on one side took about a tenth of a second, and 20,000 took up to 16 seconds.
+A sloped dimension is drawn in the same way, and its number is always upright. `is_sloped()` says which they are. Those on one straight line have the same `edge`, which counts as a side with tiers of its own, and their `side` is `:top` if they're above it or `:bottom` if they're below. Their positions are rounded to whole units, and some are padded by a few. NOTES.md says where they go.
+
+Time grows with the square of the number of measurements. 2,000 on one side took about a tenth of a second, and 20,000 took up to 16 seconds. 2,000 sloped ones took up to 2 seconds, and 10,000 up to 50.
 
 ## How sure you can be
-**Proved,** for every outline, list of measurements and style. The claims are on `arrange` and `lines`, and src/rules.stet defines their terms. They cover each call that doesn't panic.
+**Proved,** for every outline, list of measurements and style. The claims are on `arrange` and `lines`, and src/rules.stet and src/slope_rules.stet define their terms. They cover each call that doesn't panic. A straight dimension is one that's horizontal or vertical.
 - `arrange` finishes. It refuses a request only for the three reasons above, and always for those, and the `Problem` names an entry that has that fault.
-- There's one dimension for each measurement, in order, on a side that its placement allows.
-- Both ends of a dimension, and every piece of its extension lines, are exactly in line with its points.
-- An extension line runs from `point_gap` past its point to `overshoot` past its dimension line, and loses only stretches that are within `text_gap` of a number. It always reaches its dimension line.
+- There's one dimension for each measurement, in order. It's sloped just when a slanted pair asked for that, and otherwise is on a side that its placement allows.
+- Both ends of a straight dimension, and every piece of its extension lines, are exactly in line with its points.
+- A sloped dimension's ends are its points, moved by exactly the same amount. Each piece of its extension lines is within one unit of the straight line through its point and its end.
+- A straight extension line runs from `point_gap` past its point to `overshoot` past its dimension line, and loses only stretches that are within `text_gap` of a number. It always reaches its dimension line.
 - On any one side, a span that's contained in another is nearer to the object.
-- No number overlaps or touches another number or the outline.
-- No dimension line or extension line touches a number. Leaders, arrowheads and dots may touch one, but never enter it.
-- Each text box has the size that you gave. It stands on its own dimension line, or else an unbroken leader runs to it from the middle of its span.
+- A straight dimension's number doesn't overlap or touch the outline, or any other number.
+- A straight dimension's line and extension lines touch no number, and a sloped one's touch no straight dimension's number. Their leaders, arrowheads and dots may touch those, but never enter them.
+- Each text box has the size that you gave. A straight dimension's stands on its own dimension line, or else an unbroken leader runs to it from the middle of its span.
 - `lines()` has the dimension line, both extension lines and the leader, and nothing else.
 
 None of these is checked at run time. The proofs take your text sizes as true, and stop at the `Layout`, so they say nothing of stroke widths or of your drawing code.
 
+**Checked on every call.** Sloped dimensions are placed with floats, and then checked in whole numbers. It's proved that `arrange` panics rather than return a layout that breaks one of these.
+- Of two dimensions with the same `edge`, one whose span is contained in the other's is nearer to the object.
+- A sloped dimension's number is outside the outline, and touches neither it nor another sloped one's number.
+- A sloped dimension's line and extension lines touch no sloped one's number, and its leader and marks enter none.
+- A sloped extension line gets as far as its end, however many gaps it has.
+
 **Only tested,** on examples and generated drawings:
-- `arrange` doesn't panic. Chaining the spans and choosing their tiers are proved not to, short of an overflow. That no sum overflows is tested at the largest coordinates and sizes, with up to 2,000 measurements.
+- `arrange` doesn't panic, and so that check always passes. Chaining the spans and choosing their tiers are proved not to panic, short of an overflow. That no sum overflows is tested at the largest coordinates and sizes, with up to 2,000 measurements.
 - Which side is chosen, where the placement leaves a choice.
-- Dimension lines stand clear of the outline, and `tier` counts them from the object outward.
+- Which edge a sloped measurement joins, which way that faces, and how far out its tiers stand. They keep `text_gap` from the outline and from other edges' tiers.
+- A sloped dimension's line runs between its ends, and its number stands on it or has a leader. Its extension lines are square to its edge, have their full length, and lose only the stretches beside numbers.
+- Dimension lines stand clear of the outline, straight ones stand outside sloped ones, and `tier` counts them from the object outward.
 - Neighbors are chained unless nesting rules it out.
 - Marks are at the ends of their span, and a number that fits is centered on it. Arrows flip and numbers move as NOTES.md says.
-- Numbers on the left and the right are turned, unless the style keeps them upright.
-- An extension line stops a full `text_gap` short of a number, and `bounds` holds everything.
-- The sizes in the default style, and the spacing of tiers. These have only examples.
+- Numbers on the left and the right are turned, unless the style keeps them upright. Those on a slope never are.
+- An extension line stops a full `text_gap` short of a number, give or take rounding on a slope, and `bounds` holds everything.
+- The sizes in the default style, and the spacing of a side's tiers. These have only examples.

@@ -44,6 +44,9 @@ pub data Layout { dimensions: List<Dimension>, bounds: Rect }
 
 // Lays out the measurements around the outline, which is the corners of a closed polygon. With no
 // style, the sizes of arrowheads and gaps follow from the height of the tallest text.
+//
+// What's claimed of how sloped dimensions nest, reach their ends and keep clear of the outline and
+// one another holds because slope_check.stet checks it on every call.
 pub fn arrange(outline: [Point], measurements: [Measurement], style: Style? = none) -> Layout
     fails Problem {
   spec used_style = style_for(measurements, style)
