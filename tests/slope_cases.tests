@@ -167,3 +167,14 @@ test "a sloped number's gap never takes the end off a straight extension line" {
   end = dimensions.arrange(window, [roof, width], airy).dimensions[1].to
   expect end.extension.any(piece => piece.from.y > end.at.y >= piece.to.y)
 }
+
+test "a sloped number moves to the end where fewer extension lines would cross it" {
+  found = drawn(window, [measure((200, 0), (216, 12)), measure((240, 30), (600, 300))])[0]
+  expect_near(center(found.text), (201, -64))
+}
+
+test "a sloped tier is as deep as its overshoot, if that's more than its numbers" {
+  long = Style { ..style, overshoot: 100 }
+  outer = dimensions.arrange(window, [rake, measure((200, 0), (400, 150))], long).dimensions[0]
+  expect_ends(outer, (290, -120), (690, 180))
+}
