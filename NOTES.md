@@ -1,8 +1,7 @@
 # Notes
 
 ## Open questions about the spec
-- **When an edge chooses which way to face, how long are its extension lines?** They're taken to go on without end, as they are when a side is chosen. So the wall of a deep notch can face through the object, though its tiers would have fitted in the notch. Otherwise, the facing would depend on the sizes of the numbers.
-- **Is a point on the outline "inside the object"?** It is if its extension line sets off through the object or along the outline. Its tier then stands the usual distance beyond the place where that line comes out. Otherwise, it would stand just a text gap from the outline.
+- **If one span of a chain can't stand in the tier that it asks for, do its neighbors move out with it?** They do, since a chain shares one line. So a handle's position that asks for tier 1, inside a pane that doesn't ask, sends the whole chain of panes to tier 2 (rule 3). Otherwise, one kind of size would be split between rows.
 
 ## Rules that must always hold
 1. Every measurement that I ask for is drawn, or the call fails and says which one it couldn't draw.
@@ -11,13 +10,17 @@
 4. No number overlaps another number or the outline.
 5. No line or arrowhead runs through a number.
 6. A sloped dimension's two ends are its two points, moved by exactly the same amount.
+7. No measurement stands in a nearer tier than it asked for.
 
 ## Other rules that a user would notice
 - A measurement takes the side where fewer of its extension lines meet the outline. In a tie, measurements that share points go together to the side that's clearer, and then nearer, for all of them. One that asks for a side only has a say in that if the other side wouldn't suit it better. The bottom and the left win a last tie. Sloped measurements have no say.
 - A measurement that asks for a side takes no neighbors along.
 - A side's tiers stand outside the box around the outline, the measured points and all that's drawn for sloped measurements, so never in a notch or a hole. If `text_gap` is so large that a sloped number would leave a gap where an extension line meets its dimension line, they stand farther out, to keep rule 2.
+- A measurement asks for a tier from 0 to 100, and for 0 if it doesn't say. That has no say in its side, edge or facing.
+- A chain takes the first tier, from the one that it asks for, that has room and is beyond every span that it contains. That may be past 100. Where two want the same room, the chain whose longest span is shorter goes first, as far as nesting allows, whatever they ask for.
+- An empty tier takes no room, but counts in the tier numbers.
 - Equal spans take different tiers.
-- Spans on one side that meet end to end are chained, the shortest with the shortest where there's a choice, and equal ones in the order that they were given. A span that nesting parts from that neighbor may be chained to another. Two free ends that meet are only left unchained if chaining them, with the other chains as they are, would break rule 3.
+- Spans on one side that meet end to end and ask for the same tier are chained, the shortest with the shortest where there's a choice, and equal ones in the order that they were given. A span that nesting parts from that neighbor may be chained to another. Two free ends that meet are only left unchained if they ask for different tiers, or if chaining them, with the other chains as they are, would break rule 3.
 - A number sits on the side of its line that's away from the object, so on the bottom it's below its line. An arrowhead may touch its box.
 - Arrows flip outward when a span is shorter than two arrowheads and a text gap. Two such spans that are chained share a dot.
 - A number that's too long for its span moves past a free end of its chain. If both ends are free, it takes the one with fewer extension lines, counting those of every tier, or else the right or lower one. If neither is, it's lifted to a second row, with a leader, which may lie on an extension line.
@@ -27,8 +30,8 @@
 ### Along a slope
 - Sloped measurements are taken longest first, and equal ones in the order that they were given. Each joins the first edge whose line passes within two units of both its points, or else starts an edge on the line through its own.
 - An edge counts as a side, with its own tiers from 0. The rules above for chains, tiers, arrows, dots, moved numbers and leaders apply along it. Whether spans meet or nest is judged along the edge, with no rounding.
-- Extension lines are square to their edge, and may cross the outline and other lines. The whole edge faces the way where fewer of them meet the outline, then the way where the outline reaches less far beyond it, then downward. The outline isn't met within `point_gap` of a point, or within two units.
-- A tier's line stands at least `point_gap + object_gap + arrow_half_width` beyond its points or, for points inside the object, beyond the place where their extension lines first come out of it. It may stand in a notch or a cut-off corner.
+- Extension lines are square to their edge, and may cross the outline and other lines. The whole edge faces the way where fewer of them start inside the object, then the way where fewer meet the outline, then the way where the outline reaches less far beyond it, then downward. For this, a line starts `point_gap` from its point, or two units if that's more, and goes on without end. A start that's on the outline may count either way.
+- A tier's line stands at least `point_gap + object_gap + arrow_half_width` beyond its points or, for points inside the object, beyond the place where their extension lines first come out of it. A point on the outline counts as inside if its extension line sets off through the object or along the outline. A tier may stand in a notch or a cut-off corner.
 - A tier moves out to the first place where its lines, leaders, marks and numbers are outside the outline, and `text_gap` from it and from those of other edges. Where two edges want the same room, the one that was started later keeps it.
 - Two points that are both near an edge can be square to it. Their span then has no length, is inside any span that it meets, and is never chained.
 - Numbers are upright. A number's length and depth are what its box covers along the edge and square to it, and its nearest corner is at the usual distance from its line. A leader ends where it meets the box, heading for its center.
