@@ -34,9 +34,7 @@ pub fn gather(outline: [Point], measurements: [Measurement], style: Style) -> Li
     group.members.sort()
     ends = group.members.flat_map(at => measurements[at].points())
     upward = Edge { ..group.edge, side: :top }
-    if upward.cost(ends, outline, style) < group.edge.cost(ends, outline, style) {
-      group.edge = upward
-    }
+    if upward.is_better_than(group.edge, ends, outline, style) { group.edge = upward }
   }
 
   groups
@@ -67,10 +65,45 @@ fn Edge.passes_near(self, other: Segment) -> Bool {
   [other.from, other.to].all(point => i128(@outward(point)) * @outward(point) <= limit)
 }
 
-// How many extension lines meet the outline, and how far the outline reaches beyond the edge.
-fn Edge.cost(self, ends: [Point], outline: [Point], style: Style) -> (Int, Int) {
+// `other` is the same line, facing the other way. The better one has fewer extension lines that
+// start inside the object, or else costs less.
+fn Edge.is_better_than(self, other: Edge, ends: [Point], outline: [Point], style: Style) -> Bool {
   // A point that was rounded to just inside the object mustn't count as being behind the outline.
   gap = F64(max(style.point_gap, tolerance)) * @line.length()
+  inside = ends.count(end => @starts_inside(outline, end, gap))
+  other_inside = ends.count(end => other.starts_inside(outline, end, gap))
+  if inside != other_inside { return inside < other_inside }
+
+  @cost(ends, outline, gap) < other.cost(ends, outline, gap)
+}
+
+// Whether the outline winds around the place that's `gap` outward from the point.
+fn Edge.starts_inside(self, outline: [Point], point: Point, gap: F64) -> Bool {
+  along = @along(point)
+  var winding = 0, previous = outline.last() else return false
+  for corner in outline {
+    // A corner that's on the extension line counts as past it, so that no crossing counts twice.
+    is_before = @along(corner) < along
+    if is_before != (@along(previous) < along) and @crossing(point, previous, corner) > gap {
+      winding += if is_before { 1 } else { -1 }
+    }
+
+    previous = corner
+  }
+
+  winding != 0
+}
+
+// How far outward from the point its extension line crosses the line between two corners, which
+// are to each side of it.
+fn Edge.crossing(self, point: Point, from: Point, to: Point) -> F64 {
+  aside = [from, to].map(end => (i128(@along(end)) - @along(point)).abs())
+  beyond = [from, to].map(end => i128(@outward(end)) - @outward(point))
+  F64(beyond[0] * aside[1] + beyond[1] * aside[0]) / F64(aside[0] + aside[1])
+}
+
+// How many extension lines meet the outline, and how far the outline reaches beyond the edge.
+fn Edge.cost(self, ends: [Point], outline: [Point], gap: F64) -> (Int, Int) {
   start = i128(gap.round().to_int() else panic("a gap times a length fits in an Int"))
 
   obstructed = ends.count(end => @meets(outline, @along(end), start + @outward(end)))

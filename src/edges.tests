@@ -31,6 +31,29 @@ test "equal measurements start edges in order, and a shorter one joins the first
     == [[0, 1], [2]]
 }
 
+test "an edge faces the way where fewer extension lines start inside the object" {
+  // Both lines meet the outline either way, and it reaches farther across the slot than behind it.
+  wall = measure((260, 80), (380, 240))
+  wide = slotted_plate().map(corner => if corner.x == 600 { point(2000, corner.y) } else { corner })
+  expect facing(each(wide, wide.reversed()), [wall]) == :top
+}
+
+test "a line starts a point gap from its point, or two units if that's more" {
+  // The edge is in a slot, whose walls are 2.12 above it and 7.07 below. The lines meet the outline
+  // both ways, and it reaches farther below, so the edge faces up unless they start in that wall.
+  slot = [(100, 97), (-100, -103), (-100, -90), (100, 110)]
+  plate = polygon(slot + [(100, 900), (-200, 900), (-200, -300), (100, -300)])
+  for (point_gap, side) in [(2, Side.top), (3, :bottom), (7, :bottom), (8, :top)] {
+    style = Style { ..workshop, point_gap }
+    expect gather(plate, [measure((0, 0), (1, 1))], style)[0].edge.side == side
+  }
+
+  // This wall is 1.41 above it.
+  narrow = polygon([(100, 98), (-100, -102)]) + plate[2..]
+  style = Style { ..workshop, point_gap: 0 }
+  expect gather(narrow, [measure((0, 0), (1, 1))], style)[0].edge.side == :bottom
+}
+
 test "an edge faces the way where fewer extension lines meet the outline" {
   expect facing(window(), [measure((200, 0), (600, 300))]) == :top
   expect facing(worktop(), [measure((900, 620), (620, 900))]) == :bottom

@@ -91,6 +91,14 @@ test "a worktop's diagonal stands in the empty corner" {
   expect_near(center(found.text), (797, 797))
 }
 
+test "a U-shaped worktop's diagonals stand inside the U, though they face its other arm" {
+  outer = polygon([(0, 3000), (0, 0), (3000, 0), (3000, 3000)])
+  inner = polygon([(2380, 3000), (2380, 900), (2100, 620), (900, 620), (620, 900), (620, 3000)])
+  found = drawn(outer + inner, [measure((900, 620), (620, 900)), measure((2380, 900), (2100, 620))])
+  expect_ends(found[0], (921, 641), (641, 921))
+  expect_ends(found[1], (2359, 921), (2079, 641))
+}
+
 test "straight dimensions stand outside sloped ones, and have gaps for their numbers" {
   straight = [
     measure((0, 0), (200, 0), :anywhere),

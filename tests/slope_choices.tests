@@ -84,7 +84,16 @@ fn expect_facing(members: [Drawn], drawing: Drawing) {
   start = F64(max(drawing.style.point_gap, 2))
   ahead = facing_of(dimension)
   points = members.flat_map(each => each.points())
-  costs = [ahead, Point { x: -ahead.x, y: -ahead.y }].map(way => {
+  ways = [ahead, Point { x: -ahead.x, y: -ahead.y }]
+
+  // A start that's on the outline is counted in favor of the way that was chosen.
+  starts = ways.map(way => points.map(point => is_start_inside(drawing.outline, point, way, start)))
+  fewest = starts[0].count(each => each == true)
+  most = starts[1].count(each => each != false)
+  expect fewest <= most
+  if fewest < most { return }
+
+  costs = ways.map(way => {
     meetings = points.map(point => meetings_with(drawing.outline, point, way))
     reach = drawing.outline.map(corner => dot(minus(corner, origin), way)).max() else 0
 
@@ -94,6 +103,25 @@ fn expect_facing(members: [Drawn], drawing: Drawing) {
   })
 
   expect (costs[0].0[1], costs[0].1, costs[0].2) < (costs[1].0[0], costs[1].1, costs[1].2)
+}
+
+// Whether the place that's `far` from the point is in the object, or none if it's on the outline.
+fn is_start_inside(outline: [Point], point: Point, way: Point, far: F64) -> Bool? {
+  var angle = 0.0
+  for side in sides_of(outline) {
+    [(x, y), (to_x, to_y)] = [side.from, side.to].map(corner => {
+      step = minus(corner, point)
+      (part_of(step, way) - far, F64(cross(way, step)) / length(way))
+    }) else panic("a side has two ends")
+
+    across = x * to_y - y * to_x
+    ahead = x * to_x + y * to_y
+    is_between = ahead < 0.0 and across.abs() < 0.0001 * length(minus(side.to, side.from))
+    if is_between or x.hypot(y) < 0.0001 { return none }
+    angle += across.atan2(ahead)
+  }
+
+  angle.abs() > 3.0
 }
 
 // The distances at which a line from the point meets the outline.
