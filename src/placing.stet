@@ -242,10 +242,9 @@ fn floor_under(reach: Span, side: Side, body: Rect, taken: [Rect], style: Style)
   floor
 }
 
-// Returns the outward coordinate of each tier's dimension lines.
+// Returns the outward coordinate of each tier's dimension lines. An empty tier takes no room.
 fn tier_offsets(fitted: [FittedChain], floors: [Int], tier_of: [Size], style: Style) -> List<Int> {
   proved require fitted.size == tier_of.size and floors.size == tier_of.size
-  proved require tiers.skips_none(tier_of)
   proved require every chain in fitted { chain.depth >= 0 }
   claim every at, tier in tier_of {
     tier < result.size and result[tier] - style.arrow_half_width >= floors[at]
@@ -255,34 +254,34 @@ fn tier_offsets(fitted: [FittedChain], floors: [Int], tier_of: [Size], style: St
     result[tier] + fitted[at].depth + style.text_gap < result[outer] - style.arrow_half_width
   }
 
-  var bands = List<Band>()
+  var bands = List<Band?>()
   for at, tier in tier_of {
-    invariant every band in bands { band.depth >= 0 }
+    invariant every entry in bands {
+      if entry is some(band) { band.depth >= 0 }
+    }
+
     invariant every done, used in tier_of[..at] {
       used < bands.size
-        and bands[used].floor >= floors[done]
-        and bands[used].depth >= fitted[done].depth
+        and bands[used] is some(band)
+        and band.floor >= floors[done]
+        and band.depth >= fitted[done].depth
     }
 
-    // A tier is only used once all of those inside it have been.
-    prove tier <= bands.size
-    if tier == bands.size {
-      bands.push(Band { floor: floors[at], depth: fitted[at].depth })
+    bands.grow_to(tier + 1, none)
+    band = bands[tier] else Band { floor: floors[at], depth: 0 }
+    bands[tier] = Band {
+      floor: max(band.floor, floors[at]),
+      depth: max(band.depth, fitted[at].depth),
     }
-
-    edit band = bands[tier]
-    band.floor = max(band.floor, floors[at])
-    band.depth = max(band.depth, fitted[at].depth)
   }
 
-  var offsets = List<Int>()
-  for tier, band in bands {
-    var start = band.floor
-    if tier > 0 {
-      start = max(start, offsets[tier - 1] + bands[tier - 1].depth + style.clearance())
-    }
-
-    offsets.push(start + style.arrow_half_width)
+  // `start` is the nearest that the next tier may come.
+  var offsets = List<Int>(), start = floors.min() else return []
+  for entry in bands {
+    if entry is some(band) { start = max(start, band.floor) }
+    offset = start + style.arrow_half_width
+    offsets.push(offset)
+    if entry is some(band) { start = offset + band.depth + style.clearance() }
   }
 
   offsets

@@ -41,3 +41,9 @@ test "a side that stays clear of the corner isn't pushed out" {
   measurements = [measure((400, 0), (400, 300)), measure((390, 300), (400, 300))]
   expect place(measurements, [:right, :bottom], body, usual)[0].offset == 417
 }
+
+test "an empty tier takes no room" {
+  shallow = FittedChain { fits: [], reach: Span { low: 0, high: 10 }, depth: 15 }
+  offsets = tier_offsets([shallow, shallow, shallow], [315, 315, 400], [7, 2, 100], usual)
+  expect (offsets[2], offsets[7], offsets[100]) == (317, 343, 402)
+}

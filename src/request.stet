@@ -8,6 +8,11 @@ pub const max_length = 1_000_000_000
 
 pub type Length = Int where 0 <= it <= max_length
 
+pub const max_tier = 100
+
+// A tier that can be asked for. Tier 0 is the nearest to the object.
+pub type Tier = Int where 0 <= it <= max_tier
+
 // The size of a number's text as it's read, before any turning.
 pub data TextSize { width: Length, height: Length }
 

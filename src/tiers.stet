@@ -1,26 +1,31 @@
 // Stacks the measurements of one side in tiers. Tier 0 is the nearest to the object.
 
 import ./geometry { Span }
+import ./request { Tier }
 
 // Measurements that share a tier. `reach` is all that they take up along the side, with their
-// arrows and numbers.
-pub data Block { spans: List<Span>, reach: Span }
+// arrows and numbers, and `asked` is the tier that they ask for.
+pub data Block { spans: List<Span>, reach: Span, asked: Tier = 0 }
 
-// Gives each block the nearest tier that's beyond every span it contains, and where it's at least
-// `gap` from the others. A block has to come after those that hold a span inside one of its own.
+// Gives each block the first tier, from the one that it asks for, that's beyond every span it
+// contains, and where it's at least `gap` from the others. A block has to come after those that
+// hold a span inside one of its own.
 pub fn assign(blocks: [Block], gap: Int) -> List<Size> {
   claim result.size == blocks.size and are_stacked(blocks, result, gap)
-  claim skips_none(result)
+  claim every at, tier in result { tier >= blocks[at].asked }
+  claim skips_none(blocks, result, gap)
   claim never panics except [Span.widened]
 
-  var tiers = List<Size>()
+  // No tier from `unused` on has been asked for or given.
+  var tiers = List<Size>(), unused = 0
   for at, block in blocks {
-    var nearest = 0, is_taken = List.filled(at + 1, false)
+    unused = max(unused, block.asked)
+    var nearest = Int(block.asked), is_taken = List.filled(unused + 1, false)
     for earlier, tier in tiers {
       invariant every used, is_used in is_taken { not is_used or tiers.has(used) }
-      invariant is_taken.size == at + 1 and every done in 0..earlier {
+      invariant is_taken.size == unused + 1 and every done in 0..earlier {
         if blocks[done].is_near(block, gap) {
-          tiers[done] <= at
+          tiers[done] < unused
             and is_taken[tiers[done]]
             and (tiers[done] < nearest or not block.contains_any(blocks[done].spans))
         }
@@ -35,6 +40,7 @@ pub fn assign(blocks: [Block], gap: Int) -> List<Size> {
     while is_taken[nearest] { nearest += 1 }
 
     tiers.push(nearest)
+    unused = max(unused, nearest + 1)
   }
 
   tiers
@@ -51,11 +57,18 @@ pub spec fn are_stacked(blocks: [Block], tiers: [Size], gap: Int) -> Bool {
   }
 }
 
-// A tier is only used once the one inside it has been.
-pub spec fn skips_none(tiers: [Size]) -> Bool {
-  every at, tier in tiers {
-    tier == 0 or any earlier in 0..at { tiers[earlier] == tier - 1 }
+// From the tier that it asks for, a block only passes over those that an earlier one keeps it from.
+pub spec fn skips_none(blocks: [Block], tiers: [Size], gap: Int) -> Bool {
+  tiers.size <= blocks.size and every at, tier in tiers, passed in blocks[at].asked..tier {
+    any earlier in 0..at {
+      blocks[earlier].keeps_out(blocks[at], tiers[earlier], passed, gap)
+    }
   }
+}
+
+// This block, in its tier, has the room that the other wants, or a span that it has to be beyond.
+spec fn Block.keeps_out(self, other: Block, tier: Int, wanted: Int, gap: Int) -> Bool {
+  @is_near(other, gap) and (tier == wanted or (tier > wanted and other.contains_any(@spans)))
 }
 
 pub spec fn Block.is_near(self, other: Block, gap: Int) -> Bool {
