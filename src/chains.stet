@@ -1,9 +1,11 @@
-// Joins spans that meet end to end into chains, each of which will share one tier.
+// Joins spans that meet end to end and ask for the same tier into chains, each of which will share
+// one tier.
 
 part proofs/chains
 
 import ./geometry { Span }
 import ./innermost { Innermost }
+import ./request { Tier }
 
 // Positions in the list of spans, from the chain's low end to its high end.
 pub type Chain = List<Size>
@@ -27,6 +29,15 @@ pub spec fn is_linked(chain: [Size], spans: [Span]) -> Bool {
     and (every at in 1..chain.size { spans[chain[at - 1]].high == spans[chain[at]].low })
 }
 
+// All the spans of a chain ask for the same tier.
+pub spec fn ask_alike(chains: [Chain], asked: [Tier]) -> Bool {
+  every chain in chains { asks_alike(chain, asked) }
+}
+
+pub spec fn asks_alike(chain: [Size], asked: [Tier]) -> Bool {
+  every one in chain, other in chain { asked.get(one) == asked.get(other) }
+}
+
 // No chain contains a span of its own, or of a later one.
 pub spec fn are_in_order(chains: [Chain], spans: [Span]) -> Bool {
   every i in 0..chains.size, j in i..chains.size { not encloses(chains[i], chains[j], spans) }
@@ -44,13 +55,14 @@ pub spec fn has_inside(chain: [Size], outer: Span, spans: [Span]) -> Bool {
 }
 
 // Puts each span in one chain. A chain comes after all those that hold a span inside one of its
-// own, which is the order that `tiers.assign` needs.
-pub fn join(spans: [Span]) -> List<Chain> {
-  proved require every span in spans { span.low < span.high }
+// own, which is the order that `tiers.assign` needs. `asked` has the tier that each span asks for.
+pub fn join(spans: [Span], asked: [Tier]) -> List<Chain> {
+  proved require asked.size == spans.size and every span in spans { span.low < span.high }
   claim never panics except [Span.length]
   claim are_chains_of(result, spans) and are_in_order(result, spans)
+  claim ask_alike(result, asked)
 
-  linked = link(spans)
+  linked = link(spans, asked)
   var ordered = put_in_order(linked, spans)
   if ordered.size == linked.size { return ordered }
 
@@ -58,7 +70,7 @@ pub fn join(spans: [Span]) -> List<Chain> {
     for at in 1..chain.size { rejoin(edit ordered, chain[at - 1], chain[at], spans) }
   }
 
-  join_loose_ends(edit ordered, spans)
+  join_loose_ends(edit ordered, spans, asked)
   ordered
 }
 
@@ -125,14 +137,15 @@ fn count_off(edit waiting_for: [Int], chain: Chain, spans: [Span]) {
 
 // Where several spans end and several start at one place, the shortest are linked to each other,
 // and then the next shortest. So details are chained with details, and subtotals with subtotals.
-fn link(spans: [Span]) -> List<Chain> {
+fn link(spans: [Span], asked: [Tier]) -> List<Chain> {
+  proved require asked.size == spans.size
   claim are_chains_of(result, spans) and counts_agree(result, spans)
 
   var order = List.filled_by(spans.size, at => at)
   order.sort_by(at => (spans[at].low, spans[at].length()))
 
-  // The chains that end at each coordinate so far.
-  var chains = List<Chain>(), ending_at = Map<Int, List<Size>>()
+  // The chains that end at each coordinate so far, by the tier that they ask for.
+  var chains = List<Chain>(), ending_at = Map<(Int, Tier), List<Size>>()
   for done, at in order {
     invariant are_linked(chains, spans)
     invariant every member in 0..spans.size {
@@ -143,14 +156,14 @@ fn link(spans: [Span]) -> List<Chain> {
       count_inside(chains, outer, spans) == count_inside_one(order[..done], outer, spans)
     }
 
-    invariant every stop, waiting in ending_at { all_end_at(waiting, stop, chains, spans) }
+    invariant every key, waiting in ending_at { all_end_at(waiting, key.0, chains, spans) }
 
-    edit open = ending_at.get_or_insert(spans[at].low, [])
+    edit open = ending_at.get_or_insert((spans[at].low, asked[at]), [])
     shortest = open.find_min_by(chain => spans[chains[chain][chains[chain].size - 1]].length())
     chain = if shortest is some(position) { open.remove(position) } else { chains.size }
     if chain == chains.size { chains.push([]) }
     chains[chain].push(at)
-    ending_at.get_or_insert(spans[at].high, []).push(chain)
+    ending_at.get_or_insert((spans[at].high, asked[at]), []).push(chain)
   }
 
   chains
@@ -224,8 +237,8 @@ fn rejoin(edit ordered: List<Chain>, one: Size, next: Size, spans: [Span]) {
 }
 
 // A span whose link stays broken may have other neighbors. This joins each chain to the first later
-// one that meets it, and that nesting doesn't keep after it.
-fn join_loose_ends(edit ordered: List<Chain>, spans: [Span]) {
+// one that meets it and asks for the same tier, and that nesting doesn't keep after it.
+fn join_loose_ends(edit ordered: List<Chain>, spans: [Span], asked: [Tier]) {
   proved require are_chains_of(ordered, spans) and are_in_order(ordered, spans)
   proved require every span in spans { span.low < span.high }
   claim are_chains_of(ordered, spans) and are_in_order(ordered, spans)
@@ -234,12 +247,12 @@ fn join_loose_ends(edit ordered: List<Chain>, spans: [Span]) {
   while at < ordered.size {
     decreases ordered.size - at
 
-    if not join_to_later(edit ordered, at, spans) { at += 1 }
+    if not join_to_later(edit ordered, at, spans, asked) { at += 1 }
   }
 }
 
 // Returns false if there's no chain to join.
-fn join_to_later(edit ordered: List<Chain>, first: Size, spans: [Span]) -> Bool {
+fn join_to_later(edit ordered: List<Chain>, first: Size, spans: [Span], asked: [Tier]) -> Bool {
   proved require are_chains_of(ordered, spans) and are_in_order(ordered, spans)
   proved require first < ordered.size and every span in spans { span.low < span.high }
   claim are_chains_of(ordered, spans) and are_in_order(ordered, spans)
@@ -249,7 +262,8 @@ fn join_to_later(edit ordered: List<Chain>, first: Size, spans: [Span]) -> Bool 
   for last in first + 1..ordered.size {
     if contains_any(ordered[last], inner, spans) { continue }
     for (low, high) in [(first, last), (last, first)] {
-      if leads_to(ordered[low], ordered[high], spans) {
+      if leads_to(ordered[low], ordered[high], spans)
+          and asked[ordered[low][0]] == asked[ordered[high][0]] {
         merge(edit ordered, low, high, inner, spans)
         return true
       }

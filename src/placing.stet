@@ -192,7 +192,7 @@ fn place_side(
   proved require are_within(items, side, body)
   claim is_side_placed(result, items, side, body, taken, style)
 
-  joined = chains.join(items.map(item => item.span))
+  joined = chains.join(items.map(item => item.span), items.map(_ => 0))
   stops = items.map(item => item.span.low) + items.map(item => item.span.high)
   fitted = joined.map(chain => fitting.fit_chain(chain.map(at => items[at]), stops, style))
   blocks = List.filled_by(joined.size, at => {

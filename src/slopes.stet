@@ -161,5 +161,6 @@ fn join(spans: [Span]) -> List<Chain> {
     if span.low < span.high { rest.push(at) } else { joined.push([at]) }
   }
 
-  joined + chains.join(rest.map(at => spans[at])).map(chain => chain.map(link => rest[link]))
+  joined + chains.join(rest.map(at => spans[at]), rest.map(_ => 0))
+    .map(chain => chain.map(link => rest[link]))
 }
