@@ -23,8 +23,10 @@ pub type Axis = geometry.Axis
 pub type Side = geometry.Side
 
 pub const max_length = request.max_length
+pub const max_tier = request.max_tier
 
 pub type Length = request.Length
+pub type Tier = request.Tier
 pub type TextSize = request.TextSize
 pub type Placement = request.Placement
 pub type Measurement = request.Measurement

@@ -30,7 +30,7 @@ pub data Dimension {
   // right, and is the same for all the dimensions on that edge.
   edge: Segment? = none,
 
-  // Tier 0 is the nearest to the object.
+  // Tier 0 is the nearest to the object. Empty tiers count, though they take no room.
   tier: Size,
 
   // This runs past the ends where an arrow or the number is outside them.

@@ -3,11 +3,12 @@
 part proofs/fitting
 
 import ./geometry { Span }
+import ./request { Tier }
 import ./style { Style }
 
 // A measurement in its side's coordinates. Its number is `text_length` along the side, and
-// `text_depth` outward.
-pub data Item { span: Span, text_length: Int, text_depth: Int }
+// `text_depth` outward. `asked` is the tier that it asks for.
+pub data Item { span: Span, text_length: Int, text_depth: Int, asked: Tier = 0 }
 
 pub type Ending = arrow_inside | arrow_outside | dot
 

@@ -174,9 +174,9 @@ pub fn item_for(measurement: Measurement, side: Side, style: Style) -> Item {
   span = measurement.span(side.axis)
   text = measurement.text
   if side.axis == :horizontal or is_text_turned(side, style) {
-    Item { span, text_length: text.width, text_depth: text.height }
+    Item { span, text_length: text.width, text_depth: text.height, asked: measurement.tier }
   } else {
-    Item { span, text_length: text.height, text_depth: text.width }
+    Item { span, text_length: text.height, text_depth: text.width, asked: measurement.tier }
   }
 }
 
@@ -192,11 +192,12 @@ fn place_side(
   proved require are_within(items, side, body)
   claim is_side_placed(result, items, side, body, taken, style)
 
-  joined = chains.join(items.map(item => item.span), items.map(_ => 0))
+  joined = chains.join(items.map(item => item.span), items.map(item => item.asked))
   stops = items.map(item => item.span.low) + items.map(item => item.span.high)
   fitted = joined.map(chain => fitting.fit_chain(chain.map(at => items[at]), stops, style))
   blocks = List.filled_by(joined.size, at => {
-    Block { spans: joined[at].map(member => items[member].span), reach: fitted[at].reach }
+    spans = joined[at].map(member => items[member].span)
+    Block { spans, reach: fitted[at].reach, asked: items[joined[at][0]].asked }
   })
 
   tier_of = tiers.assign(blocks, style.clearance())

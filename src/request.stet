@@ -20,7 +20,15 @@ pub data TextSize { width: Length, height: Length }
 // any pair. `along` and `on` measure its width or its height, and `along_slope` its true length.
 pub type Placement = anywhere | along(Axis) | on(Side) | along_slope
 
-pub data Measurement { from: Point, to: Point, text: TextSize, placement: Placement = :anywhere }
+pub data Measurement {
+  from: Point,
+  to: Point,
+  text: TextSize,
+  placement: Placement = :anywhere,
+
+  // It stands in this tier if it can, and otherwise in the first one beyond where it can.
+  tier: Tier = 0,
+}
 
 // Each case holds a position in the caller's list.
 pub type Problem =
