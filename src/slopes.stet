@@ -6,7 +6,7 @@ import ./edges { Edge }
 import ./fitting { Item }
 import ./frames { Frame, whole }
 import ./geometry { Point, Span }
-import ./request { Measurement }
+import ./request { Measurement, Tier }
 import ./rules
 import ./slope_check
 import ./slope_drawing { Place }
@@ -67,6 +67,8 @@ fn place_edge(
 
   var placed = List<(Size, Place)>(), inner_edge: F64? = none
   for tier in stack(edge, measurements, style) {
+    if tier.is_empty() { continue }
+
     shapes = tier.flat_map(((at, place)) => {
       slope_drawing.shapes_of(slope_drawing.sketch(measurements[at], place, style))
     })
@@ -119,14 +121,16 @@ fn stack(edge: Edge, measurements: [Measurement], style: Style) -> List<List<(Si
   exact = measurements.map(each => Span.between(edge.along(each.from), edge.along(each.to)))
   items = List.filled_by(exact.size, at => {
     span = Span { low: in_units(exact[at].low, edge), high: in_units(exact[at].high, edge) }
-    slope_drawing.item_for(span, measurements[at].text, frame)
+    item = slope_drawing.item_for(span, measurements[at].text, frame)
+    Item { ..item, asked: measurements[at].tier }
   })
 
-  joined = join(exact)
+  joined = join(exact, items.map(item => item.asked))
   stops = items.map(item => item.span.low) + items.map(item => item.span.high)
   fitted = joined.map(chain => fitting.fit_chain(chain.map(at => items[at]), stops, style))
   blocks = List.filled_by(joined.size, at => {
-    Block { spans: joined[at].map(member => exact[member]), reach: fitted[at].reach }
+    spans = joined[at].map(member => exact[member])
+    Block { spans, reach: fitted[at].reach, asked: items[joined[at][0]].asked }
   })
 
   var stacked = List<List<(Size, Place)>>()
@@ -136,7 +140,7 @@ fn stack(edge: Edge, measurements: [Measurement], style: Style) -> List<List<(Si
       crest = max(crest, frame.spot(point).outward)
     }
 
-    if tier == stacked.size { stacked.push([]) }
+    stacked.grow_to(tier + 1, [])
     for link, member in joined[at] {
       span = items[member].span
       fit = fitted[at].fits[link]
@@ -153,7 +157,7 @@ fn in_units(along: Int, edge: Edge) -> Int { whole(F64(along) / edge.line.length
 
 // Two points that are both near an edge can be square to it, and then their span has no length.
 // It's inside any span that it meets, so it's a chain by itself, and comes before the others.
-fn join(spans: [Span]) -> List<Chain> {
+fn join(spans: [Span], asked: [Tier]) -> List<Chain> {
   claim chains.are_linked(result, spans)
 
   var joined = List<Chain>(), rest = List<Size>()
@@ -161,6 +165,6 @@ fn join(spans: [Span]) -> List<Chain> {
     if span.low < span.high { rest.push(at) } else { joined.push([at]) }
   }
 
-  joined + chains.join(rest.map(at => spans[at]), rest.map(_ => 0))
-    .map(chain => chain.map(link => rest[link]))
+  linked = chains.join(rest.map(at => spans[at]), rest.map(at => asked[at]))
+  joined + linked.map(chain => chain.map(link => rest[link]))
 }

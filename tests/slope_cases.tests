@@ -76,6 +76,21 @@ test "the parts of a rake are chained inside the whole" {
   expect_ends(found[0], (253, -71), (653, 229), 6)
 }
 
+test "a part of a rake that asks for a tier stands there, and isn't chained" {
+  upper = Measurement { ..measure((360, 120), (600, 300)), tier: 1 }
+  found = drawn(window, [measure((200, 0), (360, 120)), upper])
+  expect found.map(each => each.tier) == [0, 1] and found[0].edge == found[1].edge
+  expect_ends(found[0], (218, -24), (378, 96))
+  expect_ends(found[1], (413, 49), (653, 229), 6)
+}
+
+test "a slope's empty tiers count, but take no room" {
+  part = measure((200, 0), (360, 120))
+  [inner, outer] = drawn(window, [part, rake]) else panic("two were asked for")
+  expect drawn(window, [Measurement { ..part, tier: 3 }, Measurement { ..rake, tier: 100 }])
+    == [Dimension { ..inner, tier: 3 }, Dimension { ..outer, tier: 100 }]
+}
+
 test "a short sloped span has flipped arrows, and its number past the right end" {
   found = drawn(window, [measure((200, 0), (216, 12))])[0]
   expect_ends(found, (218, -24), (234, -12))
