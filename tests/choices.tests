@@ -1,9 +1,10 @@
 // Tries NOTES.md's other rules on generated drawings: the choices that make a layout tidy. This
 // only uses what a caller can see, and works each choice out again in a slow, plain way.
 
-import dimensions { Dimension, Dot, Measurement, Point, Side, Style, TextSize }
+import dimensions { Dimension, Dot, Measurement, Point, Side, Style, TextSize, Tier }
 import random
-import ./helpers { Gap, Sketch, along, crowded_chains, extent, measurement_of, outward, style_of }
+import ./helpers { Gap, Sketch, along, asking, crowded_chains, extent, measurement_of, outward }
+import ./helpers { style_of }
 
 test "the choices hold in any style" (sketches: List<Sketch>, gaps: [Gap; 7], is_upright: Bool) {
   expect_choices(sketches.filter_map(measurement_of), style_of(gaps, is_upright))
@@ -13,10 +14,32 @@ test "the choices hold in crowded drawings" {
   expect_choices(crowded_chains(each(0..60)), Style.for_text_height(12))
 }
 
-// Many spans between a few stops make chains that have spans inside one another's.
 test "the choices hold in tangled drawings" {
-  var rng = random.new(each(0..300))
-  measurements = List.filled_by(6 + rng.below(20), _ => {
+  expect_choices(tangle(each(0..300)), Style.for_text_height(12))
+}
+
+test "the choices hold when tiers are asked for" (
+  sketches: List<Sketch>,
+  gaps: [Gap; 7],
+  seed: Int,
+) {
+  expect_choices(asking(sketches.filter_map(measurement_of), seed), style_of(gaps, false))
+}
+
+test "the choices hold in crowded drawings that ask for tiers" {
+  seed = each(0..60)
+  expect_choices(asking(crowded_chains(seed), seed), Style.for_text_height(12))
+}
+
+test "the choices hold in tangled drawings that ask for tiers" {
+  seed = each(0..300)
+  expect_choices(asking(tangle(seed), seed), Style.for_text_height(12))
+}
+
+// Many spans between a few stops make chains that have spans inside one another's.
+fn tangle(seed: Int) -> List<Measurement> {
+  var rng = random.new(seed)
+  List.filled_by(6 + rng.below(20), _ => {
     low = rng.below(12)
     Measurement {
       from: Point { x: low * 15, y: 0 },
@@ -25,16 +48,20 @@ test "the choices hold in tangled drawings" {
       placement: :on(:top),
     }
   })
-
-  expect_choices(measurements, Style.for_text_height(12))
 }
 
 fn expect_choices(measurements: [Measurement], style: Style) {
   layout = dimensions.arrange([], measurements, style)
   for side in Side.all {
-    drawn = layout.dimensions.filter(each => each.side == side)
-    expect_chained(drawn)
-    expect_no_chains_to_join(drawn)
+    members =
+      List.filled_by(measurements.size, at => at).filter(at => layout.dimensions[at].side == side)
+
+    drawn = members.map(at => layout.dimensions[at])
+    asked = members.map(at => measurements[at].tier)
+    expect_chained(drawn, asked)
+    expect_no_chains_to_join(drawn, asked)
+    expect_first_tiers(drawn, asked, style)
+    if side == :top { expect_packed(drawn, measurements, style) }
     for dimension in drawn {
       expect_marks(dimension, drawn, style)
       expect_number_placed(dimension, drawn, style)
@@ -106,28 +133,133 @@ fn expect_number_placed(dimension: Dimension, drawn: [Dimension], style: Style) 
   if best is some(wanted) { expect start == wanted }
 }
 
-// Where spans meet, the shortest that ends is chained to the shortest that starts, and so on,
-// unless nesting rules it out.
-fn expect_chained(drawn: [Dimension]) {
-  for stop in Set.of(drawn.map(high)) {
-    by_length = List.filled_by(drawn.size, at => at).sorted_by(at => length(drawn[at]))
-    ending = by_length.filter(at => high(drawn[at]) == stop)
-    starting = by_length.filter(at => low(drawn[at]) == stop)
-    for rank, one in ending {
-      next = starting.get(rank) else break
-      expect are_chained(drawn[one], drawn[next]) == can_share_tier(drawn, one, next)
-    }
+// Spans are chained as they're paired, unless nesting rules it out.
+fn expect_chained(drawn: [Dimension], asked: [Tier]) {
+  for (one, next) in pairs_of(drawn, asked) {
+    expect are_chained(drawn[one], drawn[next]) == can_share_tier(drawn, one, next)
   }
 }
 
-// However the spans were paired, only nesting may keep apart two chains that meet end to end.
-fn expect_no_chains_to_join(drawn: [Dimension]) {
+// Where spans meet that ask for one tier, the shortest that ends is paired with the shortest that
+// starts, and so on.
+fn pairs_of(drawn: [Dimension], asked: [Tier]) -> List<(Int, Int)> {
+  var pairs = List<(Int, Int)>()
+  by_length = List.filled_by(drawn.size, at => at).sorted_by(at => length(drawn[at]))
+  for (stop, tier) in Set.of(by_length.map(at => (high(drawn[at]), asked[at]))) {
+    ending = by_length.filter(at => high(drawn[at]) == stop and asked[at] == tier)
+    starting = by_length.filter(at => low(drawn[at]) == stop and asked[at] == tier)
+    for rank, one in ending { pairs.push((one, starting.get(rank) else break)) }
+  }
+
+  pairs
+}
+
+// However the spans were paired, only nesting may keep apart two chains that meet end to end and
+// ask for the same tier. Those that ask for different ones are never chained.
+fn expect_no_chains_to_join(drawn: [Dimension], asked: [Tier]) {
   for one, ending in drawn {
     for next, starting in drawn {
+      if asked[one] != asked[next] {
+        expect not are_chained(ending, starting)
+        continue
+      }
+
       are_loose = high(ending) == low(starting)
         and not drawn.any(other => are_chained(ending, other) or are_chained(other, starting))
 
       if are_loose { expect not can_share_tier(drawn, one, next) }
+    }
+  }
+}
+
+// A chain stands in the first tier, from the one that it asks for, where those that went before it
+// leave it room. The order isn't worked out again if nesting broke a chain, so then any other chain
+// may have gone first.
+fn expect_first_tiers(drawn: [Dimension], asked: [Tier], style: Style) {
+  is_order_known = pairs_of(drawn, asked).all(((one, next)) => are_chained(drawn[one], drawn[next]))
+  chains = chains_in_order(drawn)
+  members = chains.map(chain => chain.map(at => drawn[at]))
+  for rank, own in members {
+    earlier = if is_order_known {
+      copy members[..rank]
+    } else {
+      members[..rank] + members[rank + 1..]
+    }
+
+    var tier = Int(asked[chains[rank][0]])
+    for other in earlier {
+      if encloses(own, other) { tier = max(tier, other[0].tier + 1) }
+    }
+
+    while earlier.any(other => other[0].tier == tier and are_near(own, other, style)) { tier += 1 }
+
+    expect own[0].tier == tier
+  }
+}
+
+// The chain whose longest span is shorter goes first, and then the one that starts lower, but none
+// goes before a span that it contains.
+fn chains_in_order(drawn: [Dimension]) -> List<List<Int>> {
+  var pending = List<List<Int>>()
+  for at in List
+      .filled_by(drawn.size, at => at)
+      .sorted_by(at => (low(drawn[at]), length(drawn[at]))) {
+    before = pending.find_where(chain => are_chained(drawn[chain[chain.size - 1]], drawn[at]))
+    if before is some(chain) { pending[chain].push(at) } else { pending.push([at]) }
+  }
+
+  pending.sort_by(chain => chain.map(at => length(drawn[at])).max() else 0)
+  var ordered = List<List<Int>>()
+  while not pending.is_empty() {
+    members = pending.map(chain => chain.map(at => drawn[at]))
+    ready = members.find_where(own => not members.any(other => encloses(own, other)))
+    ordered.push(pending.remove(ready else panic("chains can't be inside one another")))
+  }
+
+  ordered
+}
+
+fn encloses(outer: [Dimension], inner: [Dimension]) -> Bool {
+  outer.any(one => inner.any(other => contains(one, other)))
+}
+
+fn are_near(one: [Dimension], other: [Dimension], style: Style) -> Bool {
+  gap = style.text_gap + style.tier_gap
+  (start, end) = reach(one, style)
+  (other_start, other_end) = reach(other, style)
+  start < other_end + gap and other_start < end + gap
+}
+
+// A line with a dot is given room for one at each end.
+fn reach(chain: [Dimension], style: Style) -> (Int, Int) {
+  var stops = List<Int>()
+  for each in chain {
+    room = if each.from.mark is :dot(_) or each.to.mark is :dot(_) {
+      style.arrow_half_width
+    } else {
+      0
+    }
+
+    (start, end) = extent(each.text, corner => along(corner, each.side))
+    stops.extend([start, end])
+    stops.extend([along(each.line.from, each.side) - room, along(each.line.to, each.side) + room])
+  }
+
+  stops.sort()
+  (stops[0], stops[stops.size - 1])
+}
+
+// The top gives way to no other side, so each of its tiers stands just beyond the last one that
+// isn't empty.
+fn expect_packed(drawn: [Dimension], measurements: [Measurement], style: Style) {
+  edge = measurements.map(each => -min(each.from.y, each.to.y)).max() else return
+  var start = edge + style.point_gap + style.object_gap
+  for tier in Set.of(drawn.map(each => each.tier)).keys().sorted() {
+    line = start + style.arrow_half_width
+    for each in drawn.filter(each => each.tier == tier) {
+      expect -each.line.from.y == line
+      far = max(-each.text.top, line + style.overshoot)
+      start = max(start, far + style.text_gap + style.tier_gap)
     }
   }
 }

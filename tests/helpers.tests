@@ -1,6 +1,6 @@
 // Generated drawings, and the geometry for judging their layouts.
 
-import dimensions { Measurement, Placement, Point, Rect, Side, Style, TextSize }
+import dimensions { Measurement, Placement, Point, Rect, Side, Style, TextSize, Tier }
 import random
 
 // With so few places, spans often meet, nest and repeat.
@@ -55,6 +55,14 @@ pub fn crowded_chains(seed: Int) -> List<Measurement> {
   }
 
   measurements
+}
+
+// Each measurement asks for one of a few tiers, so that neighbors often ask for the same one.
+pub fn asking(measurements: [Measurement], seed: Int) -> List<Measurement> {
+  var rng = random.new(seed)
+  some_tiers: [Tier; 8] = [0, 0, 1, 1, 2, 5, 99, 100]
+  tiers = List.filled_by(2 + rng.below(3), _ => some_tiers[rng.below(8)])
+  measurements.map(each => Measurement { ..each, tier: tiers[rng.below(tiers.size)] })
 }
 
 pub fn style_of(gaps: [Gap; 7], is_upright: Bool) -> Style {

@@ -2,7 +2,7 @@
 // its own geometry.
 
 import dimensions { Dimension, End, Layout, Measurement, Point, Rect, Segment, Style, TextSize }
-import ./helpers { Gap, Sketch, Stop, along, box_of, crowded_chains, extent, is_horizontal }
+import ./helpers { Gap, Sketch, Stop, along, asking, box_of, crowded_chains, extent, is_horizontal }
 import ./helpers { measurement_of, outward, point_at, span_of, style_of, usual_style }
 
 test "the rules hold in the usual style" (corners: List<(Stop, Stop)>, sketches: List<Sketch>) {
@@ -14,6 +14,15 @@ test "the rules hold in any style" (sketches: List<Sketch>, gaps: [Gap; 7], is_u
 }
 
 test "the rules hold for crowded chains" { expect_rules([], crowded_chains(each(0..60)), none) }
+
+test "the rules hold when tiers are asked for" (sketches: List<Sketch>, gaps: [Gap; 7], seed: Int) {
+  expect_rules([], asking(sketches.filter_map(measurement_of), seed), style_of(gaps, false))
+}
+
+test "the rules hold for crowded chains that ask for tiers" {
+  seed = each(0..60)
+  expect_rules([], asking(crowded_chains(seed), seed), none)
+}
 
 test "the rules hold at the largest coordinates and sizes" {
   far = dimensions.max_length
@@ -70,6 +79,7 @@ fn expect_rules(outline: [Point], measurements: [Measurement], style: Style?) {
 
 fn expect_measures(dimension: Dimension, measurement: Measurement) {
   if measurement.placement is :on(side) { expect dimension.side == side }
+  expect dimension.tier >= measurement.tier
   is_level = is_horizontal(measurement)
   expect is_level == (dimension.side is :top | :bottom)
 
