@@ -4,7 +4,7 @@
 import dimensions { Dimension, Measurement, Point, Segment, Style }
 import ./slope_helpers { Drawing, Figure, box_figure, cross, direction_of, distance, dot }
 import ./slope_helpers { distance_to, drawing_of, facing_of, figures_of, is_inside, length }
-import ./slope_helpers { line_figure, minus, part_of, sides_of }
+import ./slope_helpers { line_figure, minus, part_of, sides_of, tiered_drawing_of }
 
 data Drawn { measurement: Measurement, dimension: Dimension }
 
@@ -12,9 +12,31 @@ test "the choices hold in mixed drawings" { expect_choices(drawing_of(each(0..30
 
 test "the choices hold in any mixed drawing" (seed: Int) { expect_choices(drawing_of(seed)) }
 
+test "the choices hold in mixed drawings that ask for tiers" {
+  expect_choices(tiered_drawing_of(each(0..300)))
+}
+
+test "asking has no say in a side, an edge or a facing" {
+  seed = each(0..300)
+  expect dimensions_of(tiered_drawing_of(seed)).map(each => (each.side, each.edge))
+    == dimensions_of(drawing_of(seed)).map(each => (each.side, each.edge))
+}
+
+test "if all ask for the same tier, only the tier numbers change" {
+  drawing = drawing_of(each(0..150))
+  tier = each(1, 100)
+  measurements = drawing.measurements.map(each => Measurement { ..each, tier })
+  expect dimensions_of(Drawing { ..drawing, measurements })
+    == dimensions_of(drawing).map(each => Dimension { ..each, tier: each.tier + tier })
+}
+
+fn dimensions_of(drawing: Drawing) -> List<Dimension> {
+  dimensions.arrange(drawing.outline, drawing.measurements, drawing.style).dimensions
+}
+
 fn expect_choices(drawing: Drawing) {
   style = drawing.style
-  found = dimensions.arrange(drawing.outline, drawing.measurements, style).dimensions
+  found = dimensions_of(drawing)
   all = List.filled_by(found.size, at => {
     Drawn { measurement: drawing.measurements[at], dimension: found[at] }
   })
@@ -30,7 +52,10 @@ fn expect_choices(drawing: Drawing) {
   for started, edge in edges {
     members = sloped.filter(each => each.dimension.edge == edge)
     expect_facing(members, drawing)
-    for member in members { expect_marks_and_number(member, members, style) }
+    for member in members {
+      expect_marks_and_number(member, members, style)
+      expect_as_asked(member, members)
+    }
 
     // An edge only gives way to those that were started after it.
     later = sloped.filter(each => edges[started + 1..].any(other => each.dimension.edge == other))
@@ -135,6 +160,19 @@ fn meetings_with(outline: [Point], point: Point, way: Point) -> List<F64> {
   })
 }
 
+// A dimension is only chained to those that ask for the same tier, and only stands beyond that tier
+// if the one just inside its own is in use.
+fn expect_as_asked(drawn: Drawn, members: [Drawn]) {
+  tier = drawn.dimension.tier
+  along = direction_of(drawn.dimension)
+  expect tier == drawn.measurement.tier or members.any(each => each.dimension.tier + 1 == tier)
+  for other in members.filter(each => each.dimension.tier == tier) {
+    meets =
+      drawn.points().any(one => other.points().any(point => dot(minus(point, one), along) == 0))
+    if meets { expect other.measurement.tier == drawn.measurement.tier }
+  }
+}
+
 // A tier is no nearer than it may be, and has no room at any of a spread of nearer places.
 fn expect_nearest(tier: Size, members: [Drawn], obstacles: [Figure], drawing: Drawing) {
   style = drawing.style
@@ -160,7 +198,9 @@ fn expect_nearest(tier: Size, members: [Drawn], obstacles: [Figure], drawing: Dr
     }
   }
 
-  for inner in members.filter(each => each.dimension.tier + 1 == tier) {
+  // Empty tiers take no room.
+  inner_tier = members.map(each => each.dimension.tier).filter(each => each < tier).max()
+  for inner in members.filter(each => each.dimension.tier == inner_tier) {
     spacing = F64(style.text_gap + style.tier_gap + style.arrow_half_width)
     for point in points {
       for corner in box_figure(inner.dimension.text).corners {

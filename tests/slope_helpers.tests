@@ -2,6 +2,7 @@
 
 import dimensions { Dimension, End, Measurement, Placement, Point, Rect, Segment, Style, TextSize }
 import random
+import ./helpers { asking }
 
 pub data Drawing { outline: List<Point>, measurements: List<Measurement>, style: Style }
 
@@ -65,6 +66,12 @@ pub fn drawing_of(seed: Int) -> Drawing {
   }
 
   Drawing { outline, measurements, style }
+}
+
+// The same drawing, with its measurements asking for tiers.
+pub fn tiered_drawing_of(seed: Int) -> Drawing {
+  drawing = drawing_of(seed)
+  Drawing { ..drawing, measurements: asking(drawing.measurements, seed) }
 }
 
 fn somewhere(edit rng: random.Rng, reach: Int) -> Point {

@@ -4,11 +4,15 @@ import dimensions { Dimension, End, Layout, Measurement, Point, Rect, Segment, S
 import ./helpers { box_of, outward }
 import ./slope_helpers { Drawing, Figure, box_figure, cross, direction_of, distance, dot }
 import ./slope_helpers { drawing_of, facing_of, figures_of, is_inside, length, line_figure }
-import ./slope_helpers { mark_figure, minus, part_of, sides_of }
+import ./slope_helpers { mark_figure, minus, part_of, sides_of, tiered_drawing_of }
 
 test "the rules hold in mixed drawings" { expect_rules(drawing_of(each(0..300))) }
 
 test "the rules hold in any mixed drawing" (seed: Int) { expect_rules(drawing_of(seed)) }
+
+test "the rules hold in mixed drawings that ask for tiers" {
+  expect_rules(tiered_drawing_of(each(0..300)))
+}
 
 test "the rules hold on slopes at the largest coordinates and sizes" {
   far = dimensions.max_length
@@ -61,6 +65,7 @@ fn expect_rules(drawing: Drawing) {
     expect_extension(dimension, dimension.from, measurement.from, texts, style)
     expect_extension(dimension, dimension.to, measurement.to, texts, style)
     expect_within(dimension, layout.bounds)
+    expect dimension.tier >= measurement.tier
 
     for other_at, text in texts {
       expect at == other_at or distance(texts[at], text) > 0.0
