@@ -21,6 +21,11 @@ fn main() {
     width(low * 50, (low + 1 + rng.below(30)) * 50)
   }))
 
+  run("a tangle that asks for every tier", List.filled_by(count, _ => {
+    low = rng.below(200)
+    Measurement { ..width(low * 50, (low + 1 + rng.below(30)) * 50), tier: rng.below(101) }
+  }))
+
   // The sums are at their largest here, and would panic if they overflowed.
   far = dimensions.max_length
   run("the largest numbers", List.filled_by(count, at => {
@@ -30,6 +35,10 @@ fn main() {
 
   run("one tight sloping chain", List.filled_by(count, at => slope(at, at + 1)))
   run("all nested on a slope", List.filled_by(count, at => slope(0, at + 1)))
+  run("neighbors on a slope that ask for different tiers", List.filled_by(count, at => {
+    Measurement { ..slope(at, at + 1), tier: at % 101 }
+  }))
+
   run("a gap for every number", List.filled_by(count, at => {
     low = at % 3 * 2 - 2
     Measurement { ..slope(low, low + 2), text: TextSize { width: 300, height: 120 } }
