@@ -112,8 +112,12 @@ fn Edge.cost(self, ends: [Point], outline: [Point], gap: F64) -> (Int, Int) {
 
 // Whether the line that runs outward at `along` crosses or touches the outline beyond `start`.
 fn Edge.meets(self, outline: [Point], along: Int, start: i128) -> Bool {
-  for at, corner in outline {
-    ends = [corner, outline[(at + 1) % outline.size]]
+  var previous = outline.last() else return false
+  for corner in outline {
+    ends = [corner, previous]
+    previous = corner
+    if ends.all(end => @along(end) < along) or ends.all(end => @along(end) > along) { continue }
+
     aside = ends.map(end => i128(@along(end)) - along)
     beyond = ends.map(end => @outward(end) - start)
     if aside[0] == 0 and beyond[0] > 0 { return true }
