@@ -68,6 +68,18 @@ pub fn arrange(outline: [Point], measurements: [Measurement], style: Style? = no
     }
   }
 
+  // None stands in a nearer tier than it asked for. On a side, a lower tier really is nearer, and
+  // each tier is one line.
+  claim if succeeds {
+    every at, dimension in result.dimensions { dimension.tier >= measurements[at].tier }
+  }
+
+  claim if succeeds {
+    every one in result.dimensions, other in result.dimensions {
+      rules.is_in_tier_order(one, other)
+    }
+  }
+
   // No line or mark runs through a number.
   claim if succeeds {
     every one in result.dimensions, other in result.dimensions {

@@ -67,7 +67,9 @@ pub fn join(spans: [Span], asked: [Tier]) -> List<Chain> {
   if ordered.size == linked.size { return ordered }
 
   for chain in linked {
-    for at in 1..chain.size { rejoin(edit ordered, chain[at - 1], chain[at], spans) }
+    for at in 1..chain.size {
+      rejoin(edit ordered, chain[at - 1], chain[at], spans, proof_only(asked))
+    }
   }
 
   join_loose_ends(edit ordered, spans, asked)
@@ -79,6 +81,7 @@ fn put_in_order(chains: [Chain], spans: [Span]) -> List<Chain> {
   proved require every span in spans { span.low < span.high }
   proved require are_chains_of(chains, spans) and counts_agree(chains, spans)
   claim are_chains_of(result, spans) and are_in_order(result, spans)
+  claim are_parts_of(result, chains)
 
   var pending = chains.sorted_by(
     chain => chain.map(at => spans[at].length()).max() else panic("chains aren't empty")
@@ -97,6 +100,7 @@ fn put_in_order(chains: [Chain], spans: [Span]) -> List<Chain> {
     invariant waiting_for.size == spans.size
       and every at, outer in spans { waiting_for[at] == count_inside(pending, outer, spans) }
 
+    invariant are_parts_of(pending, chains) and are_parts_of(ordered, chains)
     invariant are_in_order(ordered, spans)
     invariant every done in ordered, chain in pending { not encloses(done, chain, spans) }
 
@@ -139,7 +143,7 @@ fn count_off(edit waiting_for: [Int], chain: Chain, spans: [Span]) {
 // and then the next shortest. So details are chained with details, and subtotals with subtotals.
 fn link(spans: [Span], asked: [Tier]) -> List<Chain> {
   proved require asked.size == spans.size
-  claim are_chains_of(result, spans) and counts_agree(result, spans)
+  claim are_chains_of(result, spans) and counts_agree(result, spans) and ask_alike(result, asked)
 
   var order = List.filled_by(spans.size, at => at)
   order.sort_by(at => (spans[at].low, spans[at].length()))
@@ -147,7 +151,7 @@ fn link(spans: [Span], asked: [Tier]) -> List<Chain> {
   // The chains that end at each coordinate so far, by the tier that they ask for.
   var chains = List<Chain>(), ending_at = Map<(Int, Tier), List<Size>>()
   for done, at in order {
-    invariant are_linked(chains, spans)
+    invariant are_linked(chains, spans) and ask_alike(chains, asked)
     invariant every member in 0..spans.size {
       times_used(chains, member) == order[..done].count(each => each == member)
     }
@@ -157,6 +161,7 @@ fn link(spans: [Span], asked: [Tier]) -> List<Chain> {
     }
 
     invariant every key, waiting in ending_at { all_end_at(waiting, key.0, chains, spans) }
+    invariant every key, waiting in ending_at { all_ask_for(waiting, key.1, chains, asked) }
 
     edit open = ending_at.get_or_insert((spans[at].low, asked[at]), [])
     shortest = open.find_min_by(chain => spans[chains[chain][chains[chain].size - 1]].length())
@@ -221,11 +226,18 @@ fn break_off(edit pending: List<Chain>, waiting_for: [Int], spans: ProofOnly<[Sp
 
 // `break_off` can't tell which links are to blame, so it may break more than it has to. If the link
 // from `one` to `next` was broken, this restores it, unless a third chain has to come between them.
-fn rejoin(edit ordered: List<Chain>, one: Size, next: Size, spans: [Span]) {
+fn rejoin(
+  edit ordered: List<Chain>,
+  one: Size,
+  next: Size,
+  spans: [Span],
+  asked: ProofOnly<[Tier]>,
+) {
   proved require are_chains_of(ordered, spans) and are_in_order(ordered, spans)
   proved require every span in spans { span.low < span.high }
   proved require one < spans.size and next < spans.size and spans[one].high == spans[next].low
-  claim are_chains_of(ordered, spans) and are_in_order(ordered, spans)
+  proved require ask_alike(ordered, asked) and asked.get(one) == asked.get(next)
+  claim are_chains_of(ordered, spans) and are_in_order(ordered, spans) and ask_alike(ordered, asked)
 
   low = ordered.find_where(chain => chain[chain.size - 1] == one) else return
   high = ordered.find_where(chain => chain[0] == next) else return
@@ -241,7 +253,8 @@ fn rejoin(edit ordered: List<Chain>, one: Size, next: Size, spans: [Span]) {
 fn join_loose_ends(edit ordered: List<Chain>, spans: [Span], asked: [Tier]) {
   proved require are_chains_of(ordered, spans) and are_in_order(ordered, spans)
   proved require every span in spans { span.low < span.high }
-  claim are_chains_of(ordered, spans) and are_in_order(ordered, spans)
+  proved require asked.size == spans.size and ask_alike(ordered, asked)
+  claim are_chains_of(ordered, spans) and are_in_order(ordered, spans) and ask_alike(ordered, asked)
 
   var at = 0
   while at < ordered.size {
@@ -255,7 +268,8 @@ fn join_loose_ends(edit ordered: List<Chain>, spans: [Span], asked: [Tier]) {
 fn join_to_later(edit ordered: List<Chain>, first: Size, spans: [Span], asked: [Tier]) -> Bool {
   proved require are_chains_of(ordered, spans) and are_in_order(ordered, spans)
   proved require first < ordered.size and every span in spans { span.low < span.high }
-  claim are_chains_of(ordered, spans) and are_in_order(ordered, spans)
+  proved require asked.size == spans.size and ask_alike(ordered, asked)
+  claim are_chains_of(ordered, spans) and are_in_order(ordered, spans) and ask_alike(ordered, asked)
   claim ordered.size == (old ordered).size - if result { 1 } else { 0 }
 
   inner = spans_from_first(ordered[first..], spans)
@@ -285,6 +299,9 @@ fn merge(edit ordered: List<Chain>, low: Size, high: Size, inner: Innermost, spa
   proved require leads_to(ordered[low], ordered[high], spans)
   claim are_chains_of(ordered, spans) and are_in_order(ordered, spans)
   claim ordered.size == (old ordered).size - 1
+  claim every chain in ordered {
+    (old ordered).has(chain) or chain == (old ordered)[low] + (old ordered)[high]
+  }
 
   first = min(low, high)
   last = max(low, high)

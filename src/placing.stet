@@ -48,9 +48,10 @@ pub spec fn can_go_on(measurement: Measurement, side: Side, body: Rect) -> Bool 
     and rules.holds(body, measurement.to)
 }
 
-// The place is made for the item, and is beyond the body.
+// The place is made for the item, is no nearer than it asked, and is beyond the body.
 pub spec fn Place.suits(self, item: Item, body: Rect, style: Style) -> Bool {
   @fit.suits(item, style)
+    and @tier >= item.asked
     and @fit.has_arrows_in(@side.along_span(body), item.span, style)
     and @offset - style.arrow_half_width >= @side.edge(body) + style.point_gap + style.object_gap
 }

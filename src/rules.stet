@@ -279,6 +279,11 @@ spec fn holds_mark(box: Rect, mark: Mark) -> Bool {
   }
 }
 
+// Of two straight dimensions on one side, the first is nearer just when its tier is lower.
+pub spec fn is_in_tier_order(one: Dimension, other: Dimension) -> Bool {
+  not share_side(one, other) or is_nearer(one, other) == (one.tier < other.tier)
+}
+
 // The rules below are ordinary functions, so that rules.tests can try them on wrong layouts.
 
 // On any one side, a span that's contained in another is nearer to the object.

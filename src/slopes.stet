@@ -26,6 +26,7 @@ pub fn arrange(outline: [Point], measurements: [Measurement], style: Style) -> L
     each.is_sloped()
       and rules.has_text_size(each, measurements[at])
       and slope_rules.lines_up(each, measurements[at])
+      and each.tier >= measurements[at].tier
   }
 
   if measurements.is_empty() { return [] }
@@ -34,8 +35,12 @@ pub fn arrange(outline: [Point], measurements: [Measurement], style: Style) -> L
 
   // The edge that was started last has the first choice of room.
   for group in edges.gather(outline, measurements, style).reversed() {
+    invariant are_as_asked(found, measurements)
+
     members = group.members.map(at => measurements[at])
     for (at, place) in place_edge(group.edge, members, outline, edit taken, style) {
+      invariant are_as_asked(found, measurements)
+
       found[group.members[at]] = place
     }
   }
@@ -53,6 +58,19 @@ pub fn arrange(outline: [Point], measurements: [Measurement], style: Style) -> L
   dimensions
 }
 
+spec fn are_as_asked(found: [Place?], measurements: [Measurement]) -> Bool {
+  found.size == measurements.size and every at, entry in found {
+    if entry is some(place) { place.tier >= measurements[at].tier }
+  }
+}
+
+// No place is in a nearer tier than its measurement asked for.
+spec fn are_far_enough(entries: [(Size, Place)], measurements: [Measurement]) -> Bool {
+  every entry in entries {
+    entry.0 < measurements.size and entry.1.tier >= measurements[entry.0].tier
+  }
+}
+
 // Returns each measurement's position in the list, and its place. `taken` is what the edges before
 // this one have filled, and this one's shapes are added to it.
 fn place_edge(
@@ -62,6 +80,8 @@ fn place_edge(
   edit taken: List<Shape>,
   style: Style,
 ) -> List<(Size, Place)> {
+  claim are_far_enough(result, measurements)
+
   frame = Frame.of(edge)
   scene = Scene(frame, outline, taken)
 
@@ -117,6 +137,8 @@ fn floor_under(measurement: Measurement, edge: Edge, scene: Scene, style: Style)
 // shift. Whether spans meet or nest is judged before they're rounded, which could hide a
 // difference.
 fn stack(edge: Edge, measurements: [Measurement], style: Style) -> List<List<(Size, Place)>> {
+  claim every tier in result { are_far_enough(tier, measurements) }
+
   frame = Frame.of(edge)
   exact = measurements.map(each => Span.between(edge.along(each.from), edge.along(each.to)))
   items = List.filled_by(exact.size, at => {
@@ -125,7 +147,17 @@ fn stack(edge: Edge, measurements: [Measurement], style: Style) -> List<List<(Si
     Item { ..item, asked: measurements[at].tier }
   })
 
+  prove every at, item in items { item.asked == measurements[at].tier }
+
   joined = join(exact, items.map(item => item.asked))
+  prove every chain in joined, link in 1..chain.size {
+    items[chain[link - 1]].span.high == items[chain[link]].span.low
+  }
+
+  prove every chain in joined, member in chain {
+    member < items.size and measurements[member].tier == items[chain[0]].asked
+  }
+
   stops = items.map(item => item.span.low) + items.map(item => item.span.high)
   fitted = joined.map(chain => fitting.fit_chain(chain.map(at => items[at]), stops, style))
   blocks = List.filled_by(joined.size, at => {
@@ -135,13 +167,18 @@ fn stack(edge: Edge, measurements: [Measurement], style: Style) -> List<List<(Si
 
   var stacked = List<List<(Size, Place)>>()
   for at, tier in tiers.assign(blocks, style.clearance()) {
+    invariant every row in stacked { are_far_enough(row, measurements) }
+
     var crest = -F64.infinity()
     for point in joined[at].flat_map(member => measurements[member].points()) {
       crest = max(crest, frame.spot(point).outward)
     }
 
     stacked.grow_to(tier + 1, [])
+    prove every member in joined[at] { tier >= measurements[member].tier }
     for link, member in joined[at] {
+      invariant every row in stacked { are_far_enough(row, measurements) }
+
       span = items[member].span
       fit = fitted[at].fits[link]
       stacked[tier].push(
@@ -158,7 +195,8 @@ fn in_units(along: Int, edge: Edge) -> Int { whole(F64(along) / edge.line.length
 // Two points that are both near an edge can be square to it, and then their span has no length.
 // It's inside any span that it meets, so it's a chain by itself, and comes before the others.
 fn join(spans: [Span], asked: [Tier]) -> List<Chain> {
-  claim chains.are_linked(result, spans)
+  proved require asked.size == spans.size
+  claim chains.are_linked(result, spans) and chains.ask_alike(result, asked)
 
   var joined = List<Chain>(), rest = List<Size>()
   for at, span in spans {

@@ -19,10 +19,18 @@ pub fn assign(blocks: [Block], gap: Int) -> List<Size> {
   // No tier from `unused` on has been asked for or given.
   var tiers = List<Size>(), unused = 0
   for at, block in blocks {
+    invariant tiers.size == at and every tier in tiers { tier < unused }
+    invariant skips_none(blocks, tiers, gap)
+
     unused = max(unused, block.asked)
     var nearest = Int(block.asked), is_taken = List.filled(unused + 1, false)
     for earlier, tier in tiers {
-      invariant every used, is_used in is_taken { not is_used or tiers.has(used) }
+      invariant nearest >= block.asked and every wanted, is_used in is_taken {
+        if is_used or block.asked <= wanted < nearest {
+          is_kept_out(blocks, tiers, at, wanted, gap)
+        }
+      }
+
       invariant is_taken.size == unused + 1 and every done in 0..earlier {
         if blocks[done].is_near(block, gap) {
           tiers[done] < unused
@@ -37,7 +45,11 @@ pub fn assign(blocks: [Block], gap: Int) -> List<Size> {
       if block.contains_any(blocks[earlier].spans) { nearest = max(nearest, tier + 1) }
     }
 
-    while is_taken[nearest] { nearest += 1 }
+    while is_taken[nearest] {
+      invariant every passed in block.asked..nearest { is_kept_out(blocks, tiers, at, passed, gap) }
+
+      nearest += 1
+    }
 
     tiers.push(nearest)
     unused = max(unused, nearest + 1)
@@ -60,15 +72,17 @@ pub spec fn are_stacked(blocks: [Block], tiers: [Size], gap: Int) -> Bool {
 // From the tier that it asks for, a block only passes over those that an earlier one keeps it from.
 pub spec fn skips_none(blocks: [Block], tiers: [Size], gap: Int) -> Bool {
   tiers.size <= blocks.size and every at, tier in tiers, passed in blocks[at].asked..tier {
-    any earlier in 0..at {
-      blocks[earlier].keeps_out(blocks[at], tiers[earlier], passed, gap)
-    }
+    is_kept_out(blocks, tiers, at, passed, gap)
   }
 }
 
-// This block, in its tier, has the room that the other wants, or a span that it has to be beyond.
-spec fn Block.keeps_out(self, other: Block, tier: Int, wanted: Int, gap: Int) -> Bool {
-  @is_near(other, gap) and (tier == wanted or (tier > wanted and other.contains_any(@spans)))
+// An earlier block has the room that the one at `at` wants, or a span that it has to be beyond.
+spec fn is_kept_out(blocks: [Block], tiers: [Size], at: Int, wanted: Int, gap: Int) -> Bool {
+  at < blocks.size and at <= tiers.size and any earlier in 0..at {
+    blocks[earlier].is_near(blocks[at], gap)
+      and (tiers[earlier] == wanted
+        or (tiers[earlier] > wanted and blocks[at].contains_any(blocks[earlier].spans)))
+  }
 }
 
 pub spec fn Block.is_near(self, other: Block, gap: Int) -> Bool {

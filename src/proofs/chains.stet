@@ -22,6 +22,22 @@ spec fn ends_at(chain: [Size], stop: Int, spans: [Span]) -> Bool {
     and spans[chain[chain.size - 1]].high == stop
 }
 
+spec fn all_ask_for(open: [Size], tier: Int, chains: [Chain], asked: [Tier]) -> Bool {
+  every chain in open {
+    chain < chains.size
+      and every member in chains[chain] { member < asked.size and asked[member] == tier }
+  }
+}
+
+// Each part has its spans from just one of the wholes.
+spec fn are_parts_of(parts: [Chain], wholes: [Chain]) -> Bool {
+  every part in parts {
+    any whole in wholes {
+      every member in part { whole.has(member) }
+    }
+  }
+}
+
 spec fn counts_agree(chains: [Chain], spans: [Span]) -> Bool {
   every outer in spans {
     count_inside(chains, outer, spans) == spans.count(span => span.is_inside(outer))

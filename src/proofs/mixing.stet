@@ -89,6 +89,7 @@ pub spec fn is_sound(
 ) -> Bool {
   (dimension.edge is not none) == rules.is_sloped(measurement)
     and rules.has_text_size(dimension, measurement)
+    and dimension.tier >= measurement.tier
     and if dimension.edge is none {
       rules.is_allowed(dimension.side, measurement)
         and rules.lines_up(dimension, measurement)
@@ -117,6 +118,7 @@ pub spec fn agree(
   } else {
     rules.extensions_avoid(one, other.text)
       and rules.stays_out_of(one, other.text)
+      and rules.is_in_tier_order(one, other)
       and (not rules.share_side(one, other)
         or not rules.is_contained(one, other)
         or rules.is_nearer(one, other))
@@ -201,6 +203,7 @@ pub proof fn sloped_are_sound(
       and rules.is_sloped(measurements[at])
       and rules.has_text_size(each, measurements[at])
       and slope_rules.lines_up(each, measurements[at])
+      and each.tier >= measurements[at].tier
   }
 
   claim are_sound(sloped, measurements, texts, outline, style)

@@ -149,6 +149,7 @@ spec fn Stack.is_sound(
   (every at, chain in @joined {
     @has_chain(at)
       and is_fitted(chain, @fitted[at], items, side, body, style)
+      and (every member in chain { member < items.size and @tier_of[at] >= items[member].asked })
       and is_beyond(
         @fitted[at].reach,
         @offsets[@tier_of[at]] - style.arrow_half_width,
