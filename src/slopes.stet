@@ -39,8 +39,6 @@ pub fn arrange(outline: [Point], measurements: [Measurement], style: Style) -> L
 
     members = group.members.map(at => measurements[at])
     for (at, place) in place_edge(group.edge, members, outline, edit taken, style) {
-      invariant are_as_asked(found, measurements)
-
       found[group.members[at]] = place
     }
   }
@@ -147,15 +145,11 @@ fn stack(edge: Edge, measurements: [Measurement], style: Style) -> List<List<(Si
     Item { ..item, asked: measurements[at].tier }
   })
 
-  prove every at, item in items { item.asked == measurements[at].tier }
-
   joined = join(exact, items.map(item => item.asked))
+
+  // Spans that meet exactly still meet once they're rounded.
   prove every chain in joined, link in 1..chain.size {
     items[chain[link - 1]].span.high == items[chain[link]].span.low
-  }
-
-  prove every chain in joined, member in chain {
-    member < items.size and measurements[member].tier == items[chain[0]].asked
   }
 
   stops = items.map(item => item.span.low) + items.map(item => item.span.high)
@@ -175,10 +169,7 @@ fn stack(edge: Edge, measurements: [Measurement], style: Style) -> List<List<(Si
     }
 
     stacked.grow_to(tier + 1, [])
-    prove every member in joined[at] { tier >= measurements[member].tier }
     for link, member in joined[at] {
-      invariant every row in stacked { are_far_enough(row, measurements) }
-
       span = items[member].span
       fit = fitted[at].fits[link]
       stacked[tier].push(

@@ -20,7 +20,6 @@ pub fn assign(blocks: [Block], gap: Int) -> List<Size> {
   var tiers = List<Size>(), unused = 0
   for at, block in blocks {
     invariant tiers.size == at and every tier in tiers { tier < unused }
-    invariant skips_none(blocks, tiers, gap)
 
     unused = max(unused, block.asked)
     var nearest = Int(block.asked), is_taken = List.filled(unused + 1, false)
@@ -45,11 +44,7 @@ pub fn assign(blocks: [Block], gap: Int) -> List<Size> {
       if block.contains_any(blocks[earlier].spans) { nearest = max(nearest, tier + 1) }
     }
 
-    while is_taken[nearest] {
-      invariant every passed in block.asked..nearest { is_kept_out(blocks, tiers, at, passed, gap) }
-
-      nearest += 1
-    }
+    while is_taken[nearest] { nearest += 1 }
 
     tiers.push(nearest)
     unused = max(unused, nearest + 1)

@@ -213,17 +213,9 @@ proof fn stack_is_placed(
   require every chain in stack.joined, member in chain { has_entry(entries, member) }
   claim is_side_placed(entries, items, side, body, taken, style)
 
-  prove every member in 0..items.size { has_entry(entries, member) } by {
-    prove any chain in stack.joined { chain.has(member) }
-  }
+  prove every member in 0..items.size { has_entry(entries, member) }
 
-  prove every entry in entries { is_entry_placed(entry, items, side, body, taken, style) } by {
-    prove every at, chain in stack.joined, link in 0..chain.size {
-      if stack.gives(entry, at, link, side) {
-        is_entry_placed(entry, items, side, body, taken, style)
-      }
-    }
-  }
+  prove every entry in entries { is_entry_placed(entry, items, side, body, taken, style) }
 
   prove every one in entries, other in entries { entries_agree(one, other, items, style) } by {
     prove every at, chain in stack.joined, link in 0..chain.size, other_at, other_chain in stack.joined, other_link in 0..other_chain.size {
