@@ -39,6 +39,7 @@ demo/main.stet draws a whole window as SVG, and is a good start for your own dra
 - **Coordinates** are whole numbers from -1,000,000,000 to 1,000,000,000, so choose a unit that's fine enough, such as a tenth of a pixel. x grows to the right, and y downward. Text sizes are in the same unit.
 - **The outline** is the corners of a closed polygon. For a curve, give a polygon that encloses it.
 - **A measurement's `placement`** is `:anywhere` unless you set it. `:on(:top)` asks for a side. A slanted pair of points needs a placement. `:along_slope` measures the straight distance between them. A side, `:along(:horizontal)` or `:along(:vertical)` measures their width or their height. For a horizontal or vertical pair, `:along_slope` is the same as `:anywhere`.
+- **A measurement's `tier`** asks for a row, from 0 to 100, so that each kind of size can have its own. It's 0 unless you set it. The measurement stands in that tier if it can, and otherwise in the first one beyond where it can, and is only chained to neighbors that ask for the same one. A `Tier` can't hold any other number, so check one from outside with `Tier.of(number)`, which returns none if it's out of range.
 - **A style** is optional, and by default suits your tallest text. To change one thing, pass `Style { ..Style.for_text_height(12), keeps_text_upright: true }` as the third argument. src/style.stet has the other fields.
 
 `arrange` fails with a `Problem` that gives the position of the bad entry if a coordinate is out of range, a slanted pair has no placement, or a measurement has no length.
@@ -52,6 +53,8 @@ demo/main.stet draws a whole window as SVG, and is a good start for your own dra
 | `from.mark`, `to.mark` | Fill the `:arrow`'s triangle or the `:dot`'s circle. |
 | `text` | Center the number in this box. If `is_text_turned`, turn it a quarter turn counterclockwise. |
 
+`tier` is the one that it got, which may be past 100. Empty tiers count in that number, but take no room.
+
 A sloped dimension is drawn in the same way, and its number is always upright. `is_sloped()` says which they are. Those on one straight line have the same `edge`, which counts as a side with tiers of its own, and their `side` is `:top` if they're above it or `:bottom` if they're below. Their positions are rounded to whole units, and some are padded by a few. NOTES.md says where they go.
 
 Time grows with the square of the number of measurements. 2,000 on one side took about a tenth of a second, and 20,000 took up to 16 seconds. 2,000 sloped ones took up to 2 seconds, and 10,000 up to 50.
@@ -64,6 +67,7 @@ Time grows with the square of the number of measurements. 2,000 on one side took
 - A sloped dimension's ends are its points, moved by exactly the same amount. Each piece of its extension lines is within one unit of the straight line through its point and its end.
 - A straight extension line runs from `point_gap` past its point to `overshoot` past its dimension line, and loses only stretches that are within `text_gap` of a number. It always reaches its dimension line.
 - On any one side, a span that's contained in another is nearer to the object.
+- No dimension's `tier` is lower than its measurement asked for. On any one side, a lower tier is nearer to the object, and each tier is one line.
 - A straight dimension's number doesn't overlap or touch the outline, or any other number.
 - A straight dimension's line and extension lines touch no number, and a sloped one's touch no straight dimension's number. Their leaders, arrowheads and dots may touch those, but never enter them.
 - Each text box has the size that you gave. A straight dimension's stands on its own dimension line, or else an unbroken leader runs to it from the middle of its span.
@@ -82,9 +86,10 @@ None of these is checked at run time. The proofs take your text sizes as true, a
 - Which side is chosen, where the placement leaves a choice.
 - Which edge a sloped measurement joins, which way that faces, and how far out its tiers stand. They keep `text_gap` from the outline and from other edges' tiers.
 - A sloped dimension's line runs between its ends, and its number stands on it or has a leader. Its extension lines are square to its edge, have their full length, and lose only the stretches beside numbers.
-- Dimension lines stand clear of the outline, straight ones stand outside sloped ones, and `tier` counts them from the object outward.
-- Neighbors are chained unless nesting rules it out.
+- Dimension lines stand clear of the outline, straight ones stand outside sloped ones, and a sloping edge's `tier` counts them from the object outward.
+- A measurement gets the first tier where it can stand, shorter ones first, and an empty tier takes no room. Asking has no say in its side, edge or facing.
+- Neighbors are chained just when they ask for the same tier, unless nesting rules it out.
 - Marks are at the ends of their span, and a number that fits is centered on it. Arrows flip and numbers move as NOTES.md says.
 - Numbers on the left and the right are turned, unless the style keeps them upright. Those on a slope never are.
 - An extension line stops a full `text_gap` short of a number, give or take rounding on a slope, and `bounds` holds everything.
-- The sizes in the default style, and the spacing of a side's tiers. These have only examples.
+- The sizes in the default style, and how a side's tiers give way at a corner. These have only examples.
