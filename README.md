@@ -60,36 +60,48 @@ A sloped dimension is drawn in the same way, and its number is always upright. `
 Time grows with the square of the number of measurements. 2,000 on one side took about a tenth of a second, and 20,000 took up to 16 seconds. 2,000 sloped ones took up to 2 seconds, and 10,000 up to 50.
 
 ## How sure you can be
-**Proved,** for every outline, list of measurements and style. The claims are on `arrange` and `lines`, and src/rules.stet and src/slope_rules.stet define their terms. They cover each call that doesn't panic. A straight dimension is one that's horizontal or vertical.
+A straight dimension is one that's horizontal or vertical. The proofs take your text sizes as true, and stop at the `Layout`, so they say nothing of stroke widths or of your drawing code.
+
+**`arrange` can panic.** It's known to, rarely, on sloped measurements in a style whose `tier_gap` and `arrow_half_width` are both 1 (REVIEWS.md, bug 1). All that follows is about calls that don't panic.
+
+**Proved,** for every outline, list of measurements and style, with no check at run time. The claims are on `arrange` and `lines`, and src/rules.stet and src/slope_rules.stet define their terms.
+
+Of every call:
 - `arrange` finishes. It refuses a request only for the three reasons above, and always for those, and the `Problem` names an entry that has that fault.
 - There's one dimension for each measurement, in order. It's sloped just when a slanted pair asked for that, and otherwise is on a side that its placement allows.
-- Both ends of a straight dimension, and every piece of its extension lines, are exactly in line with its points.
-- A sloped dimension's ends are its points, moved by exactly the same amount. Each piece of its extension lines is within one unit of the straight line through its point and its end.
-- A straight extension line runs from `point_gap` past its point to `overshoot` past its dimension line, and loses only stretches that are within `text_gap` of a number. It always reaches its dimension line.
-- On any one side, a span that's contained in another is nearer to the object.
-- No dimension's `tier` is lower than its measurement asked for. On any one side, a lower tier is nearer to the object, and each tier is one line.
-- A straight dimension's number doesn't overlap or touch the outline, or any other number.
-- A straight dimension's line and extension lines touch no number, and a sloped one's touch no straight dimension's number. Their leaders, arrowheads and dots may touch those, but never enter them.
-- Each text box has the size that you gave. A straight dimension's stands on its own dimension line, or else an unbroken leader runs to it from the middle of its span.
+- No dimension's `tier` number is lower than its measurement asked for.
+- Each text box has the size that you gave, turned if `is_text_turned`.
 - `lines()` has the dimension line, both extension lines and the leader, and nothing else.
 
-None of these is checked at run time. The proofs take your text sizes as true, and stop at the `Layout`, so they say nothing of stroke widths or of your drawing code.
+Of straight dimensions:
+- Both ends, and every piece of the extension lines, are exactly in line with the measured points.
+- An extension line runs from `point_gap` past its point to `overshoot` past its dimension line, and loses only stretches that are within `text_gap` of a number. It always reaches its dimension line.
+- On any one side, a span that's contained in another is nearer to the object. So is a lower tier, and the dimensions in one tier are in line with one another.
+- A number doesn't overlap or touch the outline or any other number. It stands on its own dimension line, or else an unbroken leader runs to it from the middle of its span.
+- Their dimension lines and extension lines touch no number. Their leaders, arrowheads and dots may touch a number's box, but never enter it.
+
+Of sloped dimensions:
+- The two ends are the measured points, moved by exactly the same amount. Each piece of an extension line is within one unit of the straight line through its point and its end.
+- Their dimension lines and extension lines touch no straight dimension's number, and their leaders, arrowheads and dots enter none.
 
 **Checked on every call.** Sloped dimensions are placed with floats, and then checked in whole numbers. It's proved that `arrange` panics rather than return a layout that breaks one of these.
 - Of two dimensions with the same `edge`, one whose span is contained in the other's is nearer to the object.
 - A sloped dimension's number is outside the outline, and touches neither it nor another sloped one's number.
-- A sloped dimension's line and extension lines touch no sloped one's number, and its leader and marks enter none.
+- A sloped dimension's line and extension lines touch no sloped one's number, and its leader, arrowheads and dots enter none.
 - A sloped extension line gets as far as its end, however many gaps it has.
 
 **Only tested,** on examples and generated drawings:
-- `arrange` doesn't panic, and so that check always passes. Chaining the spans and choosing their tiers are proved not to panic, short of an overflow. That no sum overflows is tested at the largest coordinates and sizes, with up to 2,000 measurements.
+- That there's no other panic. Chaining the spans and choosing their tiers are proved not to panic, short of an overflow. That no sum overflows is tested at the largest coordinates and sizes, with up to 2,000 measurements.
 - Which side is chosen, where the placement leaves a choice.
 - Which edge a sloped measurement joins, which way that faces, and how far out its tiers stand. They keep `text_gap` from the outline and from other edges' tiers.
 - A sloped dimension's line runs between its ends, and its number stands on it or has a leader. Its extension lines are square to its edge, have their full length, and lose only the stretches beside numbers.
-- Dimension lines stand clear of the outline, straight ones stand outside sloped ones, and a sloping edge's `tier` counts them from the object outward.
-- A measurement gets the first tier where it can stand, shorter ones first, and an empty tier takes no room. Asking has no say in its side, edge or facing.
+- Dimension lines stand clear of the outline, and straight ones stand outside sloped ones.
+- On a sloping edge, a lower tier is nearer to the object.
+- A measurement gets the first tier where it can stand, and an empty tier takes no room. Asking has no say in its side, edge or facing.
+- Where two want the same room, the shorter goes first. That's known to fail where nesting breaks a chain (REVIEWS.md, bug 2).
 - Neighbors are chained just when they ask for the same tier, unless nesting rules it out.
 - Marks are at the ends of their span, and a number that fits is centered on it. Arrows flip and numbers move as NOTES.md says.
 - Numbers on the left and the right are turned, unless the style keeps them upright. Those on a slope never are.
 - An extension line stops a full `text_gap` short of a number, give or take rounding on a slope, and `bounds` holds everything.
+- A style that you pass is the one that's used.
 - The sizes in the default style, and how a side's tiers give way at a corner. These have only examples.
