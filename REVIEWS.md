@@ -37,3 +37,36 @@ These follow NOTES.md, so they aren't bugs, but each could mislead the workshop.
 2. **Short measurements on one rake can get different edges, and then asking doesn't part their rows.** On the window (0,0), (200,0), (600,300), (600,700), (0,700), take (200,0) to (250,38), and (550,263) to (600,300) asking for tier 1. All four points are within half a unit of the rake. They're reported in tiers 0 and 1 of two edges, and both stand 30 from the rake, in what looks like one row.
 3. **An undercut wall still faces through the object,** as the worktop's diagonals used to. On (0,0), (500,0), (400,200), (800,200), (700,0), (1200,0), (1200,700), (0,700), the wall (500,0) to (400,200) has ends at (73,-213) and (-27,-13), beyond the corner (0,0). One extension line starts inside either way, so the new test is a tie.
 4. **A sloping wall at a square inside corner stands far away, though there's room beside it.** On (0,100), (100,0), (400,300), (700,0), (800,100), (400,500), the wall (100,0) to (400,300) has ends at (421,-321) and (721,-21), about 450 away. Its extension line runs along the other wall, which counts as inside.
+
+## 2027-01-09, at e017228
+This second review looked where the first didn't, and its bugs and questions are numbered on from there. The code is the same, and bug 1 still panics. I called the built package from a program of my own, and judged its answers with separate code.
+- Eight more costly shapes, among them a circle with 200,000 corners and 8,000 measurements on as many edges. One found bug 3, and the rest grew with about the square, or less.
+- 40,000 drawings, each also moved to the edge of the range, with `from` and `to` swapped, and with its outline reversed, started at another corner or closed by a repeat. Only reversing changed a picture, which found bug 4.
+- 40,000 drawings that ask for no tier, against the package before the last ticket. Every one that differed had an edge that faced the other way.
+- 120,000 mixed drawings in default styles, for gaps in extension lines, leaders, flipped arrows and the distance from a number to its line. Nothing broke a rule. In one, the leaders of two spans under two units long crossed.
+- 5 million drawings with empty, flat, doubled or self-crossing outlines, empty texts, and gaps and coordinates up to the limit. I left out bug 1's styles, and none panicked.
+- The demo prints well-formed SVG, and its 17 numbers are right.
+
+The style and texts below are as in the first review. "The window" is (0,0), (200,0), (600,300), (600,700), (0,700).
+
+### Bug 3: time grows with the cube for holes measured from the right end
+- **Input.** A bar has k holes, its length L is 100k + 100, and its outline is (0,0), (L,0), (L,400), (0,400). "a to b" means (L - a, 400) to (L - b, 400), with no placement and nothing asking. For each i from 1 to k, measure 0 to 100i and 100i to 100i + 50. Then add 0 to 20, 20 to 60, 0 to 40 and 40 to 60.
+- **Right answer.** A layout in seconds. README.md says that time grows with the square, and that 20,000 on one side took up to 16 seconds.
+- **What it did.** It took 1 s for 5,000 measurements (k = 2,500), 8 to 10 s for 10,000, 64 to 72 s for 20,000, and 213 s for 30,000.
+
+Without the last four measurements, 30,000 take 3 s. Mirrored, so that they start from the left end, they take 17 s. Drawings of a usual size don't suffer: 2,000 take a tenth of a second.
+
+### Bug 4: on an outline with a hole, a sloped dimension can stand too near
+- **Input.** The window has a hole, which the outline reaches by going in and back along one line: (0,0), (200,0), (300,400), (200,400), (200,600), (300,600), (300,400), (200,0), (600,300), (600,700), (0,700). Measure (210,370) to (290,430) along the slope.
+- **Right answer.** Ends at (402,114) and (482,174), 30 beyond the rake, as they are if the same corners are listed backward, or if there's no hole. NOTES.md says that a tier stands at least that far beyond the place where its extension lines first come out of the object, and the way to the hole has no width to come out into.
+- **What it did.** The ends are at (391,128) and (471,188), 12 beyond the rake.
+
+Nothing overlaps. Reversing changed 116 of the 40,000 drawings, and all of those had such a hole.
+
+### For the owner to decide
+The first three follow NOTES.md, but 5 and 6 look like breaches of SPEC.md's rule that a contained span sits nearer the object.
+
+5. **On one rake, a span can stand outside the one that contains it.** On the window, along the slope, take (200,0) to (250,38), (430,173) to (480,210), and (430,173) to (470,203). Every point is within half a unit of the rake. The third is inside the second, but joins the first's edge, and stands 82 from the rake while the second stands 30 from it. Without the first, which is far from both, they nest properly. This is a worse effect of question 2, and it happened in 57 of 100,000 such sets.
+6. **On a slightly sloping side, a part whose points round to level stands outside the whole.** On (0,0), (1200,3), (1200,700), (0,700), take (0,0) to (1200,3) and (0,0) to (150,0), both along the slope. Both are reported in tier 0 on the top. The whole starts at y = -30, and the part, which counts as straight, is at y = -85. An opening that's a little out of square would meet this.
+7. **Rounding a point on a rake can send a straight dimension through the object.** On (0,0), (600,450), (0,450), the width of (410,307) to (510,382) goes on the top, and that of (410,308) to (510,383) on the bottom. Both pairs are half a unit above or below the rake. A sloped edge's facing allows two units for this, and the choice of side allows none.
+8. **A copy of the demo can print a wrong size without warning.** README.md offers the demo as a start. If its rake's height asks for `:on(:right)` in place of `:along(:vertical)`, the span is still the height of 500, but its number is the width, 700. The demo as it's committed doesn't do this.
