@@ -201,3 +201,36 @@ test "a sloped tier is as deep as its overshoot, if that's more than its numbers
   outer = dimensions.arrange(window, [rake, measure((200, 0), (400, 150))], long).dimensions[0]
   expect_ends(outer, (290, -120), (690, 180))
 }
+
+test "an extension line that crosses a number reaches the next tier, even in a tight style" {
+  tight = Style {
+    arrow_length: 5,
+    arrow_half_width: 1,
+    text_gap: 2,
+    object_gap: 8,
+    tier_gap: 1,
+    point_gap: 2,
+    overshoot: 3,
+  }
+
+  (corner, inner, outer, text_gap) = each(
+    ((584, 674), ((292, 337), 20, 12), ((147, 170), (330, 380), 22, 12), 2),
+    ((330, 380), ((292, 337), 20, 12), ((147, 170), (330, 380), 22, 12), 2),
+    ((270, 290), ((198, 213), 20, 8), ((101, 109), (270, 290), 20, 8), 5),
+    ((330, 380), ((226, 261), 20, 12), ((114, 132), (330, 380), 18, 12), 2),
+  )
+
+  measurements = [
+    Measurement { ..measure((0, 0), inner.0), text: TextSize { width: inner.1, height: inner.2 } },
+    Measurement {
+      ..measure(outer.0, outer.1),
+      text: TextSize { width: outer.2, height: outer.3 },
+      tier: 1,
+    },
+  ]
+
+  triangle = polygon([(0, 0), corner, (0, corner.1)])
+  found = dimensions.arrange(triangle, measurements, Style { ..tight, text_gap }).dimensions
+  expect found.map(each => (each.side, each.tier)) == [(Side.top, 0), (:top, 1)]
+  expect found[0].is_sloped() and found[0].edge == found[1].edge
+}
