@@ -74,6 +74,62 @@ pub fn tiered_drawing_of(seed: Int) -> Drawing {
   Drawing { ..drawing, measurements: asking(drawing.measurements, seed) }
 }
 
+// Rounding has the least room here. The gaps are as small as can be, and many short spans share a
+// slope, so that their extension lines cross the numbers of the tiers before them.
+pub fn tight_drawing_of(seed: Int) -> Drawing {
+  var rng = random.new(seed)
+  corner = Point { x: 20 + rng.below(30), y: [-1, 1][rng.below(2)] * (20 + rng.below(30)) }
+  roughness = rng.below(3)
+  stops = List.filled_by(12, at => {
+    off = somewhere(edit rng, roughness)
+    Point { x: corner.x * at / 11 + off.x, y: corner.y * at / 11 + off.y }
+  })
+
+  var measurements = List<Measurement>()
+  for _ in 0..16 {
+    [from, to] = [0, 1].map(_ => stops[rng.below(12)]) else panic("there are two")
+    text = TextSize { width: rng.below(8), height: rng.below(8) }
+    if from != to {
+      measurements.push(Measurement { from, to, text, placement: :along_slope })
+    }
+  }
+
+  outline = [Point { x: 0, y: 0 }, corner, Point { x: 0, y: corner.y }]
+  Drawing { outline, measurements: asking(measurements, seed), style: tight_style(edit rng) }
+}
+
+// The parts of a slope, in the same styles. Each stands a tier beyond the one before, and starts at
+// its middle, behind its number.
+pub fn stairs_of(seed: Int) -> Drawing {
+  var rng = random.new(seed)
+  step = Point { x: 20 + rng.below(20), y: [-1, 1][rng.below(2)] * (20 + rng.below(20)) }
+  stops = List.filled_by(22, at => {
+    off = somewhere(edit rng, if 0 < at < 21 { 1 } else { 0 })
+    Point { x: step.x * at + off.x, y: step.y * at + off.y }
+  })
+
+  pairs = List.filled_by(20, at => (at, at + 2)) + [(0, 21)]
+  measurements = pairs.map(((from, to)) => Measurement {
+    from: stops[from],
+    to: stops[to],
+    text: TextSize { width: rng.below(8), height: rng.below(8) },
+    placement: :along_slope,
+    tier: from,
+  })
+
+  Drawing { outline: [], measurements, style: tight_style(edit rng) }
+}
+
+fn tight_style(edit rng: random.Rng) -> Style {
+  Style {
+    ..Style.for_text_height(1),
+    arrow_length: 1 + rng.below(12),
+    text_gap: 1 + rng.below(12),
+    point_gap: rng.below(2),
+    overshoot: rng.below(2),
+  }
+}
+
 fn somewhere(edit rng: random.Rng, reach: Int) -> Point {
   Point { x: rng.below(2 * reach + 1) - reach, y: rng.below(2 * reach + 1) - reach }
 }

@@ -5,6 +5,7 @@ import ./helpers { box_of, outward }
 import ./slope_helpers { Drawing, Figure, box_figure, cross, direction_of, distance, dot }
 import ./slope_helpers { drawing_of, facing_of, figures_of, is_inside, length, line_figure }
 import ./slope_helpers { mark_figure, minus, part_of, sides_of, tiered_drawing_of }
+import ./slope_helpers { stairs_of, tight_drawing_of }
 
 test "the rules hold in mixed drawings" { expect_rules(drawing_of(each(0..300))) }
 
@@ -13,6 +14,24 @@ test "the rules hold in any mixed drawing" (seed: Int) { expect_rules(drawing_of
 test "the rules hold in mixed drawings that ask for tiers" {
   expect_rules(tiered_drawing_of(each(0..300)))
 }
+
+test "the rules hold in the tightest styles" { expect_rules(tight_drawing_of(each(0..100))) }
+
+test "the rules hold in any of the tightest styles" (seed: Int) {
+  expect_rules(tight_drawing_of(seed))
+}
+
+// `arrange` checks its own answer, and a slip in rounding may show in just one of a few hundred.
+test "stairs of tiers are always drawn, however their positions round" {
+  set_time_limit(120s)
+  for seed in 0..3_000 {
+    drawing = stairs_of(seed)
+    layout = dimensions.arrange(drawing.outline, drawing.measurements, drawing.style)
+    expect layout.dimensions.size == drawing.measurements.size
+  }
+}
+
+test "the rules hold in any stairs of tiers" (seed: Int) { expect_rules(stairs_of(seed)) }
 
 test "the rules hold on slopes at the largest coordinates and sizes" {
   far = dimensions.max_length
