@@ -4,7 +4,7 @@
 - **If one span of a chain can't stand in the tier that it asks for, do its neighbors move out with it?** They do, since a chain shares one line. So a handle's position that asks for tier 1, inside a pane that doesn't ask, sends the whole chain of panes to tier 2 (rule 3). Otherwise, one kind of size would be split between rows.
 
 ## Rules that must always hold
-1. Every measurement that I ask for is drawn, or the call fails and says which one it couldn't draw.
+1. Every measurement that I ask for is drawn, or the call fails and gives the position of a bad entry. No request stops my program.
 2. A measurement's extension lines line up exactly with its two points, and reach its dimension line. A sloped one may stray by one unit from the straight line through its point and its end.
 3. On any one side or sloping edge, a span that's contained in another sits nearer the object.
 4. No number overlaps another number or the outline.

@@ -62,7 +62,7 @@ Time grows with the square of the number of measurements. 2,000 on one side took
 ## How sure you can be
 A straight dimension is one that's horizontal or vertical. The proofs take your text sizes as true, and stop at the `Layout`, so they say nothing of stroke widths or of your drawing code.
 
-**`arrange` can panic.** It's known to, rarely, on sloped measurements in a style whose `tier_gap` and `arrow_half_width` are both 1 (REVIEWS.md, bug 1). All that follows is about calls that don't panic.
+**That `arrange` never panics is only tested.** No request is known to make it. The proofs are about calls that don't.
 
 **Proved,** for every outline, list of measurements and style, with no check at run time. The claims are on `arrange` and `lines`, and src/rules.stet and src/slope_rules.stet define their terms.
 
@@ -91,7 +91,7 @@ Of sloped dimensions:
 - A sloped extension line gets as far as its end, however many gaps it has.
 
 **Only tested,** on examples and generated drawings:
-- That there's no other panic. Chaining the spans and choosing their tiers are proved not to panic, short of an overflow. That no sum overflows is tested at the largest coordinates and sizes, with up to 2,000 measurements.
+- That those checks always pass, even in the tightest styles, and that there's no other panic. Chaining the spans and choosing their tiers are proved not to panic, short of an overflow. That no sum overflows is tested at the largest coordinates and sizes, with up to 2,000 measurements.
 - Which side is chosen, where the placement leaves a choice.
 - Which edge a sloped measurement joins, which way that faces, and how far out its tiers stand. They keep `text_gap` from the outline and from other edges' tiers.
 - A sloped dimension's line runs between its ends, and its number stands on it or has a leader. Its extension lines are square to its edge, have their full length, and lose only the stretches beside numbers.

@@ -82,6 +82,7 @@ fn place_edge(
 
   frame = Frame.of(edge)
   scene = Scene(frame, outline, taken)
+  gap = F64(style.text_gap) + slack
 
   var placed = List<(Size, Place)>(), inner_edge: F64? = none
   for tier in stack(edge, measurements, style) {
@@ -104,11 +105,15 @@ fn place_edge(
     for (at, _) in tier {
       floor = max(floor, floor_under(measurements[at], edge, scene, style))
       for point in measurements[at].points() {
-        far_edge = max(far_edge, frame.spot(point).outward + F64(style.overshoot))
+        level = frame.spot(point).outward
+        far_edge = max(far_edge, level + F64(style.overshoot))
+
+        // The clearance alone may not leave an extension line its last step, once it's rounded.
+        if inner_edge is some(inner) { floor = max(floor, inner + gap - level) }
       }
     }
 
-    shift = frame.step(0.0, scene.first_clear(hulls, floor, F64(style.text_gap) + slack))
+    shift = frame.step(0.0, scene.first_clear(hulls, floor, gap))
     inner_edge = far_edge + frame.spot(frame.origin.plus(shift)).outward
     for (at, place) in tier { placed.push((at, Place { ..place, shift })) }
     for shape in shapes {
