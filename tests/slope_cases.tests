@@ -1,7 +1,8 @@
 // Worked examples of sloped dimensions. Their figures are exact geometry, rounded, so an answer may
 // differ from them by 3 in x and in y, or by 6 in a second tier.
 
-import dimensions { Dimension, End, Measurement, Placement, Point, Rect, Side, Style, TextSize }
+import dimensions { Dimension, End, Measurement, Placement, Point, Rect, Segment, Side, Style }
+import dimensions { TextSize }
 
 const style = Style {
   arrow_length: 15,
@@ -82,6 +83,44 @@ test "a part of a rake that asks for a tier stands there, and isn't chained" {
   expect found.map(each => each.tier) == [0, 1] and found[0].edge == found[1].edge
   expect_ends(found[0], (218, -24), (378, 96))
   expect_ends(found[1], (413, 49), (653, 229), 6)
+}
+
+test "short spans that are rounded on to a rake share its edge, and nest" {
+  found = drawn(window, [
+    measure((200, 0), (250, 38)),
+    measure((430, 173), (480, 210)),
+    measure((430, 173), (470, 203)),
+  ])
+
+  expect found.map(each => each.tier) == [0, 1, 0]
+  expect found.all(each => each.edge == Segment { from: rake.from, to: rake.to })
+  expect_ends(found[0], (218, -24), (268, 14))
+  expect_ends(found[1], (484, 100), (534, 137), 6)
+  expect_ends(found[2], (448, 149), (488, 179))
+}
+
+test "a chain that's rounded on to a rake has no step in it" {
+  stops = [(200, 0), (262, 47), (322, 91), (382, 136), (442, 181), (502, 226), (562, 271)]
+  found = drawn(window, List.filled_by(6, at => measure(stops[at], stops[at + 1])))
+  for at, each in found {
+    expect each.tier == 0 and each.edge == found[0].edge
+    expect at == 0 or each.from.at == found[at - 1].to.at
+    [from, to] =
+      [at, at + 1].map(stop => (stops[stop].0 + 18, stops[stop].1 - 24)) else panic("there are two")
+
+    expect_ends(each, from, to)
+  }
+}
+
+test "spans at the two ends of a rake share its edge, but not away from the outline" {
+  [on_rake, inside] = [0, 100].map(down => drawn(window, [
+    measure((200, down), (250, 38 + down)),
+    Measurement { ..measure((550, 263 + down), (600, 300 + down)), tier: 1 },
+  ])) else panic("there are two")
+
+  expect on_rake[0].edge == on_rake[1].edge and inside[0].edge != inside[1].edge
+  expect_ends(on_rake[0], (218, -24), (268, 14))
+  expect_ends(on_rake[1], (604, 190), (654, 227), 6)
 }
 
 test "a slope's empty tiers count, but take no room" {
