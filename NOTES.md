@@ -11,6 +11,7 @@
 5. No line or arrowhead runs through a number.
 6. A sloped dimension's two ends are its two points, moved by exactly the same amount.
 7. No measurement stands in a nearer tier than it asked for.
+8. Where the measurements that ask for the slope all lie along one sloping side of the outline, and along no other, one that's contained in another sits nearer the object.
 
 ## Other rules that a user would notice
 - A measurement takes the side where fewer of its extension lines meet the outline. In a tie, measurements that share points go together to the side that's clearer, and then nearer, for all of them. One that asks for a side only has a say in that if the other side wouldn't suit it better. The bottom and the left win a last tie. Sloped measurements have no say.
@@ -28,7 +29,8 @@
 - Each dimension is complete by itself, so neighbors may repeat an extension line or an end mark.
 
 ### Along a slope
-- Sloped measurements are taken longest first, and equal ones in the order that they were given. Each joins the first edge whose line passes within two units of both its points, or else starts an edge on the line through its own.
+- Sloped measurements are taken longest first, and equal ones in the order that they were given. Each joins the first edge whose line is near both its points, which means within two units, or else starts an edge.
+- An edge starts on the line of a sloping side of the outline that's near both of those points: the longest, and then the first listed. A side ends at its corners. If there's none, it starts on the line through the points themselves.
 - An edge counts as a side, with its own tiers from 0. The rules above for chains, tiers, arrows, dots, moved numbers and leaders apply along it. Whether spans meet or nest is judged along the edge, with no rounding.
 - Extension lines are square to their edge, and may cross the outline and other lines. The whole edge faces the way where fewer of them start inside the object, then the way where fewer meet the outline, then the way where the outline reaches less far beyond it, then downward. For this, a line starts `point_gap` from its point, or two units if that's more, and goes on without end. A start that's on the outline may count either way.
 - A tier's line stands at least `point_gap + object_gap + arrow_half_width` beyond its points or, for points inside the object, beyond the place where their extension lines first come out of it. A point on the outline counts as inside if its extension line sets off through the object or along the outline. A tier may stand in a notch or a cut-off corner.

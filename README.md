@@ -57,6 +57,8 @@ demo/main.stet draws a whole window as SVG, and is a good start for your own dra
 
 A sloped dimension is drawn in the same way, and its number is always upright. `is_sloped()` says which they are. Those on one straight line have the same `edge`, which counts as a side with tiers of its own, and their `side` is `:top` if they're above it or `:bottom` if they're below. Their positions are rounded to whole units, and some are padded by a few. NOTES.md says where they go.
 
+Points that you round on to a sloping side of the outline still share its edge, if they're within two units of it. **Away from the outline, they may not.** There an edge follows the two points of its longest measurement, and a short one can tilt it so far that others on the same slope get an edge of their own. Then a chain may have a step in it, or a span may stand outside one that contains it. Measuring that slope's whole length too keeps them together.
+
 Time grows with the square of the number of measurements. 2,000 on one side took about a tenth of a second, and 20,000 took up to 16 seconds. 2,000 sloped ones took up to 2 seconds, and 10,000 up to 50.
 
 ## How sure you can be

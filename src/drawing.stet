@@ -26,8 +26,8 @@ pub data Dimension {
   // A sloped dimension has `:top` if it's above its edge, and `:bottom` if it's below.
   side: Side,
 
-  // Only a sloped dimension has this. It joins the two points that started its edge, from left to
-  // right, and is the same for all the dimensions on that edge.
+  // Only a sloped dimension has this. It's the side of the outline, or else the pair of points,
+  // that started its edge. It runs from left to right, and is the same for all on that edge.
   edge: Segment? = none,
 
   // Tier 0 is the nearest to the object. Empty tiers count, though they take no room.

@@ -2,11 +2,9 @@
 // aren't rounded here, so a tie is always seen as one.
 
 import ./geometry { Point, Segment, Side }
+import ./nearness { is_near_line, is_near_side, tolerance }
 import ./request { Measurement }
 import ./style { Style }
-
-// Whole coordinates can seldom lie exactly on a slope, so a point that's this near counts as on it.
-pub const tolerance = 2
 
 // `line` runs from left to right, and is never level or plumb. So the edge faces either partly up,
 // and its `side` is the top, or partly down.
@@ -22,10 +20,10 @@ pub fn gather(outline: [Point], measurements: [Measurement], style: Style) -> Li
 
   var groups = List<Group>()
   for at in longest_first {
-    line = line_of(measurements[at])
-    if edit groups.first_where(each => each.edge.passes_near(line)) is some(group) {
+    if edit groups.first_where(each => fits(measurements[at], each.edge.line)) is some(group) {
       group.members.push(at)
     } else {
+      line = line_started_by(measurements[at], outline)
       groups.push(Group { edge: Edge { line, side: :bottom }, members: [at] })
     }
   }
@@ -40,9 +38,29 @@ pub fn gather(outline: [Point], measurements: [Measurement], style: Style) -> Li
   groups
 }
 
-fn line_of(measurement: Measurement) -> Segment {
-  from = measurement.from
-  to = measurement.to
+fn fits(measurement: Measurement, line: Segment) -> Bool {
+  is_near_line(measurement.from, line) and is_near_line(measurement.to, line)
+}
+
+// Rounding can tilt a short measurement's own line away from the others on its side of the outline,
+// so it takes that side's line if it can.
+fn line_started_by(measurement: Measurement, outline: [Point]) -> Segment {
+  var sides = List<Segment>()
+  for at, corner in outline {
+    side = line_between(corner, outline[(at + 1) % outline.size])
+    if side.is_sloping()
+        and is_near_side(measurement.from, side)
+        and is_near_side(measurement.to, side) {
+      sides.push(side)
+    }
+  }
+
+  sides.max_by(side => side.squared_length()) else line_of(measurement)
+}
+
+fn line_of(measurement: Measurement) -> Segment { line_between(measurement.from, measurement.to) }
+
+fn line_between(from: Point, to: Point) -> Segment {
   if from.x < to.x { Segment { from, to } } else { Segment { from: to, to: from } }
 }
 
@@ -58,11 +76,6 @@ fn Edge.outward(self, point: Point) -> Int {
   step = @line.step()
   downward = step.x * (point.y - @line.from.y) - step.y * (point.x - @line.from.x)
   if @side == :top { -downward } else { downward }
-}
-
-fn Edge.passes_near(self, other: Segment) -> Bool {
-  limit = i128(@line.squared_length()) * tolerance * tolerance
-  [other.from, other.to].all(point => i128(@outward(point)) * @outward(point) <= limit)
 }
 
 // `other` is the same line, facing the other way. The better one has fewer extension lines that

@@ -31,6 +31,40 @@ test "equal measurements start edges in order, and a shorter one joins the first
     == [[0, 1], [2]]
 }
 
+fn line_for(outline: [Point], measurement: Measurement) -> Segment {
+  gather(outline, [measurement], workshop)[0].edge.line
+}
+
+test "a measurement takes the line of a sloping side that both its points are near" {
+  rake = Segment { from: point(200, 0), to: point(600, 300) }
+  outline = each(window(), window().reversed())
+  expect line_for(outline, measure((210, 10), (602, 300))) == rake
+
+  // These are too far from the rake, past its corner, and along a level side.
+  own = each(
+    measure((207, 8), (600, 300)),
+    measure((210, 10), (604, 303)),
+    measure((0, 0), (90, 1)),
+  )
+  expect line_for(outline, own) == line_of(own)
+}
+
+test "of the sides that fit, it takes the longest, and then the first listed" {
+  tip = measure((0, 0), (4, 3))
+  sliver = polygon([(0, 0), (400, 300), (300, 400)])
+  expect line_for(sliver, tip).to == point(400, 300)
+  expect line_for(polygon([(0, 0), (300, 400), (400, 300)]), tip).to == point(300, 400)
+  expect line_for(polygon([(0, 0), (400, 300), (301, 400)]), tip).to == point(301, 400)
+}
+
+test "a measurement along a side still joins an earlier edge that's near" {
+  past_corner = measure((200, 1), (1000, 600))
+  [group] = gather(window(), [measure((200, 0), (240, 30)), past_corner], workshop)
+    else panic("one edge was expected")
+
+  expect group.edge.line == line_of(past_corner)
+}
+
 test "an edge faces the way where fewer extension lines start inside the object" {
   // Both lines meet the outline either way, and it reaches farther across the slot than behind it.
   wall = measure((260, 80), (380, 240))

@@ -55,6 +55,9 @@ internal fn Point.plus(self, step: Point) -> Point { Point { x: @x + step.x, y: 
 // The move from the segment's start to its end.
 internal fn Segment.step(self) -> Point { Point { x: @to.x - @from.x, y: @to.y - @from.y } }
 
+// It's neither level nor plumb.
+internal fn Segment.is_sloping(self) -> Bool { @from.x != @to.x and @from.y != @to.y }
+
 internal fn Segment.squared_length(self) -> Int {
   step = @step()
   step.x * step.x + step.y * step.y

@@ -6,6 +6,7 @@ import ./edges { Edge }
 import ./fitting { Item }
 import ./frames { Frame, whole }
 import ./geometry { Point, Span }
+import ./nearness
 import ./request { Measurement, Tier }
 import ./rules
 import ./slope_check
@@ -129,7 +130,7 @@ fn floor_under(measurement: Measurement, edge: Edge, scene: Scene, style: Style)
   // Even in the tightest style, it has to be beyond the start of both extension lines.
   var floor = F64(style.point_gap) + slope_drawing.miss(measurement, edge)
   for point in measurement.points() {
-    depth = scene.way_out(Frame.of(edge).spot(point), F64(edges.tolerance))
+    depth = scene.way_out(Frame.of(edge).spot(point), F64(nearness.tolerance))
     floor = max(floor, depth + F64(style.first_distance()))
   }
 

@@ -48,7 +48,7 @@ fn expect_choices(drawing: Drawing) {
     == straight.map(each => each.dimension.side)
   expect alone(sloped, drawing) == sloped.map(each => each.dimension)
 
-  edges = edges_of(sloped)
+  edges = edges_of(sloped, drawing.outline)
   for started, edge in edges {
     members = sloped.filter(each => each.dimension.edge == edge)
     expect_facing(members, drawing)
@@ -78,20 +78,29 @@ fn Drawn.points(self) -> List<Point> { [@measurement.from, @measurement.to] }
 
 // Returns the edges in the order that they should start, and expects each dimension to be on its
 // own.
-fn edges_of(sloped: [Drawn]) -> List<Segment> {
+fn edges_of(sloped: [Drawn], outline: [Point]) -> List<Segment> {
   var edges = List<Segment>(), rest = copy sloped
   while rest.find_max_by(each => squared(minus(each.measurement.to, each.measurement.from)))
       is some(at) {
     next = rest.remove(at)
-    ends = next.points().sorted_by(point => point.x)
-    if not edges.any(edge => is_near(ends, edge)) {
-      edges.push(Segment { from: ends[0], to: ends[1] })
-    }
+    ends = next.points()
+    if not edges.any(edge => is_near(ends, edge)) { edges.push(edge_started_by(ends, outline)) }
 
     expect next.dimension.edge == edges.first_where(edge => is_near(ends, edge))
   }
 
   edges
+}
+
+fn edge_started_by(ends: [Point], outline: [Point]) -> Segment {
+  sides = sides_of(outline)
+    .filter(side => side.from.x != side.to.x and side.from.y != side.to.y)
+    .filter(side => ends.all(end => distance_to(end, side) <= 2.0))
+    .sorted_by(side => -squared(minus(side.to, side.from)))
+
+  line = sides.first() else Segment { from: ends[0], to: ends[1] }
+  points = [line.from, line.to].sorted_by(point => point.x)
+  Segment { from: points[0], to: points[1] }
 }
 
 fn squared(step: Point) -> i128 { dot(step, step) }

@@ -1,0 +1,28 @@
+// Says whether a point that may have been rounded lies on a slope. The products here fit for any
+// points that are in range.
+
+import ./geometry { Point, Segment }
+
+// Whole coordinates can seldom lie exactly on a slope, so a point that's this near counts as on it.
+pub const tolerance = 2
+
+// The line goes on without end.
+pub fn is_near_line(point: Point, line: Segment) -> Bool {
+  step = line.step()
+  aside = i128(step.x * (point.y - line.from.y) - step.y * (point.x - line.from.x))
+  aside * aside <= i128(line.squared_length()) * tolerance * tolerance
+}
+
+// A side ends at its corners.
+pub fn is_near_side(point: Point, side: Segment) -> Bool {
+  step = side.step()
+  ahead = step.x * (point.x - side.from.x) + step.y * (point.y - side.from.y)
+  is_near_line(point, side)
+    and (0 <= ahead <= side.squared_length()
+      or is_near_corner(point, side.from)
+      or is_near_corner(point, side.to))
+}
+
+fn is_near_corner(point: Point, corner: Point) -> Bool {
+  Segment { from: corner, to: point }.squared_length() <= tolerance * tolerance
+}
