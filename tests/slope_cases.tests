@@ -194,7 +194,33 @@ test "a narrow slot's wall is measured beyond the whole plate" {
   expect at.x > 200 and at.y < 0 and 4 * (at.x - 200) - 3 * at.y > 5 * 320
 }
 
-test "a level or plumb pair is treated as if it had no placement" {
+const opening = polygon([(0, 0), (1200, 3), (1200, 700), (0, 700)])
+const lintel = measure((0, 0), (1200, 3))
+
+test "a part whose points round to level stands inside the sloping whole" {
+  [whole, part] =
+    drawn(opening, [lintel, measure((0, 0), (150, 0))]) else panic("two were asked for")
+  expect part.is_sloped() and part.edge == whole.edge and (part.tier, whole.tier) == (0, 1)
+  expect_ends(part, (0, -30), (150, -30))
+  expect_ends(whole, (0, -76), (1200, -73), 6)
+}
+
+test "a level pair is straight if it's alone, doesn't ask for the slope, or is off the edge" {
+  for (measurements, y) in [
+    ([measure((0, 0), (150, 0))][..], -30),
+    ([measure((0, 0), (150, 0), :anywhere), lintel][..], -85),
+    ([measure((0, 700), (150, 700)), lintel][..], 730),
+  ] {
+    level = drawn(opening, measurements)[0]
+    expect not level.is_sloped() and level.from.at.y == y and level.to.at.y == y
+  }
+}
+
+test "a pair with no length is refused, even on an edge" {
+  expect drawn(opening, [lintel, measure((0, 0), (0, 0))]) fails :zero_length(1)
+}
+
+test "a level or plumb pair on no edge is treated as if it had no placement" {
   to = each((200, 0), (0, 700))
   expect dimensions.arrange(window, [measure((0, 0), to)], style)
     == dimensions.arrange(window, [measure((0, 0), to, :anywhere)], style)
