@@ -25,7 +25,10 @@ fn expect_tidy(seed: Int) {
 
   plain = pairs
     .map(((from, to)) => measure(stops[from], stops[to], :along_slope))
-    .filter(each => each.from.x != each.to.x and each.from.y != each.to.y)
+    .filter(each => each.from != each.to)
+
+  // On a slight slope, some pairs round to level or plumb. It takes a slanted one to start an edge.
+  if not plain.any(each => each.from.x != each.to.x and each.from.y != each.to.y) { return }
 
   measurements = if rng.below(2) == 0 { plain } else { asking(plain, seed) }
   drawn = dimensions.arrange(window.outline, measurements, style).dimensions
