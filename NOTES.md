@@ -29,8 +29,9 @@
 - Each dimension is complete by itself, so neighbors may repeat an extension line or an end mark.
 
 ### Along a slope
-- Sloped measurements are taken longest first, and equal ones in the order that they were given. Each joins the first edge whose line is near both its points, which means within two units, or else starts an edge.
+- Slanted pairs that ask for the slope are taken longest first, and equal ones in the order that they were given. Each joins the first edge whose line is near both its points, which means within two units, or else starts an edge.
 - An edge starts on the line of a sloping side of the outline that's near both of those points: the longest, and then the first listed. A side ends at its corners. If there's none, it starts on the line through the points themselves.
+- Then each level or plumb pair that asks for the slope joins the first edge whose line is near both its points, however far along that line they are, and is sloped in every way. It never starts an edge, and is straight if none fits.
 - An edge counts as a side, with its own tiers from 0. The rules above for chains, tiers, arrows, dots, moved numbers and leaders apply along it. Whether spans meet or nest is judged along the edge, with no rounding.
 - Extension lines are square to their edge, and may cross the outline and other lines. The whole edge faces the way where fewer of them start inside the object, then the way where fewer meet the outline, then the way where the outline reaches less far beyond it, then downward. For this, a line starts `point_gap` from its point, or two units if that's more, and goes on without end. A start that's on the outline may count either way.
 - A tier's line stands at least `point_gap + object_gap + arrow_half_width` beyond its points or, for points inside the object, beyond the place where their extension lines first come out of it. A point on the outline counts as inside if its extension line sets off through the object or along the outline. A tier may stand in a notch or a cut-off corner.

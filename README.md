@@ -38,7 +38,7 @@ demo/main.stet draws a whole window as SVG, and is a good start for your own dra
 ## What you give
 - **Coordinates** are whole numbers from -1,000,000,000 to 1,000,000,000, so choose a unit that's fine enough, such as a tenth of a pixel. x grows to the right, and y downward. Text sizes are in the same unit.
 - **The outline** is the corners of a closed polygon. For a curve, give a polygon that encloses it.
-- **A measurement's `placement`** is `:anywhere` unless you set it. `:on(:top)` asks for a side. A slanted pair of points needs a placement. `:along_slope` measures the straight distance between them. A side, `:along(:horizontal)` or `:along(:vertical)` measures their width or their height. For a horizontal or vertical pair, `:along_slope` is the same as `:anywhere`.
+- **A measurement's `placement`** is `:anywhere` unless you set it. `:on(:top)` asks for a side. A slanted pair of points needs a placement. `:along_slope` measures the straight distance between them. A side, `:along(:horizontal)` or `:along(:vertical)` measures their width or their height. A horizontal or vertical pair that asks for `:along_slope` is drawn with the slanted ones if it's within two units of an edge of theirs, as a part of a slight slope can be. Otherwise it's the same as `:anywhere`.
 - **A measurement's `tier`** asks for a row, from 0 to 100, so that each kind of size can have its own. It's 0 unless you set it. The measurement stands in that tier if it can, and otherwise in the first one beyond where it can, and is only chained to neighbors that ask for the same one. A `Tier` can't hold any other number, so check one from outside with `Tier.of(number)`, which returns none if it's out of range.
 - **A style** is optional, and by default suits your tallest text. To change one thing, pass `Style { ..Style.for_text_height(12), keeps_text_upright: true }` as the third argument. src/style.stet has the other fields.
 
@@ -55,14 +55,14 @@ demo/main.stet draws a whole window as SVG, and is a good start for your own dra
 
 `tier` is the one that it got, which may be past 100. Empty tiers count in that number, but take no room.
 
-A sloped dimension is drawn in the same way, and its number is always upright. `is_sloped()` says which they are. Those on one straight line have the same `edge`, which counts as a side with tiers of its own, and their `side` is `:top` if they're above it or `:bottom` if they're below. Their positions are rounded to whole units, and some are padded by a few. NOTES.md says where they go.
+A sloped dimension is drawn in the same way, and its number is always upright. A dimension's `is_sloped()` says which they are. Those on one straight line have the same `edge`, which counts as a side with tiers of its own, and their `side` is `:top` if they're above it or `:bottom` if they're below. Their positions are rounded to whole units, and some are padded by a few. NOTES.md says where they go.
 
 Points that you round on to a sloping side of the outline still share its edge, if they're within two units of it. **Away from the outline, they may not.** There an edge follows the two points of its longest measurement, and a short one can tilt it so far that others on the same slope get an edge of their own. Then a chain may have a step in it, or a span may stand outside one that contains it. Measuring that slope's whole length too keeps them together.
 
 Time grows with the square of the number of measurements. 2,000 on one side took about a tenth of a second, and 20,000 took up to 16 seconds. 2,000 sloped ones took up to 2 seconds, and 10,000 up to 50.
 
 ## How sure you can be
-A straight dimension is one that's horizontal or vertical. The proofs take your text sizes as true, and stop at the `Layout`, so they say nothing of stroke widths or of your drawing code.
+A straight dimension is one that isn't sloped. The proofs take your text sizes as true, and stop at the `Layout`, so they say nothing of stroke widths or of your drawing code.
 
 **That `arrange` never panics is only tested.** No request is known to make it. The proofs are about calls that don't.
 
@@ -70,7 +70,7 @@ A straight dimension is one that's horizontal or vertical. The proofs take your 
 
 Of every call:
 - `arrange` finishes. It refuses a request only for the three reasons above, and always for those, and the `Problem` names an entry that has that fault.
-- There's one dimension for each measurement, in order. It's sloped just when a slanted pair asked for that, and otherwise is on a side that its placement allows.
+- There's one dimension for each measurement, in order. It's sloped only if it asked for that, and always if a slanted pair did. Otherwise it's on a side that its placement allows.
 - No dimension's `tier` number is lower than its measurement asked for.
 - Each text box has the size that you gave, turned if `is_text_turned`.
 - `lines()` has the dimension line, both extension lines and the leader, and nothing else.

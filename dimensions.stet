@@ -6,6 +6,7 @@
 pub module
 
 import ./src/drawing
+import ./src/edges
 import ./src/geometry
 import ./src/mixing
 import ./src/placing
@@ -58,13 +59,14 @@ pub fn arrange(outline: [Point], measurements: [Measurement], style: Style? = no
   claim if fails problem { rules.is_true_of(problem, outline, measurements) }
   claim if succeeds {
     result.dimensions.size == measurements.size and every at, dimension in result.dimensions {
-      dimension.is_sloped() == rules.is_sloped(measurements[at])
-        and if dimension.is_sloped() {
-          slope_rules.lines_up(dimension, measurements[at])
-        } else {
-          rules.is_allowed(dimension.side, measurements[at])
-            and rules.lines_up(dimension, measurements[at])
-        }
+      if dimension.is_sloped() {
+        measurements[at].placement is :along_slope
+          and slope_rules.lines_up(dimension, measurements[at])
+      } else {
+        not rules.is_sloped(measurements[at])
+          and rules.is_allowed(dimension.side, measurements[at])
+          and rules.lines_up(dimension, measurements[at])
+      }
     }
   }
 
@@ -128,8 +130,9 @@ pub fn arrange(outline: [Point], measurements: [Measurement], style: Style? = no
   sizes = style_for(measurements, style)
 
   // The sloped dimensions come first, and the straight ones stand outside them.
-  sloped_ones = measurements.filter(each => each.is_sloped())
-  sloped = slopes.arrange(outline, sloped_ones, sizes)
+  lines = edges.lines_for(outline, measurements)
+  sloped_ones = measurements.filter(each => edges.takes(lines, each))
+  sloped = slopes.arrange(lines, outline, sloped_ones, sizes)
 
   var bounds = box_around(outline, measurements)
   spec object = bounds
@@ -141,7 +144,7 @@ pub fn arrange(outline: [Point], measurements: [Measurement], style: Style? = no
   }
 
   // Sloped measurements have no say in the sides.
-  straight_ones = measurements.filter(each => not each.is_sloped())
+  straight_ones = measurements.filter(each => not edges.takes(lines, each))
   chosen = sides.choose(outline, box_around(outline, straight_ones), straight_ones)
   body = mixing.body_for(bounds, sloped, sizes)
   places = placing.place(straight_ones, chosen, body, sizes)
@@ -155,12 +158,16 @@ pub fn arrange(outline: [Point], measurements: [Measurement], style: Style? = no
     straight, places, straight_ones, sloped, texts, outline, body, sizes,
   )
   proof mixing.sloped_are_sound(sloped, sloped_ones, texts, outline, sizes)
-  proof mixing.kinds_add_up(measurements)
+  proof mixing.kinds_add_up(measurements, lines)
 
   spec drawn = straight
-  dimensions = mixing.in_order(measurements, straight, sloped)
-  proof mixing.merging_is_sound(dimensions, measurements, drawn, sloped, texts, outline, sizes)
-  proof mixing.texts_are_numbers(dimensions, measurements, drawn, sloped, texts, outline, sizes)
+  dimensions = mixing.in_order(measurements, lines, straight, sloped)
+  proof mixing.merging_is_sound(
+    dimensions, measurements, lines, drawn, sloped, texts, outline, sizes,
+  )
+  proof mixing.texts_are_numbers(
+    dimensions, measurements, lines, drawn, sloped, texts, outline, sizes,
+  )
   proof mixing.sound_is_legible(dimensions, measurements, texts, outline, sizes)
   Layout { dimensions, bounds }
 }

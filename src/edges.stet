@@ -13,23 +13,40 @@ pub data Edge { line: Segment, side: Side }
 // `members` are positions in the list of measurements, in order.
 pub data Group { edge: Edge, members: List<Size> }
 
-// Returns the edges in the order that they were started. The measurements all have to be slanted.
-pub fn gather(outline: [Point], measurements: [Measurement], style: Style) -> List<Group> {
-  var longest_first = List.filled_by(measurements.size, at => at)
-  longest_first.sort_by(at => -line_of(measurements[at]).squared_length())
+// Returns the edges' lines, in the order that they're started. Only a slanted pair starts one.
+pub fn lines_for(outline: [Point], measurements: [Measurement]) -> List<Segment> {
+  var longest_first = measurements.filter(each => each.is_sloped())
+  longest_first.sort_by(each => -line_of(each).squared_length())
 
-  var groups = List<Group>()
-  for at in longest_first {
-    if edit groups.first_where(each => fits(measurements[at], each.edge.line)) is some(group) {
-      group.members.push(at)
-    } else {
-      line = line_started_by(measurements[at], outline)
-      groups.push(Group { edge: Edge { line, side: :bottom }, members: [at] })
-    }
+  var lines = List<Segment>()
+  for each in longest_first {
+    if not lines.any(line => fits(each, line)) { lines.push(line_started_by(each, outline)) }
+  }
+
+  lines
+}
+
+// Whether it gets a sloped dimension. On a slight slope, its points may have rounded to level or
+// plumb.
+pub fn takes(lines: [Segment], measurement: Measurement) -> Bool {
+  measurement.is_sloped()
+    or (measurement.placement is :along_slope and lines.any(line => fits(measurement, line)))
+}
+
+// Returns an edge for each of the lines. Each measurement joins the first that it fits.
+pub fn gather(
+  lines: [Segment],
+  outline: [Point],
+  measurements: [Measurement],
+  style: Style,
+) -> List<Group> {
+  var groups = lines.map(line => Group { edge: Edge { line, side: :bottom }, members: [] })
+  for at, measurement in measurements {
+    first = lines.find_where(line => fits(measurement, line)) else panic("it fits one of the lines")
+    groups[first].members.push(at)
   }
 
   for edit group in groups {
-    group.members.sort()
     ends = group.members.flat_map(at => measurements[at].points())
     upward = Edge { ..group.edge, side: :top }
     if upward.is_better_than(group.edge, ends, outline, style) { group.edge = upward }

@@ -1,18 +1,24 @@
 import ./helpers { measure, point, polygon, slotted_plate, window, workshop, worktop }
 import ./request { max_length }
 
+// The measurements all ask for the slope.
+fn gathered(outline: [Point], measurements: [Measurement], style: Style) -> List<Group> {
+  asking = measurements.map(each => Measurement { ..each, placement: :along_slope })
+  gather(lines_for(outline, asking), outline, asking, style)
+}
+
 fn members(measurements: [Measurement]) -> List<List<Size>> {
-  gather([], measurements, workshop).map(group => group.members)
+  gathered([], measurements, workshop).map(group => group.members)
 }
 
 fn facing(outline: [Point], measurements: [Measurement]) -> Side {
-  [group] = gather(outline, measurements, workshop) else panic("one edge was expected")
+  [group] = gathered(outline, measurements, workshop) else panic("one edge was expected")
   group.edge.side
 }
 
 test "the longest measurement starts an edge, which runs from left to right" {
   parts = [measure((200, 0), (333, 100)), measure((600, 300), (200, 0))]
-  [group] = gather([], parts, workshop) else panic("one edge was expected")
+  [group] = gathered([], parts, workshop) else panic("one edge was expected")
   expect group.edge.line == Segment { from: point(200, 0), to: point(600, 300) }
   expect group.members == [0, 1]
 }
@@ -32,7 +38,7 @@ test "equal measurements start edges in order, and a shorter one joins the first
 }
 
 fn line_for(outline: [Point], measurement: Measurement) -> Segment {
-  gather(outline, [measurement], workshop)[0].edge.line
+  gathered(outline, [measurement], workshop)[0].edge.line
 }
 
 test "a measurement takes the line of a sloping side that both its points are near" {
@@ -59,10 +65,31 @@ test "of the sides that fit, it takes the longest, and then the first listed" {
 
 test "a measurement along a side still joins an earlier edge that's near" {
   past_corner = measure((200, 1), (1000, 600))
-  [group] = gather(window(), [measure((200, 0), (240, 30)), past_corner], workshop)
+  [group] = gathered(window(), [measure((200, 0), (240, 30)), past_corner], workshop)
     else panic("one edge was expected")
 
   expect group.edge.line == line_of(past_corner)
+}
+
+test "a level or plumb pair joins the first edge that's near, even if it's the longest" {
+  upper = measure((0, 0), (1000, 1))
+  lower = measure((0, 3), (900, 4))
+  expect members([measure((0, 2), (2000, 2)), lower, upper]) == [[0, 2], [1]]
+  expect members([measure((0, 0), (1, 1000)), measure((1, 0), (1, 2000))]) == [[0, 1]]
+}
+
+test "a level or plumb pair starts no edge, even along a sloping side" {
+  level = measure((0, 0), (150, 0), :along_slope)
+  expect lines_for(polygon([(0, 0), (1200, 3), (0, 700)]), [level]).is_empty()
+  expect not takes([], level)
+}
+
+test "a level pair's extension lines have a say in the facing" {
+  // This is only in the way below the level pair.
+  block = polygon([(90, 50), (160, 50), (160, 60), (90, 60), (90, 50), (50, -90)])
+  whole = measure((0, 0), (1200, 3))
+  expect facing(block, [whole]) == :bottom
+  expect facing(block, [whole, measure((100, 0), (150, 0))]) == :top
 }
 
 test "an edge faces the way where fewer extension lines start inside the object" {
@@ -79,13 +106,13 @@ test "a line starts a point gap from its point, or two units if that's more" {
   plate = polygon(slot + [(100, 900), (-200, 900), (-200, -300), (100, -300)])
   for (point_gap, side) in [(2, Side.top), (3, :bottom), (7, :bottom), (8, :top)] {
     style = Style { ..workshop, point_gap }
-    expect gather(plate, [measure((0, 0), (1, 1))], style)[0].edge.side == side
+    expect gathered(plate, [measure((0, 0), (1, 1))], style)[0].edge.side == side
   }
 
   // This wall is 1.41 above it.
   narrow = polygon([(100, 98), (-100, -102)]) + plate[2..]
   style = Style { ..workshop, point_gap: 0 }
-  expect gather(narrow, [measure((0, 0), (1, 1))], style)[0].edge.side == :bottom
+  expect gathered(narrow, [measure((0, 0), (1, 1))], style)[0].edge.side == :bottom
 }
 
 test "an edge faces the way where fewer extension lines meet the outline" {
@@ -113,7 +140,7 @@ test "an extension line that only touches a corner meets the outline" {
 
 test "a point that's rounded to just inside the object still faces out of it" {
   inside = [measure((800, 719), (700, 819))]
-  expect gather(worktop(), inside, Style { ..workshop, point_gap: each(0, 5) })[0].edge.side
+  expect gathered(worktop(), inside, Style { ..workshop, point_gap: each(0, 5) })[0].edge.side
     == :bottom
 }
 
@@ -121,7 +148,7 @@ test "the outline isn't met within two units of even the shortest edge" {
   // Upward it's 1.5 away, and downward it touches at 2.8.
   tangle = polygon([(5, 3), (-2, 3), (-1, -4), (1, 2), (-2, -2), (-5, -4)])
   style = Style { ..workshop, point_gap: 0 }
-  expect gather(tangle, [measure((0, 1), (1, 2))], style)[0].edge.side == :top
+  expect gathered(tangle, [measure((0, 1), (1, 2))], style)[0].edge.side == :top
 }
 
 test "in a tie it faces the way where the outline reaches less far, and then downward" {

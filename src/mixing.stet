@@ -3,7 +3,8 @@
 part proofs/mixing
 
 import ./drawing { Dimension }
-import ./geometry { Point, Rect }
+import ./edges
+import ./geometry { Point, Rect, Segment }
 import ./placing { Place }
 import ./request { Measurement }
 import ./rules
@@ -26,24 +27,25 @@ pub fn body_for(inner: Rect, sloped: [Dimension], style: Style) -> Rect {
 // Puts the two kinds of dimension back in the order of their measurements.
 pub fn in_order(
   measurements: [Measurement],
+  lines: [Segment],
   take straight: List<Dimension>,
   sloped: [Dimension],
 ) -> List<Dimension> {
-  proved require sloped.size == sloped_before(measurements, measurements.size)
+  proved require sloped.size == sloped_before(measurements, lines, measurements.size)
   proved require straight.size + sloped.size == measurements.size
-  claim is_merged(result, measurements, old straight, sloped)
+  claim is_merged(result, measurements, lines, old straight, sloped)
 
   if sloped.is_empty() { return straight }
 
   var dimensions = List<Dimension>(), next_sloped = 0
   for at, measurement in measurements {
-    invariant next_sloped == sloped_before(measurements, at) and dimensions.size == at
+    invariant next_sloped == sloped_before(measurements, lines, at) and dimensions.size == at
     invariant every done in 0..next_sloped { done < sloped.size and dimensions.has(sloped[done]) }
     invariant every done in 0..at - next_sloped {
       done < straight.size and dimensions.has(straight[done])
     }
 
-    if measurement.is_sloped() {
+    if edges.takes(lines, measurement) {
       dimensions.push(sloped[next_sloped])
       next_sloped += 1
     } else {

@@ -60,6 +60,8 @@ internal fn Measurement.axis(self) -> Axis? {
   }
 }
 
+// Whether it's a slanted pair that asks for the slope. A level or plumb pair that asks may get a
+// sloped dimension too, depending on the rest of the drawing.
 pub fn Measurement.is_sloped(self) -> Bool { @placement is :along_slope and @axis() is none }
 
 internal fn Measurement.points(self) -> List<Point> { [@from, @to] }

@@ -12,7 +12,7 @@ test "a slanted pair needs an axis or a side" {
   expect check(plate(), [good[0], measure((0, 0), (3, 4))]) fails :slanted(1)
 }
 
-test "only a slanted pair is measured along its slope" {
+test "only a slanted pair is sloped by itself" {
   asked = [(3, 4), (3, 0), (0, 4)].map(to => measure((0, 0), to, :along_slope))
   check(plate(), asked)
   expect asked.map(each => each.is_sloped()) == [true, false, false]

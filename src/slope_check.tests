@@ -8,7 +8,9 @@ const part = measure((200, 0), (400, 150))
 const rake = measure((200, 0), (600, 300))
 const box = Rect { left: 0, top: 0, right: 10, bottom: 10 }
 
-fn good() -> List<Dimension> { slopes.arrange(window(), [part, rake], workshop) }
+fn good() -> List<Dimension> {
+  slopes.arrange([Segment { from: rake.from, to: rake.to }], window(), [part, rake], workshop)
+}
 
 fn box_at(center: Point) -> Rect { Rect.at(center).widened(1) }
 

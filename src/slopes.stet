@@ -5,7 +5,7 @@ import ./drawing { Dimension }
 import ./edges { Edge }
 import ./fitting { Item }
 import ./frames { Frame, whole }
-import ./geometry { Point, Span }
+import ./geometry { Point, Segment, Span }
 import ./nearness
 import ./request { Measurement, Tier }
 import ./rules
@@ -20,8 +20,13 @@ import ./tiers { Block }
 // shift, and leaves each extension line a last step that no number hides.
 const slack = 2.0
 
-// Returns a dimension for each measurement. They all have to be slanted.
-pub fn arrange(outline: [Point], measurements: [Measurement], style: Style) -> List<Dimension> {
+// Returns a dimension for each measurement. Each has to fit one of the edges' `lines`.
+pub fn arrange(
+  lines: [Segment],
+  outline: [Point],
+  measurements: [Measurement],
+  style: Style,
+) -> List<Dimension> {
   claim slope_rules.are_legible(result, measurements, outline)
   claim every at, each in result {
     each.is_sloped()
@@ -35,7 +40,7 @@ pub fn arrange(outline: [Point], measurements: [Measurement], style: Style) -> L
   var found = List<Place?>.filled(measurements.size, none), taken = List<Shape>()
 
   // The edge that was started last has the first choice of room.
-  for group in edges.gather(outline, measurements, style).reversed() {
+  for group in edges.gather(lines, outline, measurements, style).reversed() {
     invariant are_as_asked(found, measurements)
 
     members = group.members.map(at => measurements[at])

@@ -5,7 +5,8 @@ import ./request { TextSize }
 // Every number is 30 wide and 20 high.
 fn drawn(outline: [Point], pairs: [((Int, Int), (Int, Int))]) -> List<Dimension> {
   text = TextSize { width: 30, height: 20 }
-  arrange(outline, pairs.map(((from, to)) => Measurement { ..measure(from, to), text }), workshop)
+  measurements = pairs.map(((from, to)) => Measurement { ..measure(from, to, :along_slope), text })
+  arrange(edges.lines_for(outline, measurements), outline, measurements, workshop)
 }
 
 fn shift(dimension: Dimension, from: (Int, Int)) -> (Int, Int) {

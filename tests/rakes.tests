@@ -4,7 +4,7 @@
 import dimensions { Dimension, Measurement, Placement, Point, Segment, Style, TextSize }
 import random
 import ./helpers { asking }
-import ./slope_helpers { cross, dot, length, minus }
+import ./slope_helpers { cross, dot, is_slanted, length, minus }
 
 // The usual distance to a first tier is 29.
 const style = Style.for_text_height(20)
@@ -28,7 +28,7 @@ fn expect_tidy(seed: Int) {
     .filter(each => each.from != each.to)
 
   // On a slight slope, some pairs round to level or plumb. It takes a slanted one to start an edge.
-  if not plain.any(each => each.from.x != each.to.x and each.from.y != each.to.y) { return }
+  if not plain.any(is_slanted) { return }
 
   measurements = if rng.below(2) == 0 { plain } else { asking(plain, seed) }
   drawn = dimensions.arrange(window.outline, measurements, style).dimensions

@@ -4,7 +4,9 @@
 import dimensions { Dimension, Measurement, Point, Segment, Style }
 import ./slope_helpers { Drawing, Figure, box_figure, cross, direction_of, distance, dot }
 import ./slope_helpers { distance_to, drawing_of, facing_of, figures_of, is_inside, length }
-import ./slope_helpers { line_figure, minus, part_of, sides_of, tiered_drawing_of }
+import ./slope_helpers {
+  is_near, is_slanted, line_figure, minus, part_of, sides_of, tiered_drawing_of,
+}
 
 data Drawn { measurement: Measurement, dimension: Dimension }
 
@@ -79,7 +81,7 @@ fn Drawn.points(self) -> List<Point> { [@measurement.from, @measurement.to] }
 // Returns the edges in the order that they should start, and expects each dimension to be on its
 // own.
 fn edges_of(sloped: [Drawn], outline: [Point]) -> List<Segment> {
-  var edges = List<Segment>(), rest = copy sloped
+  var edges = List<Segment>(), rest = sloped.filter(each => is_slanted(each.measurement))
   while rest.find_max_by(each => squared(minus(each.measurement.to, each.measurement.from)))
       is some(at) {
     next = rest.remove(at)
@@ -87,6 +89,10 @@ fn edges_of(sloped: [Drawn], outline: [Point]) -> List<Segment> {
     if not edges.any(edge => is_near(ends, edge)) { edges.push(edge_started_by(ends, outline)) }
 
     expect next.dimension.edge == edges.first_where(edge => is_near(ends, edge))
+  }
+
+  for level in sloped.filter(each => not is_slanted(each.measurement)) {
+    expect level.dimension.edge == edges.first_where(edge => is_near(level.points(), edge))
   }
 
   edges
@@ -104,13 +110,6 @@ fn edge_started_by(ends: [Point], outline: [Point]) -> Segment {
 }
 
 fn squared(step: Point) -> i128 { dot(step, step) }
-
-fn is_near(points: [Point], edge: Segment) -> Bool {
-  step = minus(edge.to, edge.from)
-  points
-    .map(point => cross(step, minus(point, edge.from)))
-    .all(off => off * off <= 4 * squared(step))
-}
 
 fn expect_facing(members: [Drawn], drawing: Drawing) {
   dimension = members[0].dimension

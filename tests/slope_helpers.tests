@@ -147,6 +147,18 @@ pub fn part_of(step: Point, direction: Point) -> F64 {
   F64(dot(step, direction)) / length(direction)
 }
 
+pub fn is_slanted(measurement: Measurement) -> Bool {
+  measurement.from.x != measurement.to.x and measurement.from.y != measurement.to.y
+}
+
+// The points are all within two units of the edge's line.
+pub fn is_near(points: [Point], edge: Segment) -> Bool {
+  step = minus(edge.to, edge.from)
+  points
+    .map(point => cross(step, minus(point, edge.from)))
+    .all(off => off * off <= 4 * dot(step, step))
+}
+
 pub fn direction_of(dimension: Dimension) -> Point {
   edge = dimension.edge else panic("a sloped dimension was expected")
   minus(edge.to, edge.from)

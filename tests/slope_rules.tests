@@ -5,7 +5,7 @@ import ./helpers { box_of, outward }
 import ./slope_helpers { Drawing, Figure, box_figure, cross, direction_of, distance, dot }
 import ./slope_helpers { drawing_of, facing_of, figures_of, is_inside, length, line_figure }
 import ./slope_helpers { mark_figure, minus, part_of, sides_of, tiered_drawing_of }
-import ./slope_helpers { stairs_of, tight_drawing_of }
+import ./slope_helpers { is_near, is_slanted, stairs_of, tight_drawing_of }
 
 test "the rules hold in mixed drawings" { expect_rules(drawing_of(each(0..300))) }
 
@@ -79,8 +79,13 @@ fn expect_rules(drawing: Drawing) {
   texts = drawn.map(each => box_figure(each.text))
   for at, dimension in drawn {
     measurement = drawing.measurements[at]
-    is_slanted = measurement.from.x != measurement.to.x and measurement.from.y != measurement.to.y
-    expect dimension.is_sloped() == (is_slanted and measurement.placement is :along_slope)
+    is_on_an_edge = drawn
+      .filter_map(each => each.edge)
+      .any(edge => { is_near([measurement.from, measurement.to], edge) })
+
+    expect dimension.is_sloped()
+      == (measurement.placement is :along_slope and (is_slanted(measurement) or is_on_an_edge))
+
     expect_extension(dimension, dimension.from, measurement.from, texts, style)
     expect_extension(dimension, dimension.to, measurement.to, texts, style)
     expect_within(dimension, layout.bounds)

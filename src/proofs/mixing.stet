@@ -2,16 +2,20 @@
 
 part of mixing
 
-pub spec fn sloped_before(measurements: [Measurement], at: Int) -> Int {
-  if 0 <= at <= measurements.size { measurements[..at].count(each => each.is_sloped()) } else { 0 }
+pub spec fn sloped_before(measurements: [Measurement], lines: [Segment], at: Int) -> Int {
+  if 0 <= at <= measurements.size {
+    measurements[..at].count(each => edges.takes(lines, each))
+  } else {
+    0
+  }
 }
 
 // Where the measurement comes among those of its own kind.
-spec fn rank(measurements: [Measurement], at: Int) -> Int {
-  if measurements.get(at) is some(each) and each.is_sloped() {
-    sloped_before(measurements, at)
+spec fn rank(measurements: [Measurement], lines: [Segment], at: Int) -> Int {
+  if measurements.get(at) is some(each) and edges.takes(lines, each) {
+    sloped_before(measurements, lines, at)
   } else {
-    at - sloped_before(measurements, at)
+    at - sloped_before(measurements, lines, at)
   }
 }
 
@@ -19,12 +23,13 @@ spec fn is_from(
   dimension: Dimension,
   at: Int,
   measurements: [Measurement],
+  lines: [Segment],
   straight: [Dimension],
   sloped: [Dimension],
 ) -> Bool {
-  own = rank(measurements, at)
+  own = rank(measurements, lines, at)
   0 <= at < measurements.size
-    and if measurements[at].is_sloped() {
+    and if edges.takes(lines, measurements[at]) {
       0 <= own < sloped.size and dimension == sloped[own]
     } else {
       0 <= own < straight.size and dimension == straight[own]
@@ -34,48 +39,50 @@ spec fn is_from(
 pub spec fn is_merged(
   dimensions: [Dimension],
   measurements: [Measurement],
+  lines: [Segment],
   straight: [Dimension],
   sloped: [Dimension],
 ) -> Bool {
   dimensions.size == measurements.size
-    and (every at, each in dimensions { is_from(each, at, measurements, straight, sloped) })
+    and (every at, each in dimensions { is_from(each, at, measurements, lines, straight, sloped) })
     and (every each in straight { dimensions.has(each) })
     and (every each in sloped { dimensions.has(each) })
 }
 
-proof fn ranks_rise(measurements: [Measurement]) {
+proof fn ranks_rise(measurements: [Measurement], lines: [Segment]) {
   claim every j in 0..measurements.size, i in 0..j {
-    measurements[i].is_sloped() != measurements[j].is_sloped()
-      or rank(measurements, i) < rank(measurements, j)
+    edges.takes(lines, measurements[i]) != edges.takes(lines, measurements[j])
+      or rank(measurements, lines, i) < rank(measurements, lines, j)
   }
 }
 
 proof fn rank_finds(
   measurements: [Measurement],
+  lines: [Segment],
   at: Int,
   straight: [Measurement],
   sloped: [Measurement],
 ) {
-  require straight == measurements.filter(each => not each.is_sloped())
-  require sloped == measurements.filter(each => each.is_sloped())
+  require straight == measurements.filter(each => not edges.takes(lines, each))
+  require sloped == measurements.filter(each => edges.takes(lines, each))
   require 0 <= at < measurements.size
 
-  spec own = rank(measurements, at)
-  claim if measurements[at].is_sloped() {
+  spec own = rank(measurements, lines, at)
+  claim if edges.takes(lines, measurements[at]) {
     0 <= own < sloped.size and sloped[own] == measurements[at]
   } else {
     0 <= own < straight.size and straight[own] == measurements[at]
   }
 
   prove measurements == measurements[..at] + measurements[at..]
-  kinds_add_up(measurements[..at])
-  filter_join([measurements[at]], measurements[at + 1..], each => each.is_sloped())
-  filter_join([measurements[at]], measurements[at + 1..], each => not each.is_sloped())
+  kinds_add_up(measurements[..at], lines)
+  filter_join([measurements[at]], measurements[at + 1..], each => edges.takes(lines, each))
+  filter_join([measurements[at]], measurements[at + 1..], each => not edges.takes(lines, each))
 }
 
-pub proof fn kinds_add_up(measurements: [Measurement]) {
-  claim measurements.count(each => each.is_sloped())
-      + measurements.count(each => not each.is_sloped())
+pub proof fn kinds_add_up(measurements: [Measurement], lines: [Segment]) {
+  claim measurements.count(each => edges.takes(lines, each))
+      + measurements.count(each => not edges.takes(lines, each))
     == measurements.size
 }
 
@@ -87,11 +94,11 @@ pub spec fn is_sound(
   outline: [Point],
   style: Style,
 ) -> Bool {
-  (dimension.edge is not none) == rules.is_sloped(measurement)
-    and rules.has_text_size(dimension, measurement)
+  rules.has_text_size(dimension, measurement)
     and dimension.tier >= measurement.tier
     and if dimension.edge is none {
-      rules.is_allowed(dimension.side, measurement)
+      not rules.is_sloped(measurement)
+        and rules.is_allowed(dimension.side, measurement)
         and rules.lines_up(dimension, measurement)
         and rules.has_extensions(dimension, measurement, texts, style)
         and rules.reaches_line(dimension.from, dimension)
@@ -99,7 +106,8 @@ pub spec fn is_sound(
         and rules.is_number_attached(dimension, style)
         and rules.is_outside(dimension.text, outline)
     } else {
-      slope_rules.lines_up(dimension, measurement)
+      measurement.placement is :along_slope
+        and slope_rules.lines_up(dimension, measurement)
         and slope_rules.reaches_ends(dimension, measurement)
         and slope_rules.is_outside(dimension.text, outline)
     }
@@ -200,7 +208,7 @@ pub proof fn sloped_are_sound(
   require slope_rules.are_legible(sloped, measurements, outline)
   require every at, each in sloped {
     each.edge is not none
-      and rules.is_sloped(measurements[at])
+      and measurements[at].placement is :along_slope
       and rules.has_text_size(each, measurements[at])
       and slope_rules.lines_up(each, measurements[at])
       and each.tier >= measurements[at].tier
@@ -212,35 +220,36 @@ pub proof fn sloped_are_sound(
 pub proof fn merging_is_sound(
   dimensions: [Dimension],
   measurements: [Measurement],
+  lines: [Segment],
   straight: [Dimension],
   sloped: [Dimension],
   texts: [Rect],
   outline: [Point],
   style: Style,
 ) {
-  spec straight_ones = measurements.filter(each => not each.is_sloped())
-  spec sloped_ones = measurements.filter(each => each.is_sloped())
+  spec straight_ones = measurements.filter(each => not edges.takes(lines, each))
+  spec sloped_ones = measurements.filter(each => edges.takes(lines, each))
 
-  require is_merged(dimensions, measurements, straight, sloped)
+  require is_merged(dimensions, measurements, lines, straight, sloped)
   require are_sound(straight, straight_ones, texts, outline, style)
   require are_sound(sloped, sloped_ones, texts, outline, style)
   require kinds_agree(straight, sloped)
 
   claim are_sound(dimensions, measurements, texts, outline, style)
 
-  ranks_rise(measurements)
+  ranks_rise(measurements, lines)
   prove every at, each in dimensions {
     is_sound(each, measurements[at], texts, outline, style)
   } by {
-    rank_finds(measurements, at, straight_ones, sloped_ones)
+    rank_finds(measurements, lines, at, straight_ones, sloped_ones)
   }
 
   prove every i, one in dimensions, j, other in dimensions {
     agree(one, measurements[i], other, measurements[j])
       and (i == j or rules.is_apart(one.text, other.text))
   } by {
-    rank_finds(measurements, i, straight_ones, sloped_ones)
-    rank_finds(measurements, j, straight_ones, sloped_ones)
+    rank_finds(measurements, lines, i, straight_ones, sloped_ones)
+    rank_finds(measurements, lines, j, straight_ones, sloped_ones)
   }
 }
 
@@ -248,6 +257,7 @@ pub proof fn merging_is_sound(
 pub proof fn texts_are_numbers(
   dimensions: [Dimension],
   measurements: [Measurement],
+  lines: [Segment],
   straight: [Dimension],
   sloped: [Dimension],
   texts: [Rect],
@@ -257,7 +267,7 @@ pub proof fn texts_are_numbers(
   spec numbers = dimensions.map(each => each.text)
 
   require are_sound(dimensions, measurements, texts, outline, style)
-  require is_merged(dimensions, measurements, straight, sloped)
+  require is_merged(dimensions, measurements, lines, straight, sloped)
   require texts == straight.map(each => each.text) + sloped.map(each => each.text)
 
   claim every at, each in dimensions {
