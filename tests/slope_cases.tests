@@ -247,6 +247,13 @@ test "a sloped point outside the outline doesn't send a straight dimension to an
   expect drawn(window, [hole, measure((0, 2000), (40, 2030))])[0].side == :bottom
 }
 
+test "a width goes on the top if its points are within two units of the rake" {
+  triangle = polygon([(0, 0), (600, 450), (0, 450)])
+  (down, side, y) = each((0, Side.top, -30), (1, :top, -30), (3, :top, -30), (4, :bottom, 480))
+  width = drawn(triangle, [measure((410, 307 + down), (510, 382 + down), :along(:horizontal))])[0]
+  expect (width.side, width.from.at.y) == (side, y)
+}
+
 test "a sloped number's gap never takes the end off a straight extension line" {
   // This number is the highest thing in the drawing, and is right under the top's first tier.
   airy = Style { ..style, text_gap: 50 }
