@@ -16,6 +16,37 @@ test "sizes on one rake line up and nest" { expect_tidy(each(0..300)) }
 
 test "sizes on any rake line up and nest" (seed: Int) { expect_tidy(seed) }
 
+test "widths and heights on a rake don't go through the object, however their points round" {
+  expect_on_open_side(each(0..300))
+}
+
+test "widths and heights on any rake don't go through the object" (seed: Int) {
+  expect_on_open_side(seed)
+}
+
+fn expect_on_open_side(seed: Int) {
+  window = window_of(seed)
+
+  // From beside a corner, a line may meet the next side too.
+  stops = window.stops.filter(stop => {
+    [window.rake.from, window.rake.to].all(corner => stop.x != corner.x and stop.y != corner.y)
+  })
+
+  for axis in dimensions.Axis.all {
+    measurements = List
+      .filled_by(max(stops.size - 1, 0), at => { measure(stops[at], stops[at + 1], :along(axis)) })
+      .filter(each => if axis == :horizontal {
+        each.from.x != each.to.x
+      } else {
+        each.from.y != each.to.y
+      })
+
+    for each in dimensions.arrange(window.outline, measurements, style).dimensions {
+      expect window.beyond(each.from.at) > 0.0
+    }
+  }
+}
+
 fn expect_tidy(seed: Int) {
   window = window_of(seed)
   var rng = random.new(seed)
