@@ -15,6 +15,7 @@
 
 ## Other rules that a user would notice
 - A measurement takes the side where fewer of its extension lines meet the outline. In a tie, measurements that share points go together to the side that's clearer, and then nearer, for all of them. One that asks for a side only has a say in that if the other side wouldn't suit it better. The bottom and the left win a last tie. Sloped measurements have no say.
+- For that choice, a line doesn't meet a sloping side that's within two units of its own point. A corner still counts if a level or plumb side ends there, but not just for being listed twice.
 - A measurement that asks for a side takes no neighbors along.
 - A side's tiers stand outside the box around the outline, the measured points and all that's drawn for sloped measurements, so never in a notch or a hole. If `text_gap` is so large that a sloped number would leave a gap where an extension line meets its dimension line, they stand farther out, to keep rule 2.
 - A measurement asks for a tier from 0 to 100, and for 0 if it doesn't say. That has no say in its side, edge or facing.

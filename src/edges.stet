@@ -152,7 +152,7 @@ fn Edge.meets(self, outline: [Point], along: Int, start: i128) -> Bool {
     beyond = ends.map(end => @outward(end) - start)
     if aside[0] == 0 and beyond[0] > 0 { return true }
 
-    // This is the weighted average that `sides.is_obstructed` explains.
+    // This is the weighted average that `sides.meets` explains.
     is_across = aside[0].sign() * aside[1].sign() < 0
     if is_across and beyond[0] * aside[1].abs() + beyond[1] * aside[0].abs() > 0 { return true }
   }

@@ -1,6 +1,7 @@
 // Picks a side of the object for each measurement.
 
-import ./geometry { Axis, Point, Rect, Side }
+import ./geometry { Axis, Point, Rect, Segment, Side }
+import ./nearness
 import ./request { Measurement }
 import ./rules
 
@@ -66,22 +67,31 @@ fn cost_of(measurement: Measurement, side: Side, outline: [Point], body: Rect) -
 }
 
 // Whether a line from the point out to the side would cross the outline, or touch or run along it.
+// A slope that the point is near doesn't count, since rounding may have put the point behind it.
 fn is_obstructed(point: Point, side: Side, outline: [Point]) -> Bool {
   for at, corner in outline {
-    next = outline[(at + 1) % outline.size]
+    edge = Segment { from: corner, to: outline[(at + 1) % outline.size] }
+    if not meets(point, side, edge) { continue }
+    if edge.is_sloping() and nearness.is_near_side(point, edge) { continue }
 
-    // These are the edge's ends as seen from the point, so the line is where `along` is 0.
-    along = [corner, next].map(end => side.axis.along(end) - side.axis.along(point))
-    outward = [corner, next].map(end => side.outward(end) - side.outward(point))
-    if along[0] == 0 and outward[0] > 0 { return true }
-
-    // Where the edge crosses the line is an average of its ends, each weighted by the other's
-    // distance from the line. Only its sign matters.
-    is_across = along[0].sign() * along[1].sign() < 0
-    if is_across and outward[0] * along[1].abs() + outward[1] * along[0].abs() > 0 { return true }
+    // A corner that's listed twice only counts as part of the edges before and after it.
+    if edge.from != edge.to or outline.all(other => other == corner) { return true }
   }
 
   false
+}
+
+fn meets(point: Point, side: Side, edge: Segment) -> Bool {
+  // These are the edge's ends as seen from the point, so the line is where `along` is 0.
+  along = [edge.from, edge.to].map(end => side.axis.along(end) - side.axis.along(point))
+  if along[0].sign() * along[1].sign() > 0 { return false }
+
+  outward = [edge.from, edge.to].map(end => side.outward(end) - side.outward(point))
+  if along[0] == along[1] { return max(outward[0], outward[1]) > 0 }
+
+  // Where the edge crosses the line is an average of its ends, each weighted by the other's
+  // distance from the line. Only its sign matters.
+  outward[0] * along[1].abs() + outward[1] * along[0].abs() > 0
 }
 
 // Measurements on one axis are in a group if they share a point, directly or through others.

@@ -55,13 +55,28 @@ test "a measurement that asks for its own best side still draws its neighbor the
   expect choose(plate(), body, holes) == [:top, :top]
 }
 
-test "a sloping edge obstructs only the points that are behind it" {
+test "a sloping edge obstructs only the points that are more than two units behind it" {
   far = each(100, max_length)
   wedge = polygon([(-far, far), (far, -far), (far, far)])
-  expect is_obstructed(point(0, 1), :top, wedge)
+  expect is_obstructed(point(0, 3), :top, wedge)
+  expect not is_obstructed(point(0, 2), :top, wedge)
   expect not is_obstructed(point(0, 0), :top, wedge)
   expect not is_obstructed(point(0, -1), :top, wedge)
   expect is_obstructed(point(0, -far), :bottom, wedge)
+}
+
+test "a level or plumb edge obstructs a point however near it is" {
+  expect is_obstructed(point(50, 1), :top, plate())
+
+  // This line meets the level edge just at the corner that it shares with a slope.
+  cut = polygon([(0, 0), (200, 0), (400, 300), (0, 300)])
+  expect is_obstructed(point(200, 1), :top, each(cut, cut.reversed()))
+}
+
+test "a point just under a gable's peak isn't obstructed, even if the peak is listed twice" {
+  gable = polygon([(200, 0), (400, 300), (0, 300)])
+  expect not is_obstructed(point(200, 1), :top, each(gable, gable + [gable[0]]))
+  expect is_obstructed(point(200, 1), :top, gable[..1])
 }
 
 // With so few places, points are often shared, and lines often graze a corner or run along an edge.
@@ -92,6 +107,19 @@ test "sides are chosen as NOTES.md says" (corners: List<(Stop, Stop)>, sketches:
         shared_ends.sum(end => to_border(end, choice)),
       )
     )
+  }
+}
+
+// On the finest grid, most points are near most slopes, so this tries coarser ones too.
+test "a line is obstructed just when it meets the outline" (
+  corners: List<(Stop, Stop)>,
+  place: (Stop, Stop),
+  side: Side,
+) {
+  for scale in [1, 3, 100] {
+    outline = corners.map(((x, y)) => point(x * scale, y * scale))
+    end = point(place.0 * scale, place.1 * scale)
+    expect is_obstructed(end, side, outline) == meets_outline(end, side, outline)
   }
 }
 
@@ -137,10 +165,13 @@ fn to_border(end: Point, side: Side) -> Int {
   }
 }
 
-// Walks along each edge in twelfths, which lands on every place where it crosses a grid line.
+// Walks along each edge in twelfths, which lands on every place where it crosses a grid line. It
+// leaves out the slopes that the point is near, and the repeats of a corner.
 fn meets_outline(end: Point, side: Side, outline: [Point]) -> Bool {
   for at, corner in outline {
     next = outline[(at + 1) % outline.size]
+    if corner.x != next.x and corner.y != next.y and is_near(end, corner, next) { continue }
+    if corner == next and Set.of(outline).size > 1 { continue }
     for step in 0..=12 {
       x = corner.x * (12 - step) + next.x * step - end.x * 12
       y = corner.y * (12 - step) + next.y * step - end.y * 12
@@ -156,4 +187,12 @@ fn meets_outline(end: Point, side: Side, outline: [Point]) -> Bool {
   }
 
   false
+}
+
+// Finds the nearest place on the edge. On these grids, no distance is just a little over 2.
+fn is_near(end: Point, from: Point, to: Point) -> Bool {
+  (x, y) = (F64(end.x - from.x), F64(end.y - from.y))
+  (run, rise) = (F64(to.x - from.x), F64(to.y - from.y))
+  share = ((x * run + y * rise) / (run * run + rise * rise)).clamp(0.0, 1.0)
+  (x - share * run).hypot(y - share * rise) < 2.000_001
 }

@@ -58,9 +58,6 @@ fn expect_tidy(seed: Int) {
     .map(((from, to)) => measure(stops[from], stops[to], :along_slope))
     .filter(each => each.from != each.to)
 
-  // On a slight slope, some pairs round to level or plumb. It takes a slanted one to start an edge.
-  if not plain.any(is_slanted) { return }
-
   measurements = if rng.below(2) == 0 { plain } else { asking(plain, seed) }
   drawn = dimensions.arrange(window.outline, measurements, style).dimensions
   shifts = List.filled_by(drawn.size, at => minus(drawn[at].from.at, measurements[at].from))
@@ -68,13 +65,15 @@ fn expect_tidy(seed: Int) {
     [each.from, each.to].map(end => dot(end, minus(window.rake.to, window.rake.from))).sorted()
   })
 
+  // On a slight slope, pairs may round to level or plumb. If they all do, they only have to nest.
+  follows_rake = plain.any(is_slanted)
   for at, one in drawn {
-    if drawn.all(other => one.tier <= other.tier) {
+    if follows_rake and drawn.all(other => one.tier <= other.tier) {
       expect (window.beyond(one.from.at) - 29.0).abs() < 3.0
     }
 
     for other_at, other in drawn {
-      if one.tier == other.tier { expect shifts[at] == shifts[other_at] }
+      if follows_rake and one.tier == other.tier { expect shifts[at] == shifts[other_at] }
 
       (inner, outer) = (spans[at], spans[other_at])
       is_contained = outer[0] <= inner[0] and inner[1] <= outer[1] and inner != outer
