@@ -187,6 +187,13 @@ test "a pane's edge is measured outside the frame, and the rake beyond it" {
     > beyond_rake(Point { x: alone.text.right, y: alone.text.top })
 }
 
+test "the way to a hole is no way out, whichever way the corners are listed" {
+  hole = polygon([(300, 400), (200, 400), (200, 600), (300, 600), (300, 400)])
+  outline = window[..2] + hole + window[1..]
+  found = drawn(each(outline, outline.reversed()), [measure((210, 370), (290, 430))])[0]
+  expect_ends(found, (402, 114), (482, 174))
+}
+
 test "a narrow slot's wall is measured beyond the whole plate" {
   plate =
     polygon([(0, 0), (200, 0), (440, 320), (470, 320), (230, 0), (600, 0), (600, 700), (0, 700)])
