@@ -24,6 +24,37 @@ test "widths and heights on any rake don't go through the object" (seed: Int) {
   expect_on_open_side(seed)
 }
 
+test "a cut that has no width moves no dimension" { expect_cut_ignored(each(0..300)) }
+
+test "no cut that has no width moves a dimension" (seed: Int) { expect_cut_ignored(seed) }
+
+// The outline goes in from a corner and back along one line, as it would to reach a hole. It may
+// have a corner partway along that line.
+fn expect_cut_ignored(seed: Int) {
+  var rng = random.new(seed)
+  scale = [1, 1_000, 1_000_000][rng.below(3)]
+  turn = rng.below(8)
+  corners = [(0, 0), (200, 0), (600, 300), (600, 700), (0, 700)]
+  (x, y) = (rng.below(30) - 15, 30 + rng.below(30))
+  var cut = corners[..2] + [(200 + 10 * x, 10 * y)] + corners[1..]
+  if rng.below(2) == 0 { cut.insert(3, (200 + 3 * x, 3 * y)) }
+
+  // This is never steep enough to lie along the cut.
+  from = (5 + rng.below(200), 200 + rng.below(300))
+  to = (from.0 + 40 + rng.below(100), from.1 + 20 + rng.below(40))
+  [whole, with_cut, ends] = [corners[..], cut[..], [from, to][..]].map(places => {
+    places.map(place => turned((place.0 * scale, place.1 * scale), turn))
+  }) else panic("there are three")
+
+  start = rng.below(with_cut.size)
+  listed = with_cut[start..] + with_cut[..start]
+  measurements = [measure(ends[0], ends[1], :along_slope)]
+  for outline in [listed, listed.reversed()] {
+    expect dimensions.arrange(outline, measurements, style)
+      == dimensions.arrange(whole, measurements, style)
+  }
+}
+
 fn expect_on_open_side(seed: Int) {
   window = window_of(seed)
 
