@@ -35,7 +35,7 @@
 - Then each level or plumb pair that asks for the slope joins the first edge whose line is near both its points, however far along that line they are, and is sloped in every way. It never starts an edge, and is straight if none fits.
 - An edge counts as a side, with its own tiers from 0. The rules above for chains, tiers, arrows, dots, moved numbers and leaders apply along it. Whether spans meet or nest is judged along the edge, with no rounding.
 - Extension lines are square to their edge, and may cross the outline and other lines. The whole edge faces the way where fewer of them start inside the object, then the way where fewer meet the outline, then the way where the outline reaches less far beyond it, then downward. For this, a line starts `point_gap` from its point, or two units if that's more, and goes on without end. A start that's on the outline may count either way.
-- A tier's line stands at least `point_gap + object_gap + arrow_half_width` beyond its points or, for points inside the object, beyond the place where their extension lines first come out of it. A point on the outline counts as inside if its extension line sets off through the object or along the outline. A tier may stand in a notch or a cut-off corner.
+- A tier's line stands at least `point_gap + object_gap + arrow_half_width` beyond its points or, for points inside the object, beyond the place where their extension lines first come out of it. The way to a hole, where the outline goes in and back along one line, has no width to come out into. A point on the outline counts as inside if its extension line sets off through the object or along the outline. A tier may stand in a notch or a cut-off corner.
 - A tier moves out to the first place where its lines, leaders, marks and numbers are outside the outline, and `text_gap` from it and from those of other edges. Where two edges want the same room, the one that was started later keeps it.
 - Two points that are both near an edge can be square to it. Their span then has no length, is inside any span that it meets, and is never chained.
 - Numbers are upright. A number's length and depth are what its box covers along the edge and square to it, and its nearest corner is at the usual distance from its line. A leader ends where it meets the box, heading for its center.

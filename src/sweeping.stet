@@ -84,6 +84,7 @@ pub fn Scene.way_out(self, spot: Spot, tolerance: F64) -> F64 {
 }
 
 // The slides that put the spot in the object, which is wherever the outline winds around it.
+// The way to a hole is crossed twice in one place, in either order, and doesn't end a stretch.
 fn Scene.slides_inside(self, spot: Spot) -> List<Stretch> {
   var crossings = List<(F64, Int)>()
   for at, corner in @outline {
@@ -95,7 +96,14 @@ fn Scene.slides_inside(self, spot: Spot) -> List<Stretch> {
   crossings.sort_by(each => each.0)
   var inside = List<Stretch>(), winding = 0, start = 0.0
   for (slide, turn) in crossings {
-    if winding == 0 { start = slide }
+    if winding == 0 {
+      start = slide
+      if inside.last() is some(last) and slide - last.high < hair {
+        start = last.low
+        _ = inside.pop()
+      }
+    }
+
     winding += turn
     if winding == 0 { inside.push(Stretch { low: start, high: slide }) }
   }

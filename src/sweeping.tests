@@ -71,6 +71,14 @@ test "the way out ends where the object first does" {
   expect slotted.way_out(wall.spot(point(312, 166)), 2.0).is_near(10.0, 0.01)
 }
 
+test "a slit is a way out just when it has some width" {
+  (width, distance) = each((0, 50.0), (1, 20.0))
+  slit = [(50, 20), (10, 20), (10, 20 + width), (50, 20 + width)]
+  square = polygon([(0, 0), (50, 0)] + slit + [(50, 50), (0, 50)])
+  scene = Scene(plain, each(square, square.reversed()), [])
+  expect scene.way_out(plain.spot(point(30, 0)), 2.0) == distance
+}
+
 test "a spot that slides along the outline comes out at its end, on either hand" {
   square = Scene(plain, polygon([(0, 0), (50, 0), (50, 50), (0, 50)]), [])
   expect square.way_out(plain.spot(point(each(0, 50), 0)), 2.0) == 50.0
