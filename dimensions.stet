@@ -70,6 +70,13 @@ pub fn arrange(outline: [Point], measurements: [Measurement], style: Style? = no
     }
   }
 
+  // So a level or plumb pair is sloped just when it asks for that, and lies along an edge.
+  claim if succeeds {
+    every at, one in result.dimensions, other in result.dimensions {
+      slope_rules.is_of_right_kind(one, measurements[at], other)
+    }
+  }
+
   // None stands in a nearer tier than it asked for. On a side, a lower tier really is nearer, and
   // each tier is one line.
   claim if succeeds {
@@ -168,6 +175,7 @@ pub fn arrange(outline: [Point], measurements: [Measurement], style: Style? = no
   proof mixing.texts_are_numbers(
     dimensions, measurements, lines, drawn, sloped, texts, outline, sizes,
   )
+  proof mixing.kinds_are_right(dimensions, measurements, lines, drawn, sloped)
   proof mixing.sound_is_legible(dimensions, measurements, texts, outline, sizes)
   Layout { dimensions, bounds }
 }

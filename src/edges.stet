@@ -4,6 +4,8 @@
 import ./geometry { Point, Segment, Side }
 import ./nearness { is_near_line, is_near_side, tolerance }
 import ./request { Measurement }
+import ./rules
+import ./slope_rules
 import ./style { Style }
 
 // `line` runs from left to right, and is never level or plumb. So the edge faces either partly up,
@@ -12,6 +14,19 @@ pub data Edge { line: Segment, side: Side }
 
 // `members` are positions in the list of measurements, in order.
 pub data Group { edge: Edge, members: List<Size> }
+
+// The edge is one of the lines, and is near both of the measurement's points.
+pub spec fn is_on(edge: Segment, lines: [Segment], measurement: Measurement) -> Bool {
+  lines.has(edge)
+    and slope_rules.is_near_line(measurement.from, edge)
+    and slope_rules.is_near_line(measurement.to, edge)
+}
+
+pub spec fn Group.is_sound(self, lines: [Segment], measurements: [Measurement]) -> Bool {
+  every at in @members {
+    at < measurements.size and is_on(@edge.line, lines, measurements[at])
+  }
+}
 
 // Returns the edges' lines, in the order that they're started. Only a slanted pair starts one.
 pub fn lines_for(outline: [Point], measurements: [Measurement]) -> List<Segment> {
@@ -29,8 +44,17 @@ pub fn lines_for(outline: [Point], measurements: [Measurement]) -> List<Segment>
 // Whether it gets a sloped dimension. On a slight slope, its points may have rounded to level or
 // plumb.
 pub fn takes(lines: [Segment], measurement: Measurement) -> Bool {
+  claim result == is_taken(lines, measurement)
+
   measurement.is_sloped()
     or (measurement.placement is :along_slope and lines.any(line => fits(measurement, line)))
+}
+
+// What `takes` answers, in arithmetic that can't overflow.
+pub spec fn is_taken(lines: [Segment], measurement: Measurement) -> Bool {
+  opaque
+
+  rules.is_sloped(measurement) or any line in lines { slope_rules.is_along(measurement, line) }
 }
 
 // Returns an edge for each of the lines. Each measurement joins the first that it fits.
@@ -40,8 +64,14 @@ pub fn gather(
   measurements: [Measurement],
   style: Style,
 ) -> List<Group> {
+  claim every group in result { group.is_sound(lines, measurements) }
+
   var groups = lines.map(line => Group { edge: Edge { line, side: :bottom }, members: [] })
   for at, measurement in measurements {
+    invariant groups.size == lines.size and every index, group in groups {
+      group.edge.line == lines[index] and group.is_sound(lines, measurements)
+    }
+
     first = lines.find_where(line => fits(measurement, line)) else panic("it fits one of the lines")
     groups[first].members.push(at)
   }

@@ -2,12 +2,15 @@
 // points that are in range.
 
 import ./geometry { Point, Segment }
+import ./slope_rules
 
 // Whole coordinates can seldom lie exactly on a slope, so a point that's this near counts as on it.
 pub const tolerance = 2
 
 // The line goes on without end.
 pub fn is_near_line(point: Point, line: Segment) -> Bool {
+  claim result == slope_rules.is_near_line(point, line)
+
   step = line.step()
   aside = i128(step.x * (point.y - line.from.y) - step.y * (point.x - line.from.x))
   aside * aside <= i128(line.squared_length()) * tolerance * tolerance

@@ -1,6 +1,7 @@
 // What a caller asks for, and the reasons for refusing it.
 
 import ./geometry { Axis, Point, Side, Span }
+import ./rules
 
 // No coordinate or size may be larger, so that a layout's sums fit in an Int. In micrometers, it's
 // a kilometer.
@@ -71,6 +72,9 @@ internal fn Measurement.span(self, axis: Axis) -> Span {
 }
 
 pub fn check(outline: [Point], measurements: [Measurement]) {
+  claim succeeds == rules.is_drawable(outline, measurements)
+  claim if fails problem { rules.is_true_of(problem, outline, measurements) }
+
   for at, point in outline {
     if not is_in_range(point) { fail Problem.outline_out_of_range(at) }
   }

@@ -37,6 +37,7 @@ pub fn item_for(span: Span, text: TextSize, frame: Frame) -> Item {
 pub fn draw(measurement: Measurement, place: Place, texts: [Rect], style: Style) -> Dimension {
   claim result.is_sloped() and rules.has_text_size(result, measurement)
   claim slope_rules.lines_up(result, measurement) and result.tier == place.tier
+  claim result.edge == place.edge.line
 
   var dimension = sketch(measurement, place, style)
   from = dimension.from.at
@@ -61,7 +62,7 @@ pub fn miss(measurement: Measurement, edge: Edge) -> F64 {
 // All but the extension lines, which have to wait until every number has its place.
 pub fn sketch(measurement: Measurement, place: Place, style: Style) -> Dimension {
   claim result.is_sloped() and rules.has_text_size(result, measurement)
-  claim result.tier == place.tier
+  claim result.tier == place.tier and result.edge == place.edge.line
   claim result.from.at == measurement.from.plus(place.shift)
   claim result.to.at == measurement.to.plus(place.shift)
 

@@ -35,6 +35,24 @@ pub spec fn ahead(point: Point, from: Point, to: Point) -> Int {
   (to.x - from.x) * (point.x - from.x) + (to.y - from.y) * (point.y - from.y)
 }
 
+// The measurement asks for the slope, and both its points are within two units of the line.
+pub spec fn is_along(measurement: Measurement, line: Segment) -> Bool {
+  measurement.placement is :along_slope
+    and is_near_line(measurement.from, line)
+    and is_near_line(measurement.to, line)
+}
+
+pub spec fn is_near_line(point: Point, line: Segment) -> Bool {
+  aside(point, line.from, line.to) * aside(point, line.from, line.to)
+    <= 4 * ahead(line.to, line.from, line.to)
+}
+
+// A sloped dimension lies along its own edge, and a straight one doesn't lie along the other's.
+pub spec fn is_of_right_kind(one: Dimension, measured: Measurement, other: Dimension) -> Bool {
+  if one.edge is some(own) { return is_along(measured, own) }
+  not (other.edge is some(edge) and is_along(measured, edge))
+}
+
 // The rules that are checked on every call. The dimensions are all sloped.
 pub spec fn are_legible(
   dimensions: [Dimension],

@@ -29,7 +29,8 @@ pub fn arrange(
 ) -> List<Dimension> {
   claim slope_rules.are_legible(result, measurements, outline)
   claim every at, each in result {
-    each.is_sloped()
+    each.edge is some(edge)
+      and edges.is_on(edge, lines, measurements[at])
       and rules.has_text_size(each, measurements[at])
       and slope_rules.lines_up(each, measurements[at])
       and each.tier >= measurements[at].tier
@@ -41,7 +42,7 @@ pub fn arrange(
 
   // The edge that was started last has the first choice of room.
   for group in edges.gather(lines, outline, measurements, style).reversed() {
-    invariant are_as_asked(found, measurements)
+    invariant are_as_asked(found, lines, measurements)
 
     members = group.members.map(at => measurements[at])
     for (at, place) in place_edge(group.edge, members, outline, edit taken, style) {
@@ -62,16 +63,20 @@ pub fn arrange(
   dimensions
 }
 
-spec fn are_as_asked(found: [Place?], measurements: [Measurement]) -> Bool {
+spec fn are_as_asked(found: [Place?], lines: [Segment], measurements: [Measurement]) -> Bool {
   found.size == measurements.size and every at, entry in found {
-    if entry is some(place) { place.tier >= measurements[at].tier }
+    if entry is some(place) {
+      place.tier >= measurements[at].tier and edges.is_on(place.edge.line, lines, measurements[at])
+    }
   }
 }
 
-// No place is in a nearer tier than its measurement asked for.
-spec fn are_far_enough(entries: [(Size, Place)], measurements: [Measurement]) -> Bool {
+// Each place is on the edge, and in no nearer tier than its measurement asked for.
+spec fn are_placed(entries: [(Size, Place)], edge: Edge, measurements: [Measurement]) -> Bool {
   every entry in entries {
-    entry.0 < measurements.size and entry.1.tier >= measurements[entry.0].tier
+    entry.0 < measurements.size
+      and entry.1.edge == edge
+      and entry.1.tier >= measurements[entry.0].tier
   }
 }
 
@@ -84,7 +89,7 @@ fn place_edge(
   edit taken: List<Shape>,
   style: Style,
 ) -> List<(Size, Place)> {
-  claim are_far_enough(result, measurements)
+  claim are_placed(result, edge, measurements)
 
   frame = Frame.of(edge)
   scene = Scene(frame, outline, taken)
@@ -146,7 +151,7 @@ fn floor_under(measurement: Measurement, edge: Edge, scene: Scene, style: Style)
 // shift. Whether spans meet or nest is judged before they're rounded, which could hide a
 // difference.
 fn stack(edge: Edge, measurements: [Measurement], style: Style) -> List<List<(Size, Place)>> {
-  claim every tier in result { are_far_enough(tier, measurements) }
+  claim every tier in result { are_placed(tier, edge, measurements) }
 
   frame = Frame.of(edge)
   exact = measurements.map(each => Span.between(edge.along(each.from), edge.along(each.to)))
@@ -172,7 +177,7 @@ fn stack(edge: Edge, measurements: [Measurement], style: Style) -> List<List<(Si
 
   var stacked = List<List<(Size, Place)>>()
   for at, tier in tiers.assign(blocks, style.clearance()) {
-    invariant every row in stacked { are_far_enough(row, measurements) }
+    invariant every row in stacked { are_placed(row, edge, measurements) }
 
     var crest = -F64.infinity()
     for point in joined[at].flat_map(member => measurements[member].points()) {

@@ -4,7 +4,7 @@ part of mixing
 
 pub spec fn sloped_before(measurements: [Measurement], lines: [Segment], at: Int) -> Int {
   if 0 <= at <= measurements.size {
-    measurements[..at].count(each => edges.takes(lines, each))
+    measurements[..at].count(each => edges.is_taken(lines, each))
   } else {
     0
   }
@@ -12,7 +12,7 @@ pub spec fn sloped_before(measurements: [Measurement], lines: [Segment], at: Int
 
 // Where the measurement comes among those of its own kind.
 spec fn rank(measurements: [Measurement], lines: [Segment], at: Int) -> Int {
-  if measurements.get(at) is some(each) and edges.takes(lines, each) {
+  if measurements.get(at) is some(each) and edges.is_taken(lines, each) {
     sloped_before(measurements, lines, at)
   } else {
     at - sloped_before(measurements, lines, at)
@@ -29,7 +29,7 @@ spec fn is_from(
 ) -> Bool {
   own = rank(measurements, lines, at)
   0 <= at < measurements.size
-    and if edges.takes(lines, measurements[at]) {
+    and if edges.is_taken(lines, measurements[at]) {
       0 <= own < sloped.size and dimension == sloped[own]
     } else {
       0 <= own < straight.size and dimension == straight[own]
@@ -51,7 +51,7 @@ pub spec fn is_merged(
 
 proof fn ranks_rise(measurements: [Measurement], lines: [Segment]) {
   claim every j in 0..measurements.size, i in 0..j {
-    edges.takes(lines, measurements[i]) != edges.takes(lines, measurements[j])
+    edges.is_taken(lines, measurements[i]) != edges.is_taken(lines, measurements[j])
       or rank(measurements, lines, i) < rank(measurements, lines, j)
   }
 }
@@ -63,12 +63,12 @@ proof fn rank_finds(
   straight: [Measurement],
   sloped: [Measurement],
 ) {
-  require straight == measurements.filter(each => not edges.takes(lines, each))
-  require sloped == measurements.filter(each => edges.takes(lines, each))
+  require straight == measurements.filter(each => not edges.is_taken(lines, each))
+  require sloped == measurements.filter(each => edges.is_taken(lines, each))
   require 0 <= at < measurements.size
 
   spec own = rank(measurements, lines, at)
-  claim if edges.takes(lines, measurements[at]) {
+  claim if edges.is_taken(lines, measurements[at]) {
     0 <= own < sloped.size and sloped[own] == measurements[at]
   } else {
     0 <= own < straight.size and straight[own] == measurements[at]
@@ -76,13 +76,13 @@ proof fn rank_finds(
 
   prove measurements == measurements[..at] + measurements[at..]
   kinds_add_up(measurements[..at], lines)
-  filter_join([measurements[at]], measurements[at + 1..], each => edges.takes(lines, each))
-  filter_join([measurements[at]], measurements[at + 1..], each => not edges.takes(lines, each))
+  filter_join([measurements[at]], measurements[at + 1..], each => edges.is_taken(lines, each))
+  filter_join([measurements[at]], measurements[at + 1..], each => not edges.is_taken(lines, each))
 }
 
 pub proof fn kinds_add_up(measurements: [Measurement], lines: [Segment]) {
-  claim measurements.count(each => edges.takes(lines, each))
-      + measurements.count(each => not edges.takes(lines, each))
+  claim measurements.count(each => edges.is_taken(lines, each))
+      + measurements.count(each => not edges.is_taken(lines, each))
     == measurements.size
 }
 
@@ -227,13 +227,15 @@ pub proof fn merging_is_sound(
   outline: [Point],
   style: Style,
 ) {
-  spec straight_ones = measurements.filter(each => not edges.takes(lines, each))
-  spec sloped_ones = measurements.filter(each => edges.takes(lines, each))
+  spec straight_ones = measurements.filter(each => not edges.is_taken(lines, each))
+  spec sloped_ones = measurements.filter(each => edges.is_taken(lines, each))
 
   require is_merged(dimensions, measurements, lines, straight, sloped)
   require are_sound(straight, straight_ones, texts, outline, style)
   require are_sound(sloped, sloped_ones, texts, outline, style)
   require kinds_agree(straight, sloped)
+  require (every each in straight { each.edge is none })
+    and (every each in sloped { each.edge is not none })
 
   claim are_sound(dimensions, measurements, texts, outline, style)
 
@@ -250,6 +252,38 @@ pub proof fn merging_is_sound(
   } by {
     rank_finds(measurements, lines, i, straight_ones, sloped_ones)
     rank_finds(measurements, lines, j, straight_ones, sloped_ones)
+    prove is_from(one, i, measurements, lines, straight, sloped)
+    prove is_from(other, j, measurements, lines, straight, sloped)
+    prove edges.is_taken(lines, measurements[i]) == (one.edge is not none)
+    prove edges.is_taken(lines, measurements[j]) == (other.edge is not none)
+  }
+}
+
+pub proof fn kinds_are_right(
+  dimensions: [Dimension],
+  measurements: [Measurement],
+  lines: [Segment],
+  straight: [Dimension],
+  sloped: [Dimension],
+) {
+  spec straight_ones = measurements.filter(each => not edges.is_taken(lines, each))
+  spec sloped_ones = measurements.filter(each => edges.is_taken(lines, each))
+
+  require is_merged(dimensions, measurements, lines, straight, sloped)
+  require every each in straight { each.edge is none }
+  require sloped.size == sloped_ones.size and every at, each in sloped {
+    each.edge is some(edge) and edges.is_on(edge, lines, sloped_ones[at])
+  }
+
+  claim every at, one in dimensions, other in dimensions {
+    slope_rules.is_of_right_kind(one, measurements[at], other)
+  }
+
+  prove every at, each in dimensions {
+    edges.is_taken(lines, measurements[at]) == (each.edge is not none)
+      and if each.edge is some(edge) { edges.is_on(edge, lines, measurements[at]) }
+  } by {
+    rank_finds(measurements, lines, at, straight_ones, sloped_ones)
   }
 }
 
