@@ -72,6 +72,7 @@ Of every call:
 - `arrange` finishes. It refuses a request only for the three reasons above, and always for those, and the `Problem` names an entry that has that fault.
 - There's one dimension for each measurement, in order. It's sloped only if it asked for that, and always if a slanted pair did. Otherwise it's on a side that its placement allows.
 - A sloped dimension's points are within two units of its `edge`'s line. One that asks for the slope is only straight if no dimension's `edge` is that near.
+- If all that ask for the slope lie along one sloping side of the outline, and along no other, then they all have the same `edge`, or are all straight. The rules below say how they nest.
 - No dimension's `tier` number is lower than its measurement asked for.
 - Each text box has the size that you gave, turned if `is_text_turned`.
 - `lines()` has the dimension line, both extension lines and the leader, and nothing else.

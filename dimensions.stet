@@ -77,6 +77,15 @@ pub fn arrange(outline: [Point], measurements: [Measurement], style: Style? = no
     }
   }
 
+  // Measurements on one rake are never split between edges, or between sloped and straight.
+  claim if succeeds {
+    every rake in 0..outline.size {
+      if slope_rules.are_on_one_rake(measurements, outline, rake) {
+        slope_rules.share_an_edge(result.dimensions, measurements)
+      }
+    }
+  }
+
   // None stands in a nearer tier than it asked for. On a side, a lower tier really is nearer, and
   // each tier is one line.
   claim if succeeds {

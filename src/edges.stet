@@ -1,6 +1,8 @@
 // Gathers sloped measurements into edges, and picks the way that each edge faces. Coordinates
 // aren't rounded here, so a tie is always seen as one.
 
+part proofs/edges
+
 import ./geometry { Point, Segment, Side }
 import ./nearness { is_near_line, is_near_side, tolerance }
 import ./request { Measurement }
@@ -15,27 +17,40 @@ pub data Edge { line: Segment, side: Side }
 // `members` are positions in the list of measurements, in order.
 pub data Group { edge: Edge, members: List<Size> }
 
-// The edge is one of the lines, and is near both of the measurement's points.
-pub spec fn is_on(edge: Segment, lines: [Segment], measurement: Measurement) -> Bool {
-  lines.has(edge)
-    and slope_rules.is_near_line(measurement.from, edge)
-    and slope_rules.is_near_line(measurement.to, edge)
-}
-
-pub spec fn Group.is_sound(self, lines: [Segment], measurements: [Measurement]) -> Bool {
-  every at in @members {
-    at < measurements.size and is_on(@edge.line, lines, measurements[at])
-  }
-}
-
 // Returns the edges' lines, in the order that they're started. Only a slanted pair starts one.
 pub fn lines_for(outline: [Point], measurements: [Measurement]) -> List<Segment> {
+  claim every rake in 0..outline.size {
+    if slope_rules.are_on_one_rake(measurements, outline, rake) {
+      is_one_for_all(result, measurements)
+    }
+  }
+
   var longest_first = measurements.filter(each => each.is_sloped())
   longest_first.sort_by(each => -line_of(each).squared_length())
 
   var lines = List<Segment>()
   for each in longest_first {
-    if not lines.any(line => fits(each, line)) { lines.push(line_started_by(each, outline)) }
+    invariant every rake in 0..outline.size {
+      if slope_rules.are_on_one_rake(measurements, outline, rake) {
+        is_one_for_all(lines, measurements)
+      }
+    }
+
+    prove measurements.has(each) and each.placement is :along_slope
+    if lines.any(line => fits(each, line)) { continue }
+    prove lines.size == 0 or not slope_rules.is_along(each, lines[0])
+    prove not is_one_for_all(lines, measurements) or lines.size == 0
+    line = line_started_by(each, outline)
+    prove every rake in 0..outline.size, other in measurements {
+      if slope_rules.are_on_one_rake(measurements, outline, rake)
+          and other.placement is :along_slope {
+        slope_rules.is_along(other, line)
+      }
+    } by {
+      either_way(other, line, slope_rules.side_of(outline, rake))
+    }
+
+    lines.push(line)
   }
 
   lines
@@ -48,13 +63,6 @@ pub fn takes(lines: [Segment], measurement: Measurement) -> Bool {
 
   measurement.is_sloped()
     or (measurement.placement is :along_slope and lines.any(line => fits(measurement, line)))
-}
-
-// What `takes` answers, in arithmetic that can't overflow.
-pub spec fn is_taken(lines: [Segment], measurement: Measurement) -> Bool {
-  opaque
-
-  rules.is_sloped(measurement) or any line in lines { slope_rules.is_along(measurement, line) }
 }
 
 // Returns an edge for each of the lines. Each measurement joins the first that it fits.
@@ -92,9 +100,26 @@ fn fits(measurement: Measurement, line: Segment) -> Bool {
 // Rounding can tilt a short measurement's own line away from the others on its side of the outline,
 // so it takes that side's line if it can.
 fn line_started_by(measurement: Measurement, outline: [Point]) -> Segment {
+  claim every rake in 0..outline.size {
+    if slope_rules.is_only_on(measurement, outline, rake) {
+      is_line_of(result, slope_rules.side_of(outline, rake))
+    }
+  }
+
   var sides = List<Segment>()
   for at, corner in outline {
-    side = line_between(corner, outline[(at + 1) % outline.size])
+    invariant every each in sides {
+      any done in 0..at {
+        each == slope_rules.side_of(outline, done) and slope_rules.is_on_rake(measurement, each)
+      }
+    }
+
+    invariant every done in 0..at {
+      if slope_rules.is_on_rake(measurement, slope_rules.side_of(outline, done)) { sides.size > 0 }
+    }
+
+    side = Segment { from: corner, to: outline[(at + 1) % outline.size] }
+    prove side == slope_rules.side_of(outline, at)
     if side.is_sloping()
         and is_near_side(measurement.from, side)
         and is_near_side(measurement.to, side) {
@@ -102,7 +127,8 @@ fn line_started_by(measurement: Measurement, outline: [Point]) -> Segment {
     }
   }
 
-  sides.max_by(side => side.squared_length()) else line_of(measurement)
+  longest = sides.max_by(side => side.squared_length()) else return line_of(measurement)
+  line_between(longest.from, longest.to)
 }
 
 fn line_of(measurement: Measurement) -> Segment { line_between(measurement.from, measurement.to) }

@@ -18,6 +18,8 @@ pub fn is_near_line(point: Point, line: Segment) -> Bool {
 
 // A side ends at its corners.
 pub fn is_near_side(point: Point, side: Segment) -> Bool {
+  claim result == slope_rules.is_near_side(point, side)
+
   step = side.step()
   ahead = step.x * (point.x - side.from.x) + step.y * (point.y - side.from.y)
   is_near_line(point, side)

@@ -47,6 +47,44 @@ pub spec fn is_near_line(point: Point, line: Segment) -> Bool {
     <= 4 * ahead(line.to, line.from, line.to)
 }
 
+// The measurements that ask for the slope all lie along the outline's side at `rake`, and along no
+// other that slopes.
+pub spec fn are_on_one_rake(measurements: [Measurement], outline: [Point], rake: Int) -> Bool {
+  every each in measurements {
+    if each.placement is :along_slope { is_only_on(each, outline, rake) }
+  }
+}
+
+pub spec fn is_only_on(measurement: Measurement, outline: [Point], rake: Int) -> Bool {
+  is_on_rake(measurement, side_of(outline, rake)) and every at in 0..outline.size {
+    at == rake or not is_on_rake(measurement, side_of(outline, at))
+  }
+}
+
+pub spec fn is_on_rake(measurement: Measurement, side: Segment) -> Bool {
+  side.from.x != side.to.x
+    and side.from.y != side.to.y
+    and is_near_side(measurement.from, side)
+    and is_near_side(measurement.to, side)
+}
+
+// The point is within two units of the side's line between its corners, or of one of those.
+pub spec fn is_near_side(point: Point, side: Segment) -> Bool {
+  is_near_line(point, side)
+    and (0 <= ahead(point, side.from, side.to) <= ahead(side.to, side.from, side.to)
+      or ahead(point, side.from, point) <= 4
+      or ahead(point, side.to, point) <= 4)
+}
+
+// Those that ask for the slope all have the same edge, or are all straight.
+pub spec fn share_an_edge(dimensions: [Dimension], measurements: [Measurement]) -> Bool {
+  dimensions.size == measurements.size and every i, one in measurements, j, other in measurements {
+    if one.placement is :along_slope and other.placement is :along_slope {
+      dimensions[i].edge == dimensions[j].edge
+    }
+  }
+}
+
 // A sloped dimension lies along its own edge, and a straight one doesn't lie along the other's.
 pub spec fn is_of_right_kind(one: Dimension, measured: Measurement, other: Dimension) -> Bool {
   if one.edge is some(own) { return is_along(measured, own) }

@@ -279,6 +279,10 @@ pub proof fn kinds_are_right(
     slope_rules.is_of_right_kind(one, measurements[at], other)
   }
 
+  claim if edges.is_one_for_all(lines, measurements) {
+    slope_rules.share_an_edge(dimensions, measurements)
+  }
+
   prove every at, each in dimensions {
     edges.is_taken(lines, measurements[at]) == (each.edge is not none)
       and if each.edge is some(edge) { edges.is_on(edge, lines, measurements[at]) }
