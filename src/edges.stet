@@ -30,6 +30,7 @@ pub fn lines_for(outline: [Point], measurements: [Measurement]) -> List<Segment>
 
   var lines = List<Segment>()
   for each in longest_first {
+    // On one rake, the first measurement takes the rake's line, and all the others fit that.
     invariant every rake in 0..outline.size {
       if slope_rules.are_on_one_rake(measurements, outline, rake) {
         is_one_for_all(lines, measurements)
@@ -39,7 +40,6 @@ pub fn lines_for(outline: [Point], measurements: [Measurement]) -> List<Segment>
     prove measurements.has(each) and each.placement is :along_slope
     if lines.any(line => fits(each, line)) { continue }
     prove lines.size == 0 or not slope_rules.is_along(each, lines[0])
-    prove not is_one_for_all(lines, measurements) or lines.size == 0
     line = line_started_by(each, outline)
     prove every rake in 0..outline.size, other in measurements {
       if slope_rules.are_on_one_rake(measurements, outline, rake)
@@ -119,7 +119,6 @@ fn line_started_by(measurement: Measurement, outline: [Point]) -> Segment {
     }
 
     side = Segment { from: corner, to: outline[(at + 1) % outline.size] }
-    prove side == slope_rules.side_of(outline, at)
     if side.is_sloping()
         and is_near_side(measurement.from, side)
         and is_near_side(measurement.to, side) {

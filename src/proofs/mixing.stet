@@ -252,10 +252,6 @@ pub proof fn merging_is_sound(
   } by {
     rank_finds(measurements, lines, i, straight_ones, sloped_ones)
     rank_finds(measurements, lines, j, straight_ones, sloped_ones)
-    prove is_from(one, i, measurements, lines, straight, sloped)
-    prove is_from(other, j, measurements, lines, straight, sloped)
-    prove edges.is_taken(lines, measurements[i]) == (one.edge is not none)
-    prove edges.is_taken(lines, measurements[j]) == (other.edge is not none)
   }
 }
 
