@@ -71,27 +71,30 @@ fn cost_of(measurement: Measurement, side: Side, outline: [Point], body: Rect) -
 fn is_obstructed(point: Point, side: Side, outline: [Point]) -> Bool {
   for at, corner in outline {
     edge = Segment { from: corner, to: outline[(at + 1) % outline.size] }
-    if not meets(point, side, edge) { continue }
-    if edge.is_sloping() and nearness.is_near_side(point, edge) { continue }
 
     // A corner that's listed twice only counts as part of the edges before and after it.
-    if edge.from != edge.to or outline.all(other => other == corner) { return true }
+    if not meets(point, side, edge) or edge.from == edge.to { continue }
+    if not (edge.is_sloping() and nearness.is_near_side(point, edge)) { return true }
   }
 
-  false
+  // An outline that's just a point has no such edges.
+  first = outline.first() else return false
+  outline.all(corner => corner == first) and meets(point, side, Segment { from: first, to: first })
 }
 
 fn meets(point: Point, side: Side, edge: Segment) -> Bool {
   // These are the edge's ends as seen from the point, so the line is where `along` is 0.
-  along = [edge.from, edge.to].map(end => side.axis.along(end) - side.axis.along(point))
-  if along[0].sign() * along[1].sign() > 0 { return false }
+  from_along = side.axis.along(edge.from) - side.axis.along(point)
+  to_along = side.axis.along(edge.to) - side.axis.along(point)
+  if min(from_along, to_along) > 0 or max(from_along, to_along) < 0 { return false }
 
-  outward = [edge.from, edge.to].map(end => side.outward(end) - side.outward(point))
-  if along[0] == along[1] { return max(outward[0], outward[1]) > 0 }
+  from_outward = side.outward(edge.from) - side.outward(point)
+  to_outward = side.outward(edge.to) - side.outward(point)
+  if from_along == to_along { return max(from_outward, to_outward) > 0 }
 
   // Where the edge crosses the line is an average of its ends, each weighted by the other's
   // distance from the line. Only its sign matters.
-  outward[0] * along[1].abs() + outward[1] * along[0].abs() > 0
+  from_outward * to_along.abs() + to_outward * from_along.abs() > 0
 }
 
 // Measurements on one axis are in a group if they share a point, directly or through others.
