@@ -48,6 +48,14 @@ fn main() {
     Measurement { ..slope(0, 1), to: Point { x: 50_000, y: at * 20 + 20 } }
   }))
 
+  run("level pairs beside a fan of edges", List.filled_by(count, at => {
+    if at % 2 == 0 {
+      return Measurement { ..slope(0, 1), to: Point { x: 50_000, y: at * 20 + 20 } }
+    }
+
+    Measurement { ..width(at * 5, at * 5 + 10), placement: :along_slope }
+  }))
+
   run("scattered edges with the largest numbers", List.filled_by(count, _ => {
     ends =
       List.filled_by(2, _ => Point { x: rng.below(2 * far) - far, y: rng.below(2 * far) - far })
