@@ -1,7 +1,7 @@
 # Notes
 
 ## Open questions about the spec
-- **If one span of a chain can't stand in the tier that it asks for, do its neighbors move out with it?** They do, since a chain shares one line. So a handle's position that asks for tier 1, inside a pane that doesn't ask, sends the whole chain of panes to tier 2 (rule 3). Otherwise, one kind of size would be split between rows.
+- **Does rule 8 reach pairs that all round to level or plumb?** Such a pair never starts an edge, so with no slanted one they're all straight, and only nest with those on the same side (rule 3). On the slightly sloping floor of a recess, a part can go on the top while the whole, whose lines meet the walls, goes on the bottom.
 
 ## Rules that must always hold
 1. Every measurement that I ask for is drawn, or the call fails and gives the position of a bad entry. No request stops my program.
@@ -19,7 +19,8 @@
 - A measurement that asks for a side takes no neighbors along.
 - A side's tiers stand outside the box around the outline, the measured points and all that's drawn for sloped measurements, so never in a notch or a hole. If `text_gap` is so large that a sloped number would leave a gap where an extension line meets its dimension line, they stand farther out, to keep rule 2.
 - A measurement asks for a tier from 0 to 100, and for 0 if it doesn't say. That has no say in its side, edge or facing.
-- A chain takes the first tier, from the one that it asks for, that has room and is beyond every span that it contains. That may be past 100. Where two want the same room, the chain whose longest span is shorter goes first, as far as nesting allows, whatever they ask for.
+- A chain takes the first tier, from the one that it asks for, that has room and is beyond every span that it contains. That may be past 100. It moves out as a whole, even if only one of its spans has to.
+- Where two chains want the same room, the one whose longest span is shorter goes first, as far as nesting allows, whatever they ask for. But where nesting breaks a chain, a longer span may get the nearer tier, and time may grow with the cube of the number of measurements.
 - An empty tier takes no room, but counts in the tier numbers.
 - Equal spans take different tiers.
 - Spans on one side that meet end to end and ask for the same tier are chained, the shortest with the shortest where there's a choice, and equal ones in the order that they were given. A span that nesting parts from that neighbor may be chained to another. Two free ends that meet are only left unchained if they ask for different tiers, or if chaining them, with the other chains as they are, would break rule 3.

@@ -57,9 +57,9 @@ demo/main.stet draws a whole window as SVG, and is a good start for your own dra
 
 A sloped dimension is drawn in the same way, and its number is always upright. A dimension's `is_sloped()` says which they are. Those on one straight line have the same `edge`, which counts as a side with tiers of its own, and their `side` is `:top` if they're above it or `:bottom` if they're below. Their positions are rounded to whole units, and some are padded by a few. NOTES.md says where they go.
 
-Points that you round on to a sloping side of the outline still share its edge, if they're within two units of it. **Away from the outline, they may not.** There an edge follows the two points of its longest measurement, and a short one can tilt it so far that others on the same slope get an edge of their own. Then a chain may have a step in it, or a span may stand outside one that contains it. Measuring that slope's whole length too keeps them together.
+Measurements whose points are within two units of a sloping side of the outline share that side as their edge, unless they also fit an edge that was started earlier. So you can round your points on to it. **Away from the outline, rounding can still part them.** There an edge follows the two points of its longest measurement, and a short one can tilt it so far that others on the same slope get an edge of their own. Then a chain may have a step in it, or a span may stand outside one that contains it. Measuring that slope's whole length too keeps them together.
 
-Time grows with the square of the number of measurements. 2,000 on one side took about a tenth of a second, and 20,000 took up to 16 seconds. 2,000 sloped ones took up to 2 seconds, and 10,000 up to 50.
+Time usually grows with the square of the number of measurements. 2,000 on one side took about a tenth of a second, and 20,000 took up to 16 seconds. 2,000 sloped ones took up to 2 seconds, and 10,000 up to 50. Where nesting breaks a chain, time may grow with the cube: one such drawing took a tenth of a second for 2,000, but 70 seconds for 20,000 (REVIEWS.md, bug 3).
 
 ## How sure you can be
 A straight dimension is one that isn't sloped. The proofs take your text sizes as true, and stop at the `Layout`, so they say nothing of stroke widths or of your drawing code.
@@ -70,7 +70,7 @@ A straight dimension is one that isn't sloped. The proofs take your text sizes a
 
 Of every call:
 - `arrange` finishes. It refuses a request only for the three reasons above, and always for those, and the `Problem` names an entry that has that fault.
-- There's one dimension for each measurement, in order. It's sloped only if it asked for that, and always if a slanted pair did. Otherwise it's on a side that its placement allows.
+- There's one dimension for each measurement, in order. It's sloped only if it asked for that, and always if a slanted pair did. A straight one is on a side that its placement allows.
 - A sloped dimension's points are within two units of its `edge`'s line. One that asks for the slope is only straight if no dimension's `edge` is that near.
 - If all that ask for the slope lie along one sloping side of the outline, and along no other, then they all have the same `edge`, or are all straight. The rules below say how they nest.
 - No dimension's `tier` number is lower than its measurement asked for.
@@ -96,13 +96,14 @@ Of sloped dimensions:
 
 **Only tested,** on examples and generated drawings:
 - That those checks always pass, even in the tightest styles, and that there's no other panic. Chaining the spans and choosing their tiers are proved not to panic, short of an overflow. That no sum overflows is tested at the largest coordinates and sizes, with up to 2,000 measurements.
-- Which side is chosen, where the placement leaves a choice.
-- Which edge a sloped measurement joins, which way that faces, and how far out its tiers stand. They keep `text_gap` from the outline and from other edges' tiers.
+- Which side is chosen, where the placement leaves a choice, and that rounding on a slope doesn't send a width or a height through the object.
+- Which line an edge takes, that only a slanted pair starts one, and which a measurement joins if several are near.
+- Which way an edge faces, and how far out its tiers stand, even on an outline with a hole. They keep `text_gap` from the outline and from other edges' tiers.
 - A sloped dimension's line runs between its ends, and its number stands on it or has a leader. Its extension lines are square to its edge, have their full length, and lose only the stretches beside numbers.
 - Dimension lines stand clear of the outline, and straight ones stand outside sloped ones.
 - On a sloping edge, a lower tier is nearer to the object.
 - A measurement gets the first tier where it can stand, and an empty tier takes no room. Asking has no say in its side, edge or facing.
-- Where two want the same room, the shorter goes first. That's known to fail where nesting breaks a chain (REVIEWS.md, bug 2).
+- Where two want the same room, the shorter goes first. But where nesting breaks a chain, a longer span may get the nearer tier (REVIEWS.md, bug 2).
 - Neighbors are chained just when they ask for the same tier, unless nesting rules it out.
 - Marks are at the ends of their span, and a number that fits is centered on it. Arrows flip and numbers move as NOTES.md says.
 - Numbers on the left and the right are turned, unless the style keeps them upright. Those on a slope never are.
