@@ -1,8 +1,4 @@
-import ./src/helpers { measure, plate, point, polygon }
-
-fn segment(from: (Int, Int), to: (Int, Int)) -> Segment {
-  Segment { from: point(from.0, from.1), to: point(to.0, to.1) }
-}
+import ./src/fixtures { measure, plate, point, polygon, segment }
 
 fn arrow(tip: (Int, Int), first: (Int, Int), second: (Int, Int)) -> Mark {
   corners = [point(first.0, first.1), point(second.0, second.1)]

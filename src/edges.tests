@@ -1,10 +1,10 @@
-import ./helpers { measure, point, polygon, slotted_plate, window, workshop, worktop }
+import ./fixtures { measure, point, polygon, slotted_plate, window, workshop, worktop }
 import ./request { max_length }
 
 // The measurements all ask for the slope.
 fn gathered(outline: [Point], measurements: [Measurement], style: Style) -> List<Group> {
-  asking = measurements.map(each => Measurement { ..each, placement: :along_slope })
-  gather(lines_for(outline, asking), outline, asking, style)
+  on_slopes = measurements.map(each => Measurement { ..each, placement: :along_slope })
+  gather(lines_for(outline, on_slopes), outline, on_slopes, style)
 }
 
 fn members(measurements: [Measurement]) -> List<List<Size>> {

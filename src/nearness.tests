@@ -1,4 +1,4 @@
-import ./helpers { point }
+import ./fixtures { point }
 import ./request { max_length }
 
 const rake = Segment { from: point(0, 0), to: point(400, 300) }

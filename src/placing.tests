@@ -1,4 +1,4 @@
-import ./helpers { measure }
+import ./fixtures { measure }
 
 const body = Rect { left: 0, top: 0, right: 400, bottom: 300 }
 const usual = Style.for_text_height(12)

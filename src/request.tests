@@ -1,4 +1,4 @@
-import ./helpers { measure, plate, point }
+import ./fixtures { measure, plate, point }
 
 test "a level or plumb pair gives its own axis" {
   expect measure((0, 5), (9, 5)).axis() == :horizontal

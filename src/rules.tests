@@ -2,7 +2,7 @@
 
 import ./fitting { Fit }
 import ./geometry { Span }
-import ./helpers { measure, plate }
+import ./fixtures { measure, plate }
 import ./placing { Place }
 import ./style { Style }
 

@@ -1,4 +1,4 @@
-import ./helpers { measure, plate, point, polygon }
+import ./fixtures { measure, plate, point, polygon }
 import ./request { max_length }
 
 const body = Rect { left: 0, top: 0, right: 400, bottom: 300 }

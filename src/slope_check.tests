@@ -1,7 +1,7 @@
 // Tries the check on wrong layouts, since one that passed everything would go unnoticed.
 
 import ./drawing { Arrowhead, Dot }
-import ./helpers { measure, point, polygon, window, workshop }
+import ./fixtures { measure, point, polygon, segment, window, workshop }
 import ./slopes
 
 const part = measure((200, 0), (400, 150))
@@ -13,10 +13,6 @@ fn good() -> List<Dimension> {
 }
 
 fn box_at(center: Point) -> Rect { Rect.at(center).widened(1) }
-
-fn segment(from: (Int, Int), to: (Int, Int)) -> Segment {
-  Segment { from: point(from.0, from.1), to: point(to.0, to.1) }
-}
 
 test "a contained span has to be nearer" {
   expect passes(good(), [part, rake], window())

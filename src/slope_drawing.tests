@@ -1,14 +1,13 @@
 import ./fitting
-import ./helpers { point, workshop }
+import ./fixtures { point, segment, workshop, workshop_text }
 
-const rake = Edge { line: Segment { from: point(200, 0), to: point(600, 300) }, side: :top }
-const text = TextSize { width: 30, height: 20 }
+const rake = Edge { line: segment((200, 0), (600, 300)), side: :top }
 
 // Draws a chain through the stops, which are distances along the rake, 30 beyond it.
 fn chain(stops: [Int], texts: [Rect] = [], style: Style = workshop) -> List<Dimension> {
   frame = Frame.of(rake)
   items = List.filled_by(stops.size - 1, at => {
-    item_for(Span { low: stops[at], high: stops[at + 1] }, text, frame)
+    item_for(Span { low: stops[at], high: stops[at + 1] }, workshop_text, frame)
   })
 
   fits = fitting.fit_chain(items, [], style).fits
@@ -16,12 +15,8 @@ fn chain(stops: [Int], texts: [Rect] = [], style: Style = workshop) -> List<Dime
     span = items[at].span
     ends = [span.low, span.high].map(along => frame.point(F64(along), 0.0))
     place = Place { edge: rake, tier: 0, shift: point(18, -24), span, crest: 0.0, fit: fits[at] }
-    draw(Measurement { from: ends[0], to: ends[1], text }, place, texts, style)
+    draw(Measurement { from: ends[0], to: ends[1], text: workshop_text }, place, texts, style)
   })
-}
-
-fn segment(from: (Int, Int), to: (Int, Int)) -> Segment {
-  Segment { from: point(from.0, from.1), to: point(to.0, to.1) }
 }
 
 test "a sloped dimension is drawn in full" {

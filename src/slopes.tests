@@ -1,11 +1,8 @@
 import ./geometry { Rect }
-import ./helpers { measure, point, polygon, slotted_plate, window, workshop, worktop }
-import ./request { TextSize }
+import ./fixtures { along_slope, point, polygon, slotted_plate, window, workshop, worktop }
 
-// Every number is 30 wide and 20 high.
 fn drawn(outline: [Point], pairs: [((Int, Int), (Int, Int))]) -> List<Dimension> {
-  text = TextSize { width: 30, height: 20 }
-  measurements = pairs.map(((from, to)) => Measurement { ..measure(from, to, :along_slope), text })
+  measurements = pairs.map(((from, to)) => along_slope(from, to))
   arrange(edges.lines_for(outline, measurements), outline, measurements, workshop)
 }
 

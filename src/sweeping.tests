@@ -1,7 +1,7 @@
 import ./edges { Edge }
 import ./frames
 import ./geometry { Segment }
-import ./helpers { point, polygon, slotted_plate, window }
+import ./fixtures { point, polygon, slotted_plate, window }
 
 // Here a slide goes straight down.
 const plain = Frame.out_along(Segment { from: point(0, 0), to: point(0, 1) })

@@ -3,7 +3,9 @@
 
 import dimensions { Dimension, Dot, Measurement, Point, Side, Style, TextSize, Tier }
 import random
-import ./helpers { Gap, Sketch, along, asking, crowded_chains, extent, measurement_of, outward }
+import ./helpers {
+  Gap, Sketch, along, with_random_tiers, crowded_chains, extent, measurement_of, outward,
+}
 import ./helpers { style_of }
 
 test "the choices hold in any style" (sketches: List<Sketch>, gaps: [Gap; 7], is_upright: Bool) {
@@ -23,17 +25,20 @@ test "the choices hold when tiers are asked for" (
   gaps: [Gap; 7],
   seed: Int,
 ) {
-  expect_choices(asking(sketches.filter_map(measurement_of), seed), style_of(gaps, false))
+  expect_choices(
+    with_random_tiers(sketches.filter_map(measurement_of), seed),
+    style_of(gaps, false),
+  )
 }
 
 test "the choices hold in crowded drawings that ask for tiers" {
   seed = each(0..60)
-  expect_choices(asking(crowded_chains(seed), seed), Style.for_text_height(12))
+  expect_choices(with_random_tiers(crowded_chains(seed), seed), Style.for_text_height(12))
 }
 
 test "the choices hold in tangled drawings that ask for tiers" {
   seed = each(0..300)
-  expect_choices(asking(tangle(seed), seed), Style.for_text_height(12))
+  expect_choices(with_random_tiers(tangle(seed), seed), Style.for_text_height(12))
 }
 
 // Many spans between a few stops make chains that have spans inside one another's.

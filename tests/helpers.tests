@@ -58,7 +58,7 @@ pub fn crowded_chains(seed: Int) -> List<Measurement> {
 }
 
 // Each measurement asks for one of a few tiers, so that neighbors often ask for the same one.
-pub fn asking(measurements: [Measurement], seed: Int) -> List<Measurement> {
+pub fn with_random_tiers(measurements: [Measurement], seed: Int) -> List<Measurement> {
   var rng = random.new(seed)
   some_tiers: [Tier; 8] = [0, 0, 1, 1, 2, 5, 99, 100]
   tiers = List.filled_by(2 + rng.below(3), _ => some_tiers[rng.below(8)])

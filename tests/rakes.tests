@@ -1,9 +1,10 @@
 // Tries what a workshop would notice on generated windows whose points are rounded on to a rake.
 // It's all judged against the rake itself, whatever edges the dimensions are given.
 
-import dimensions { Dimension, Measurement, Placement, Point, Segment, Style, TextSize }
+import dimensions { Dimension, Measurement, Point, Segment, Style }
 import random
-import ./helpers { asking }
+import /src/fixtures { window, workshop_text }
+import ./helpers { with_random_tiers }
 import ./slope_helpers { cross, dot, is_slanted, length, minus }
 
 // The usual distance to a first tier is 29.
@@ -34,7 +35,7 @@ fn expect_cut_ignored(seed: Int) {
   var rng = random.new(seed)
   scale = [1, 1_000, 1_000_000][rng.below(3)]
   turn = rng.below(8)
-  corners = [(0, 0), (200, 0), (600, 300), (600, 700), (0, 700)]
+  corners = window().map(corner => (corner.x, corner.y))
   (x, y) = (rng.below(30) - 15, 30 + rng.below(30))
   var cut = corners[..2] + [(200 + 10 * x, 10 * y)] + corners[1..]
   if rng.below(2) == 0 { cut.insert(3, (200 + 3 * x, 3 * y)) }
@@ -48,7 +49,9 @@ fn expect_cut_ignored(seed: Int) {
 
   start = rng.below(with_cut.size)
   listed = with_cut[start..] + with_cut[..start]
-  measurements = [measure(ends[0], ends[1], :along_slope)]
+  measurements = [
+    Measurement { from: ends[0], to: ends[1], text: workshop_text, placement: :along_slope },
+  ]
   for outline in [listed, listed.reversed()] {
     expect dimensions.arrange(outline, measurements, style)
       == dimensions.arrange(whole, measurements, style)
@@ -65,7 +68,14 @@ fn expect_on_open_side(seed: Int) {
 
   for axis in dimensions.Axis.all {
     measurements = List
-      .filled_by(max(stops.size - 1, 0), at => { measure(stops[at], stops[at + 1], :along(axis)) })
+      .filled_by(max(stops.size - 1, 0), at => {
+        Measurement {
+          from: stops[at],
+          to: stops[at + 1],
+          text: workshop_text,
+          placement: :along(axis),
+        }
+      })
       .filter(each => if axis == :horizontal {
         each.from.x != each.to.x
       } else {
@@ -86,10 +96,15 @@ fn expect_tidy(seed: Int) {
   for _ in 0..rng.below(5) { pairs.push((rng.below(stops.size), rng.below(stops.size))) }
 
   plain = pairs
-    .map(((from, to)) => measure(stops[from], stops[to], :along_slope))
+    .map(((from, to)) => Measurement {
+      from: stops[from],
+      to: stops[to],
+      text: workshop_text,
+      placement: :along_slope,
+    })
     .filter(each => each.from != each.to)
 
-  measurements = if rng.below(2) == 0 { plain } else { asking(plain, seed) }
+  measurements = if rng.below(2) == 0 { plain } else { with_random_tiers(plain, seed) }
   drawn = dimensions.arrange(window.outline, measurements, style).dimensions
   shifts = List.filled_by(drawn.size, at => minus(drawn[at].from.at, measurements[at].from))
   spans = measurements.map(each => {
@@ -151,8 +166,4 @@ fn Window.beyond(self, point: Point) -> F64 {
   step = minus(@rake.to, @rake.from)
   inward = @outline.sum(corner => cross(step, minus(corner, @rake.from))).sign()
   F64(-inward * cross(step, minus(point, @rake.from))) / length(step)
-}
-
-fn measure(from: Point, to: Point, placement: Placement) -> Measurement {
-  Measurement { from, to, text: TextSize { width: 30, height: 20 }, placement }
 }

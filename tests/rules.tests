@@ -2,7 +2,9 @@
 // its own geometry.
 
 import dimensions { Dimension, End, Layout, Measurement, Point, Rect, Segment, Style, TextSize }
-import ./helpers { Gap, Sketch, Stop, along, asking, box_of, crowded_chains, extent, is_horizontal }
+import ./helpers {
+  Gap, Sketch, Stop, along, with_random_tiers, box_of, crowded_chains, extent, is_horizontal,
+}
 import ./helpers { measurement_of, outward, point_at, span_of, style_of, usual_style }
 
 test "the rules hold in the usual style" (corners: List<(Stop, Stop)>, sketches: List<Sketch>) {
@@ -16,12 +18,16 @@ test "the rules hold in any style" (sketches: List<Sketch>, gaps: [Gap; 7], is_u
 test "the rules hold for crowded chains" { expect_rules([], crowded_chains(each(0..60)), none) }
 
 test "the rules hold when tiers are asked for" (sketches: List<Sketch>, gaps: [Gap; 7], seed: Int) {
-  expect_rules([], asking(sketches.filter_map(measurement_of), seed), style_of(gaps, false))
+  expect_rules(
+    [],
+    with_random_tiers(sketches.filter_map(measurement_of), seed),
+    style_of(gaps, false),
+  )
 }
 
 test "the rules hold for crowded chains that ask for tiers" {
   seed = each(0..60)
-  expect_rules([], asking(crowded_chains(seed), seed), none)
+  expect_rules([], with_random_tiers(crowded_chains(seed), seed), none)
 }
 
 test "the rules hold at the largest coordinates and sizes" {

@@ -1,31 +1,14 @@
 // Worked examples of sloped dimensions. Their figures are exact geometry, rounded, so an answer may
 // differ from them by 3 in x and in y, or by 6 in a second tier.
 
-import dimensions { Dimension, End, Measurement, Placement, Point, Rect, Segment, Side, Style }
-import dimensions { TextSize }
+import dimensions { Dimension, End, Measurement, Point, Rect, Segment, Side, Style, TextSize }
+import /src/fixtures { along_slope, measure, polygon, slotted_plate, window, workshop }
+import /src/fixtures { workshop_text, worktop }
 
-const style = Style {
-  arrow_length: 15,
-  arrow_half_width: 5,
-  text_gap: 5,
-  object_gap: 20,
-  tier_gap: 10,
-  point_gap: 5,
-  overshoot: 10,
-}
-
-const window = polygon([(0, 0), (200, 0), (600, 300), (600, 700), (0, 700)])
-const rake = measure((200, 0), (600, 300))
-
-fn polygon(corners: [(Int, Int)]) -> List<Point> { corners.map(((x, y)) => Point { x, y }) }
-
-fn measure(from: (Int, Int), to: (Int, Int), placement: Placement = :along_slope) -> Measurement {
-  ends = polygon([from, to])
-  Measurement { from: ends[0], to: ends[1], text: TextSize { width: 30, height: 20 }, placement }
-}
+const rake = along_slope((200, 0), (600, 300))
 
 fn drawn(outline: [Point], measurements: [Measurement]) -> List<Dimension> {
-  dimensions.arrange(outline, measurements, style).dimensions
+  dimensions.arrange(outline, measurements, workshop).dimensions
 }
 
 fn expect_near(found: Point, wanted: (Int, Int), tolerance: Int = 3) {
@@ -50,7 +33,7 @@ fn arrow_points_right(end: End) -> Bool {
 fn beyond_rake(point: Point) -> Int { 3 * (point.x - 200) - 4 * point.y }
 
 test "a rake is measured along its slope, from either end" {
-  found = drawn(window, [rake])[0]
+  found = drawn(window(), [rake])[0]
   expect found.is_sloped() and found.tier == 0 and not found.is_text_turned
   expect_ends(found, (218, -24), (618, 276))
   expect not arrow_points_right(found.from) and arrow_points_right(found.to)
@@ -64,12 +47,13 @@ test "a rake is measured along its slope, from either end" {
   expect_near(second.from, (603, 296))
   expect_near(second.to, (624, 268))
 
-  swapped = drawn(window, [measure((600, 300), (200, 0))])[0]
+  swapped = drawn(window(), [along_slope((600, 300), (200, 0))])[0]
   expect swapped == Dimension { ..found, from: found.to, to: found.from }
 }
 
 test "the parts of a rake are chained inside the whole" {
-  found = drawn(window, [rake, measure((200, 0), (333, 100)), measure((333, 100), (600, 300))])
+  found =
+    drawn(window(), [rake, along_slope((200, 0), (333, 100)), along_slope((333, 100), (600, 300))])
   expect found.map(each => each.tier) == [1, 0, 0]
   expect found.all(each => each.edge == found[0].edge)
   expect found[1].to.at == found[2].from.at
@@ -78,18 +62,18 @@ test "the parts of a rake are chained inside the whole" {
 }
 
 test "a part of a rake that asks for a tier stands there, and isn't chained" {
-  upper = Measurement { ..measure((360, 120), (600, 300)), tier: 1 }
-  found = drawn(window, [measure((200, 0), (360, 120)), upper])
+  upper = Measurement { ..along_slope((360, 120), (600, 300)), tier: 1 }
+  found = drawn(window(), [along_slope((200, 0), (360, 120)), upper])
   expect found.map(each => each.tier) == [0, 1] and found[0].edge == found[1].edge
   expect_ends(found[0], (218, -24), (378, 96))
   expect_ends(found[1], (413, 49), (653, 229), 6)
 }
 
 test "short spans that are rounded on to a rake share its edge, and nest" {
-  found = drawn(window, [
-    measure((200, 0), (250, 38)),
-    measure((430, 173), (480, 210)),
-    measure((430, 173), (470, 203)),
+  found = drawn(window(), [
+    along_slope((200, 0), (250, 38)),
+    along_slope((430, 173), (480, 210)),
+    along_slope((430, 173), (470, 203)),
   ])
 
   expect found.map(each => each.tier) == [0, 1, 0]
@@ -101,7 +85,7 @@ test "short spans that are rounded on to a rake share its edge, and nest" {
 
 test "a chain that's rounded on to a rake has no step in it" {
   stops = [(200, 0), (262, 47), (322, 91), (382, 136), (442, 181), (502, 226), (562, 271)]
-  found = drawn(window, List.filled_by(6, at => measure(stops[at], stops[at + 1])))
+  found = drawn(window(), List.filled_by(6, at => along_slope(stops[at], stops[at + 1])))
   for at, each in found {
     expect each.tier == 0 and each.edge == found[0].edge
     expect at == 0 or each.from.at == found[at - 1].to.at
@@ -113,9 +97,9 @@ test "a chain that's rounded on to a rake has no step in it" {
 }
 
 test "spans at the two ends of a rake share its edge, but not away from the outline" {
-  [on_rake, inside] = [0, 100].map(down => drawn(window, [
-    measure((200, down), (250, 38 + down)),
-    Measurement { ..measure((550, 263 + down), (600, 300 + down)), tier: 1 },
+  [on_rake, inside] = [0, 100].map(down => drawn(window(), [
+    along_slope((200, down), (250, 38 + down)),
+    Measurement { ..along_slope((550, 263 + down), (600, 300 + down)), tier: 1 },
   ])) else panic("there are two")
 
   expect on_rake[0].edge == on_rake[1].edge and inside[0].edge != inside[1].edge
@@ -124,23 +108,21 @@ test "spans at the two ends of a rake share its edge, but not away from the outl
 }
 
 test "a slope's empty tiers count, but take no room" {
-  part = measure((200, 0), (360, 120))
-  [inner, outer] = drawn(window, [part, rake]) else panic("two were asked for")
-  expect drawn(window, [Measurement { ..part, tier: 3 }, Measurement { ..rake, tier: 100 }])
+  part = along_slope((200, 0), (360, 120))
+  [inner, outer] = drawn(window(), [part, rake]) else panic("two were asked for")
+  expect drawn(window(), [Measurement { ..part, tier: 3 }, Measurement { ..rake, tier: 100 }])
     == [Dimension { ..inner, tier: 3 }, Dimension { ..outer, tier: 100 }]
 }
 
 test "a short sloped span has flipped arrows, and its number past the right end" {
-  found = drawn(window, [measure((200, 0), (216, 12))])[0]
+  found = drawn(window(), [along_slope((200, 0), (216, 12))])[0]
   expect_ends(found, (218, -24), (234, -12))
   expect arrow_points_right(found.from) and not arrow_points_right(found.to)
   expect_near(center(found.text), (278, -7))
 }
 
 test "a worktop's diagonal stands in the empty corner" {
-  worktop =
-    polygon([(0, 0), (3200, 0), (3200, 620), (900, 620), (620, 900), (620, 2400), (0, 2400)])
-  found = drawn(worktop, [measure((900, 620), (620, 900))])[0]
+  found = drawn(worktop(), [along_slope((900, 620), (620, 900))])[0]
   expect_ends(found, (921, 641), (641, 921))
   expect_near(center(found.text), (797, 797))
 }
@@ -148,21 +130,24 @@ test "a worktop's diagonal stands in the empty corner" {
 test "a U-shaped worktop's diagonals stand inside the U, though they face its other arm" {
   outer = polygon([(0, 3000), (0, 0), (3000, 0), (3000, 3000)])
   inner = polygon([(2380, 3000), (2380, 900), (2100, 620), (900, 620), (620, 900), (620, 3000)])
-  found = drawn(outer + inner, [measure((900, 620), (620, 900)), measure((2380, 900), (2100, 620))])
+  found = drawn(outer + inner, [
+    along_slope((900, 620), (620, 900)),
+    along_slope((2380, 900), (2100, 620)),
+  ])
   expect_ends(found[0], (921, 641), (641, 921))
   expect_ends(found[1], (2359, 921), (2079, 641))
 }
 
 test "straight dimensions stand outside sloped ones, and have gaps for their numbers" {
   straight = [
-    measure((0, 0), (200, 0), :anywhere),
-    measure((600, 300), (600, 700), :anywhere),
-    measure((200, 0), (431, 300), :on(:top)),
+    measure((0, 0), (200, 0), :anywhere, workshop_text),
+    measure((600, 300), (600, 700), :anywhere, workshop_text),
+    measure((200, 0), (431, 300), :on(:top), workshop_text),
   ]
 
-  found = drawn(window, [rake] + straight)
+  found = drawn(window(), [rake] + straight)
   expect found.map(each => each.is_sloped()) == [true, false, false, false]
-  expect found[0] == drawn(window, [rake])[0]
+  expect found[0] == drawn(window(), [rake])[0]
   expect found[1..].map(each => each.side) == [Side.top, :right, :top]
   expect found[1].to.at == found[3].from.at
   expect_ends(found[1], (0, -62), (200, -62))
@@ -172,16 +157,16 @@ test "straight dimensions stand outside sloped ones, and have gaps for their num
   expect_near(below.to, (431, 123))
   expect_near(above.from, (431, 93))
 
-  alone = drawn(window, straight)
+  alone = drawn(window(), straight)
   expect (alone[0].from.at.y, alone[1].from.at.x, alone[2].from.at.y) == (-30, 630, -30)
 }
 
 test "a pane's edge is measured outside the frame, and the rake beyond it" {
-  pane = measure((210, 70), (530, 310))
-  alone = drawn(window, [pane])[0]
+  pane = along_slope((210, 70), (530, 310))
+  alone = drawn(window(), [pane])[0]
   expect_ends(alone, (258, 6), (578, 246))
 
-  both = drawn(window, [pane, rake])
+  both = drawn(window(), [pane, rake])
   expect both[0] == alone
   expect beyond_rake(both[1].from.at)
     > beyond_rake(Point { x: alone.text.right, y: alone.text.top })
@@ -189,24 +174,22 @@ test "a pane's edge is measured outside the frame, and the rake beyond it" {
 
 test "the way to a hole is no way out, whichever way the corners are listed" {
   hole = polygon([(300, 400), (200, 400), (200, 600), (300, 600), (300, 400)])
-  outline = window[..2] + hole + window[1..]
-  found = drawn(each(outline, outline.reversed()), [measure((210, 370), (290, 430))])[0]
+  outline = window()[..2] + hole + window()[1..]
+  found = drawn(each(outline, outline.reversed()), [along_slope((210, 370), (290, 430))])[0]
   expect_ends(found, (402, 114), (482, 174))
 }
 
 test "a narrow slot's wall is measured beyond the whole plate" {
-  plate =
-    polygon([(0, 0), (200, 0), (440, 320), (470, 320), (230, 0), (600, 0), (600, 700), (0, 700)])
-  at = drawn(plate, [measure((200, 0), (440, 320))])[0].from.at
+  at = drawn(slotted_plate(), [along_slope((200, 0), (440, 320))])[0].from.at
   expect at.x > 200 and at.y < 0 and 4 * (at.x - 200) - 3 * at.y > 5 * 320
 }
 
 const opening = polygon([(0, 0), (1200, 3), (1200, 700), (0, 700)])
-const lintel = measure((0, 0), (1200, 3))
+const lintel = along_slope((0, 0), (1200, 3))
 
 test "a part whose points round to level stands inside the sloping whole" {
   [whole, part] =
-    drawn(opening, [lintel, measure((0, 0), (150, 0))]) else panic("two were asked for")
+    drawn(opening, [lintel, along_slope((0, 0), (150, 0))]) else panic("two were asked for")
   expect part.is_sloped() and part.edge == whole.edge and (part.tier, whole.tier) == (0, 1)
   expect_ends(part, (0, -30), (150, -30))
   expect_ends(whole, (0, -76), (1200, -73), 6)
@@ -214,9 +197,9 @@ test "a part whose points round to level stands inside the sloping whole" {
 
 test "a level pair is straight if it's alone, doesn't ask for the slope, or is off the edge" {
   for (measurements, y) in [
-    ([measure((0, 0), (150, 0))][..], -30),
-    ([measure((0, 0), (150, 0), :anywhere), lintel][..], -85),
-    ([measure((0, 700), (150, 700)), lintel][..], 730),
+    ([along_slope((0, 0), (150, 0))][..], -30),
+    ([measure((0, 0), (150, 0), :anywhere, workshop_text), lintel][..], -85),
+    ([along_slope((0, 700), (150, 700)), lintel][..], 730),
   ] {
     level = drawn(opening, measurements)[0]
     expect not level.is_sloped() and level.from.at.y == y and level.to.at.y == y
@@ -224,60 +207,63 @@ test "a level pair is straight if it's alone, doesn't ask for the slope, or is o
 }
 
 test "a pair with no length is refused, even on an edge" {
-  expect drawn(opening, [lintel, measure((0, 0), (0, 0))]) fails :zero_length(1)
+  expect drawn(opening, [lintel, along_slope((0, 0), (0, 0))]) fails :zero_length(1)
 }
 
 test "a level or plumb pair on no edge is treated as if it had no placement" {
   to = each((200, 0), (0, 700))
-  expect dimensions.arrange(window, [measure((0, 0), to)], style)
-    == dimensions.arrange(window, [measure((0, 0), to, :anywhere)], style)
+  expect dimensions.arrange(window(), [along_slope((0, 0), to)], workshop)
+    == dimensions.arrange(window(), [measure((0, 0), to, :anywhere, workshop_text)], workshop)
 
-  expect drawn(window, [measure((5, 5), (5, 5))]) fails :zero_length(0)
+  expect drawn(window(), [along_slope((5, 5), (5, 5))]) fails :zero_length(0)
 }
 
 test "the longest slope is drawn, facing down and to the left" {
-  longest = measure((-1_000_000_000, -1_000_000_000), (1_000_000_000, 999_999_999))
+  longest = along_slope((-1_000_000_000, -1_000_000_000), (1_000_000_000, 999_999_999))
   expect_ends(drawn([], [longest])[0], (-1_000_000_021, -999_999_979), (999_999_979, 1_000_000_020))
 }
 
 test "the bounds hold a sloped dimension, and nothing more" {
-  expect dimensions.arrange(window, [rake], style).bounds
+  expect dimensions.arrange(window(), [rake], workshop).bounds
     == Rect { left: 0, top: -32, right: 624, bottom: 700 }
 
-  expect dimensions.arrange([], [measure((1000, 1000), (1400, 1300))], style).bounds
+  expect dimensions.arrange([], [along_slope((1000, 1000), (1400, 1300))], workshop).bounds
     == Rect { left: 976, top: 1000, right: 1400, bottom: 1332 }
 }
 
 test "a sloped point outside the outline doesn't send a straight dimension to another side" {
-  hole = measure((100, 400), (200, 400), :anywhere)
-  expect drawn(window, [hole])[0].side == :bottom
-  expect drawn(window, [hole, measure((0, 2000), (40, 2030))])[0].side == :bottom
+  hole = measure((100, 400), (200, 400), :anywhere, workshop_text)
+  expect drawn(window(), [hole])[0].side == :bottom
+  expect drawn(window(), [hole, along_slope((0, 2000), (40, 2030))])[0].side == :bottom
 }
 
 test "a width goes on the top if its points are within two units of the rake" {
   triangle = polygon([(0, 0), (600, 450), (0, 450)])
   (down, side, y) = each((0, Side.top, -30), (1, :top, -30), (3, :top, -30), (4, :bottom, 480))
-  width = drawn(triangle, [measure((410, 307 + down), (510, 382 + down), :along(:horizontal))])[0]
+  width = drawn(triangle, [
+    measure((410, 307 + down), (510, 382 + down), :along(:horizontal), workshop_text),
+  ])[0]
   expect (width.side, width.from.at.y) == (side, y)
 }
 
 test "a sloped number's gap never takes the end off a straight extension line" {
   // This number is the highest thing in the drawing, and is right under the top's first tier.
-  airy = Style { ..style, text_gap: 50 }
-  roof = measure((0, 0), (600, 10))
-  width = measure((0, 0), (300, 5), :on(:top))
-  end = dimensions.arrange(window, [roof, width], airy).dimensions[1].to
+  airy = Style { ..workshop, text_gap: 50 }
+  roof = along_slope((0, 0), (600, 10))
+  width = measure((0, 0), (300, 5), :on(:top), workshop_text)
+  end = dimensions.arrange(window(), [roof, width], airy).dimensions[1].to
   expect end.extension.any(piece => piece.from.y > end.at.y >= piece.to.y)
 }
 
 test "a sloped number moves to the end where fewer extension lines would cross it" {
-  found = drawn(window, [measure((200, 0), (216, 12)), measure((240, 30), (600, 300))])[0]
+  found = drawn(window(), [along_slope((200, 0), (216, 12)), along_slope((240, 30), (600, 300))])[0]
   expect_near(center(found.text), (201, -64))
 }
 
 test "a sloped tier is as deep as its overshoot, if that's more than its numbers" {
-  long = Style { ..style, overshoot: 100 }
-  outer = dimensions.arrange(window, [rake, measure((200, 0), (400, 150))], long).dimensions[0]
+  long = Style { ..workshop, overshoot: 100 }
+  outer =
+    dimensions.arrange(window(), [rake, along_slope((200, 0), (400, 150))], long).dimensions[0]
   expect_ends(outer, (290, -120), (690, 180))
 }
 
@@ -300,9 +286,12 @@ test "an extension line that crosses a number reaches the next tier, even in a t
   )
 
   measurements = [
-    Measurement { ..measure((0, 0), inner.0), text: TextSize { width: inner.1, height: inner.2 } },
     Measurement {
-      ..measure(outer.0, outer.1),
+      ..along_slope((0, 0), inner.0),
+      text: TextSize { width: inner.1, height: inner.2 },
+    },
+    Measurement {
+      ..along_slope(outer.0, outer.1),
       text: TextSize { width: outer.2, height: outer.3 },
       tier: 1,
     },

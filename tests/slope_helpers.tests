@@ -2,7 +2,7 @@
 
 import dimensions { Dimension, End, Measurement, Placement, Point, Rect, Segment, Style, TextSize }
 import random
-import ./helpers { asking }
+import ./helpers { with_random_tiers }
 
 pub data Drawing { outline: List<Point>, measurements: List<Measurement>, style: Style }
 
@@ -71,7 +71,7 @@ pub fn drawing_of(seed: Int) -> Drawing {
 // The same drawing, with its measurements asking for tiers.
 pub fn tiered_drawing_of(seed: Int) -> Drawing {
   drawing = drawing_of(seed)
-  Drawing { ..drawing, measurements: asking(drawing.measurements, seed) }
+  Drawing { ..drawing, measurements: with_random_tiers(drawing.measurements, seed) }
 }
 
 // Rounding has the least room here. The gaps are as small as can be, and many short spans share a
@@ -95,7 +95,11 @@ pub fn tight_drawing_of(seed: Int) -> Drawing {
   }
 
   outline = [Point { x: 0, y: 0 }, corner, Point { x: 0, y: corner.y }]
-  Drawing { outline, measurements: asking(measurements, seed), style: tight_style(edit rng) }
+  Drawing {
+    outline,
+    measurements: with_random_tiers(measurements, seed),
+    style: tight_style(edit rng),
+  }
 }
 
 // The parts of a slope, in the same styles. Each stands a tier beyond the one before, and starts at

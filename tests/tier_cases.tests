@@ -1,33 +1,19 @@
 // Worked examples of measurements that ask for a tier.
 
-import dimensions { Dimension, Dot, End, Measurement, Point, Style, TextSize, Tier }
+import dimensions { Dimension, Dot, End, Measurement, Point, Tier }
+import /src/fixtures { measure, polygon, workshop, workshop_text }
 
-const style = Style {
-  arrow_length: 15,
-  arrow_half_width: 5,
-  text_gap: 5,
-  object_gap: 20,
-  tier_gap: 10,
-  point_gap: 5,
-  overshoot: 10,
-}
+const panel = polygon([(0, 0), (600, 0), (600, 400), (0, 400)])
 
-const text = TextSize { width: 30, height: 20 }
-const plate = polygon([(0, 0), (600, 0), (600, 400), (0, 400)])
+// This is along the panel's bottom edge, and doesn't ask.
+fn width(from: Int, to: Int) -> Measurement { measure((from, 400), (to, 400), text: workshop_text) }
 
-fn polygon(corners: [(Int, Int)]) -> List<Point> { corners.map(((x, y)) => Point { x, y }) }
-
-// This is along the plate's bottom edge, and doesn't ask.
-fn width(from: Int, to: Int) -> Measurement {
-  Measurement { from: Point { x: from, y: 400 }, to: Point { x: to, y: 400 }, text }
-}
-
-fn asking(tier: Tier, measurement: Measurement) -> Measurement {
+fn asking_for(tier: Tier, measurement: Measurement) -> Measurement {
   Measurement { ..measurement, tier }
 }
 
 fn drawn(measurements: [Measurement]) -> List<Dimension> {
-  dimensions.arrange(plate, measurements, style).dimensions
+  dimensions.arrange(panel, measurements, workshop).dimensions
 }
 
 // Each dimension's tier, and the y of its line.
@@ -42,21 +28,21 @@ fn arrow_base(end: End) -> Int {
 }
 
 test "a measurement stands in the tier that it asks for, though a nearer one has room" {
-  expect rows([width(0, 200), asking(1, width(300, 500))]) == [(0, 430), (1, 475)]
-  expect rows([width(0, 200), asking(0, width(300, 500))]) == [(0, 430), (0, 430)]
+  expect rows([width(0, 200), asking_for(1, width(300, 500))]) == [(0, 430), (1, 475)]
+  expect rows([width(0, 200), asking_for(0, width(300, 500))]) == [(0, 430), (0, 430)]
   expect rows([width(0, 200), width(300, 500)]) == [(0, 430), (0, 430)]
 }
 
 test "only neighbors that ask for the same tier are chained" {
-  expect rows([width(0, 200), asking(1, width(200, 400)), asking(1, width(400, 600))])
+  expect rows([width(0, 200), asking_for(1, width(200, 400)), asking_for(1, width(400, 600))])
     == [(0, 430), (1, 475), (1, 475)]
 }
 
 test "empty tiers count, but take no room" {
-  far = asking(100, width(0, 200))
+  far = asking_for(100, width(0, 200))
   expect rows([far]) == [(100, 430)]
   expect drawn([far]) == [Dimension { ..drawn([width(0, 200)])[0], tier: 100 }]
-  expect rows([far, asking(3, width(300, 500))]) == [(100, 475), (3, 430)]
+  expect rows([far, asking_for(3, width(300, 500))]) == [(100, 475), (3, 430)]
 }
 
 test "only a tier from 0 to 100 can be given" {
@@ -64,27 +50,28 @@ test "only a tier from 0 to 100 can be given" {
 }
 
 test "of two that want the same room, the shorter keeps it" {
-  expect rows([asking(2, width(200, 600)), asking(2, width(0, 300))]) == [(3, 475), (2, 430)]
+  expect rows([asking_for(2, width(200, 600)), asking_for(2, width(0, 300))])
+    == [(3, 475), (2, 430)]
 }
 
 test "tight neighbors only share a dot if they ask for the same tier" {
-  chained = [asking(1, width(100, 120)), asking(1, width(120, 140))]
+  chained = [asking_for(1, width(100, 120)), asking_for(1, width(120, 140))]
   dot = Dot { center: Point { x: 120, y: 430 }, radius: 5 }
   expect rows(chained) == [(1, 430), (1, 430)]
   expect drawn(chained)[0].to.mark == :dot(dot) and drawn(chained)[1].from.mark == :dot(dot)
 
-  parted = [width(100, 120), asking(1, width(120, 140))]
+  parted = [width(100, 120), asking_for(1, width(120, 140))]
   expect rows(parted) == [(0, 430), (1, 475)]
   expect drawn(parted).map(each => (arrow_base(each.from), arrow_base(each.to)))
     == [(85, 135), (105, 155)]
 }
 
 test "a chain goes beyond a span inside it that asks for a farther tier" {
-  expect rows([width(0, 300), width(300, 600), asking(1, width(100, 200))])
+  expect rows([width(0, 300), width(300, 600), asking_for(1, width(100, 200))])
     == [(2, 475), (2, 475), (1, 430)]
 }
 
 test "a neighbor that's pushed out to the tier that another asks for isn't chained to it" {
-  expect rows([width(50, 150), width(0, 200), asking(1, width(200, 600))])
+  expect rows([width(50, 150), width(0, 200), asking_for(1, width(200, 600))])
     == [(0, 430), (1, 475), (2, 520)]
 }

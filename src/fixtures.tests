@@ -1,13 +1,35 @@
-import ./geometry { Point }
+// The shapes, sizes and style that the tests here and in tests/ share.
+
+import ./geometry { Point, Segment }
 import ./request { Measurement, Placement, TextSize }
 import ./style { Style }
 
+pub const small_text = TextSize { width: 30, height: 12 }
+
+// The worked examples use this with the `workshop` style.
+pub const workshop_text = TextSize { width: 30, height: 20 }
+
 pub fn point(x: Int, y: Int) -> Point { Point { x, y } }
 
-// A measurement whose number is 30 wide and 12 high.
-pub fn measure(from: (Int, Int), to: (Int, Int), placement: Placement = :anywhere) -> Measurement {
-  text = TextSize { width: 30, height: 12 }
+pub fn segment(from: (Int, Int), to: (Int, Int)) -> Segment {
+  Segment { from: point(from.0, from.1), to: point(to.0, to.1) }
+}
+
+pub fn measure(
+  from: (Int, Int),
+  to: (Int, Int),
+  placement: Placement = :anywhere,
+  text: TextSize = small_text,
+) -> Measurement {
   Measurement { from: point(from.0, from.1), to: point(to.0, to.1), text, placement }
+}
+
+pub fn along_slope(
+  from: (Int, Int),
+  to: (Int, Int),
+  text: TextSize = workshop_text,
+) -> Measurement {
+  measure(from, to, :along_slope, text)
 }
 
 pub fn polygon(corners: [(Int, Int)]) -> List<Point> { corners.map(((x, y)) => point(x, y)) }
