@@ -7,6 +7,10 @@ import /src/fixtures { workshop_text, worktop }
 
 const rake = along_slope((200, 0), (600, 300))
 
+// This is a little out of square.
+const opening = polygon([(0, 0), (1200, 3), (1200, 700), (0, 700)])
+const lintel = along_slope((0, 0), (1200, 3))
+
 fn drawn(outline: [Point], measurements: [Measurement]) -> List<Dimension> {
   dimensions.arrange(outline, measurements, workshop).dimensions
 }
@@ -32,6 +36,8 @@ fn arrow_points_right(end: End) -> Bool {
 // How far the point is above the rake, times 5.
 fn beyond_rake(point: Point) -> Int { 3 * (point.x - 200) - 4 * point.y }
 
+// One dimension, its arrows and its number
+
 test "a rake is measured along its slope, from either end" {
   found = drawn(window(), [rake])[0]
   expect found.is_sloped() and found.tier == 0 and not found.is_text_turned
@@ -51,6 +57,33 @@ test "a rake is measured along its slope, from either end" {
   expect swapped == Dimension { ..found, from: found.to, to: found.from }
 }
 
+test "a short sloped span has flipped arrows, and its number past the right end" {
+  found = drawn(window(), [along_slope((200, 0), (216, 12))])[0]
+  expect_ends(found, (218, -24), (234, -12))
+  expect arrow_points_right(found.from) and not arrow_points_right(found.to)
+  expect_near(center(found.text), (278, -7))
+}
+
+test "a sloped number moves to the end where fewer extension lines would cross it" {
+  found = drawn(window(), [along_slope((200, 0), (216, 12)), along_slope((240, 30), (600, 300))])[0]
+  expect_near(center(found.text), (201, -64))
+}
+
+test "the longest slope is drawn, facing down and to the left" {
+  longest = along_slope((-1_000_000_000, -1_000_000_000), (1_000_000_000, 999_999_999))
+  expect_ends(drawn([], [longest])[0], (-1_000_000_021, -999_999_979), (999_999_979, 1_000_000_020))
+}
+
+test "the bounds hold a sloped dimension, and nothing more" {
+  expect dimensions.arrange(window(), [rake], workshop).bounds
+    == Rect { left: 0, top: -32, right: 624, bottom: 700 }
+
+  expect dimensions.arrange([], [along_slope((1000, 1000), (1400, 1300))], workshop).bounds
+    == Rect { left: 976, top: 1000, right: 1400, bottom: 1332 }
+}
+
+// Chains and tiers
+
 test "the parts of a rake are chained inside the whole" {
   found =
     drawn(window(), [rake, along_slope((200, 0), (333, 100)), along_slope((333, 100), (600, 300))])
@@ -68,6 +101,22 @@ test "a part of a rake that asks for a tier stands there, and isn't chained" {
   expect_ends(found[0], (218, -24), (378, 96))
   expect_ends(found[1], (413, 49), (653, 229), 6)
 }
+
+test "a slope's empty tiers count, but take no room" {
+  part = along_slope((200, 0), (360, 120))
+  [inner, outer] = drawn(window(), [part, rake]) else panic("two were asked for")
+  expect drawn(window(), [Measurement { ..part, tier: 3 }, Measurement { ..rake, tier: 100 }])
+    == [Dimension { ..inner, tier: 3 }, Dimension { ..outer, tier: 100 }]
+}
+
+test "a sloped tier is as deep as its overshoot, if that's more than its numbers" {
+  long = Style { ..workshop, overshoot: 100 }
+  outer =
+    dimensions.arrange(window(), [rake, along_slope((200, 0), (400, 150))], long).dimensions[0]
+  expect_ends(outer, (290, -120), (690, 180))
+}
+
+// Points that are rounded on to a rake
 
 test "short spans that are rounded on to a rake share its edge, and nest" {
   found = drawn(window(), [
@@ -107,19 +156,49 @@ test "spans at the two ends of a rake share its edge, but not away from the outl
   expect_ends(on_rake[1], (604, 190), (654, 227), 6)
 }
 
-test "a slope's empty tiers count, but take no room" {
-  part = along_slope((200, 0), (360, 120))
-  [inner, outer] = drawn(window(), [part, rake]) else panic("two were asked for")
-  expect drawn(window(), [Measurement { ..part, tier: 3 }, Measurement { ..rake, tier: 100 }])
-    == [Dimension { ..inner, tier: 3 }, Dimension { ..outer, tier: 100 }]
+test "a width goes on the top if its points are within two units of the rake" {
+  triangle = polygon([(0, 0), (600, 450), (0, 450)])
+  (down, side, y) = each((0, Side.top, -30), (1, :top, -30), (3, :top, -30), (4, :bottom, 480))
+  width = drawn(triangle, [
+    measure((410, 307 + down), (510, 382 + down), :along(:horizontal), workshop_text),
+  ])[0]
+  expect (width.side, width.from.at.y) == (side, y)
 }
 
-test "a short sloped span has flipped arrows, and its number past the right end" {
-  found = drawn(window(), [along_slope((200, 0), (216, 12))])[0]
-  expect_ends(found, (218, -24), (234, -12))
-  expect arrow_points_right(found.from) and not arrow_points_right(found.to)
-  expect_near(center(found.text), (278, -7))
+// Level and plumb pairs
+
+test "a part whose points round to level stands inside the sloping whole" {
+  [whole, part] =
+    drawn(opening, [lintel, along_slope((0, 0), (150, 0))]) else panic("two were asked for")
+  expect part.is_sloped() and part.edge == whole.edge and (part.tier, whole.tier) == (0, 1)
+  expect_ends(part, (0, -30), (150, -30))
+  expect_ends(whole, (0, -76), (1200, -73), 6)
 }
+
+test "a level pair is straight if it's alone, doesn't ask for the slope, or is off the edge" {
+  for (measurements, y) in [
+    ([along_slope((0, 0), (150, 0))][..], -30),
+    ([measure((0, 0), (150, 0), :anywhere, workshop_text), lintel][..], -85),
+    ([along_slope((0, 700), (150, 700)), lintel][..], 730),
+  ] {
+    level = drawn(opening, measurements)[0]
+    expect not level.is_sloped() and level.from.at.y == y and level.to.at.y == y
+  }
+}
+
+test "a level or plumb pair on no edge is treated as if it had no placement" {
+  to = each((200, 0), (0, 700))
+  expect dimensions.arrange(window(), [along_slope((0, 0), to)], workshop)
+    == dimensions.arrange(window(), [measure((0, 0), to, :anywhere, workshop_text)], workshop)
+
+  expect drawn(window(), [along_slope((5, 5), (5, 5))]) fails :zero_length(0)
+}
+
+test "a pair with no length is refused, even on an edge" {
+  expect drawn(opening, [lintel, along_slope((0, 0), (0, 0))]) fails :zero_length(1)
+}
+
+// Which way an edge faces, and how far out it stands
 
 test "a worktop's diagonal stands in the empty corner" {
   found = drawn(worktop(), [along_slope((900, 620), (620, 900))])[0]
@@ -136,29 +215,6 @@ test "a U-shaped worktop's diagonals stand inside the U, though they face its ot
   ])
   expect_ends(found[0], (921, 641), (641, 921))
   expect_ends(found[1], (2359, 921), (2079, 641))
-}
-
-test "straight dimensions stand outside sloped ones, and have gaps for their numbers" {
-  straight = [
-    measure((0, 0), (200, 0), :anywhere, workshop_text),
-    measure((600, 300), (600, 700), :anywhere, workshop_text),
-    measure((200, 0), (431, 300), :on(:top), workshop_text),
-  ]
-
-  found = drawn(window(), [rake] + straight)
-  expect found.map(each => each.is_sloped()) == [true, false, false, false]
-  expect found[0] == drawn(window(), [rake])[0]
-  expect found[1..].map(each => each.side) == [Side.top, :right, :top]
-  expect found[1].to.at == found[3].from.at
-  expect_ends(found[1], (0, -62), (200, -62))
-  expect_ends(found[2], (654, 300), (654, 700))
-
-  [below, above] = found[3].to.extension else panic("one gap was expected")
-  expect_near(below.to, (431, 123))
-  expect_near(above.from, (431, 93))
-
-  alone = drawn(window(), straight)
-  expect (alone[0].from.at.y, alone[1].from.at.x, alone[2].from.at.y) == (-30, 630, -30)
 }
 
 test "a pane's edge is measured outside the frame, and the rake beyond it" {
@@ -184,66 +240,35 @@ test "a narrow slot's wall is measured beyond the whole plate" {
   expect at.x > 200 and at.y < 0 and 4 * (at.x - 200) - 3 * at.y > 5 * 320
 }
 
-const opening = polygon([(0, 0), (1200, 3), (1200, 700), (0, 700)])
-const lintel = along_slope((0, 0), (1200, 3))
+// Beside straight dimensions
 
-test "a part whose points round to level stands inside the sloping whole" {
-  [whole, part] =
-    drawn(opening, [lintel, along_slope((0, 0), (150, 0))]) else panic("two were asked for")
-  expect part.is_sloped() and part.edge == whole.edge and (part.tier, whole.tier) == (0, 1)
-  expect_ends(part, (0, -30), (150, -30))
-  expect_ends(whole, (0, -76), (1200, -73), 6)
-}
+test "straight dimensions stand outside sloped ones, and have gaps for their numbers" {
+  straight = [
+    measure((0, 0), (200, 0), :anywhere, workshop_text),
+    measure((600, 300), (600, 700), :anywhere, workshop_text),
+    measure((200, 0), (431, 300), :on(:top), workshop_text),
+  ]
 
-test "a level pair is straight if it's alone, doesn't ask for the slope, or is off the edge" {
-  for (measurements, y) in [
-    ([along_slope((0, 0), (150, 0))][..], -30),
-    ([measure((0, 0), (150, 0), :anywhere, workshop_text), lintel][..], -85),
-    ([along_slope((0, 700), (150, 700)), lintel][..], 730),
-  ] {
-    level = drawn(opening, measurements)[0]
-    expect not level.is_sloped() and level.from.at.y == y and level.to.at.y == y
-  }
-}
+  found = drawn(window(), [rake] + straight)
+  expect found.map(each => each.is_sloped()) == [true, false, false, false]
+  expect found[0] == drawn(window(), [rake])[0]
+  expect found[1..].map(each => each.side) == [Side.top, :right, :top]
+  expect found[1].to.at == found[3].from.at
+  expect_ends(found[1], (0, -62), (200, -62))
+  expect_ends(found[2], (654, 300), (654, 700))
 
-test "a pair with no length is refused, even on an edge" {
-  expect drawn(opening, [lintel, along_slope((0, 0), (0, 0))]) fails :zero_length(1)
-}
+  [below, above] = found[3].to.extension else panic("one gap was expected")
+  expect_near(below.to, (431, 123))
+  expect_near(above.from, (431, 93))
 
-test "a level or plumb pair on no edge is treated as if it had no placement" {
-  to = each((200, 0), (0, 700))
-  expect dimensions.arrange(window(), [along_slope((0, 0), to)], workshop)
-    == dimensions.arrange(window(), [measure((0, 0), to, :anywhere, workshop_text)], workshop)
-
-  expect drawn(window(), [along_slope((5, 5), (5, 5))]) fails :zero_length(0)
-}
-
-test "the longest slope is drawn, facing down and to the left" {
-  longest = along_slope((-1_000_000_000, -1_000_000_000), (1_000_000_000, 999_999_999))
-  expect_ends(drawn([], [longest])[0], (-1_000_000_021, -999_999_979), (999_999_979, 1_000_000_020))
-}
-
-test "the bounds hold a sloped dimension, and nothing more" {
-  expect dimensions.arrange(window(), [rake], workshop).bounds
-    == Rect { left: 0, top: -32, right: 624, bottom: 700 }
-
-  expect dimensions.arrange([], [along_slope((1000, 1000), (1400, 1300))], workshop).bounds
-    == Rect { left: 976, top: 1000, right: 1400, bottom: 1332 }
+  alone = drawn(window(), straight)
+  expect (alone[0].from.at.y, alone[1].from.at.x, alone[2].from.at.y) == (-30, 630, -30)
 }
 
 test "a sloped point outside the outline doesn't send a straight dimension to another side" {
   hole = measure((100, 400), (200, 400), :anywhere, workshop_text)
   expect drawn(window(), [hole])[0].side == :bottom
   expect drawn(window(), [hole, along_slope((0, 2000), (40, 2030))])[0].side == :bottom
-}
-
-test "a width goes on the top if its points are within two units of the rake" {
-  triangle = polygon([(0, 0), (600, 450), (0, 450)])
-  (down, side, y) = each((0, Side.top, -30), (1, :top, -30), (3, :top, -30), (4, :bottom, 480))
-  width = drawn(triangle, [
-    measure((410, 307 + down), (510, 382 + down), :along(:horizontal), workshop_text),
-  ])[0]
-  expect (width.side, width.from.at.y) == (side, y)
 }
 
 test "a sloped number's gap never takes the end off a straight extension line" {
@@ -255,50 +280,46 @@ test "a sloped number's gap never takes the end off a straight extension line" {
   expect end.extension.any(piece => piece.from.y > end.at.y >= piece.to.y)
 }
 
-test "a sloped number moves to the end where fewer extension lines would cross it" {
-  found = drawn(window(), [along_slope((200, 0), (216, 12)), along_slope((240, 30), (600, 300))])[0]
-  expect_near(center(found.text), (201, -64))
-}
-
-test "a sloped tier is as deep as its overshoot, if that's more than its numbers" {
-  long = Style { ..workshop, overshoot: 100 }
-  outer =
-    dimensions.arrange(window(), [rake, along_slope((200, 0), (400, 150))], long).dimensions[0]
-  expect_ends(outer, (290, -120), (690, 180))
-}
+// Tight styles, which leave rounding the least room
 
 test "an extension line that crosses a number reaches the next tier, even in a tight style" {
+  inner = along_slope((0, 0), (292, 337), TextSize { width: 20, height: 12 })
+  outer = along_slope((147, 170), (330, 380), TextSize { width: 22, height: 12 })
+  expect_two_tight_tiers(each((584, 674), (330, 380)), inner, outer, text_gap: 2)
+}
+
+test "a tight style has room for lower numbers with a wider text gap" {
+  inner = along_slope((0, 0), (198, 213), TextSize { width: 20, height: 8 })
+  outer = along_slope((101, 109), (270, 290), TextSize { width: 20, height: 8 })
+  expect_two_tight_tiers((270, 290), inner, outer, text_gap: 5)
+}
+
+test "a tight style has room for a shorter span in the first tier" {
+  inner = along_slope((0, 0), (226, 261), TextSize { width: 20, height: 12 })
+  outer = along_slope((114, 132), (330, 380), TextSize { width: 18, height: 12 })
+  expect_two_tight_tiers((330, 380), inner, outer, text_gap: 2)
+}
+
+// The rake runs from (0, 0) to `corner`. `outer` will ask for tier 1, and starts behind the number
+// of `inner`.
+fn expect_two_tight_tiers(
+  corner: (Int, Int),
+  inner: Measurement,
+  outer: Measurement,
+  text_gap: dimensions.PositiveLength,
+) {
   tight = Style {
     arrow_length: 5,
     arrow_half_width: 1,
-    text_gap: 2,
+    text_gap,
     object_gap: 8,
     tier_gap: 1,
     point_gap: 2,
     overshoot: 3,
   }
 
-  (corner, inner, outer, text_gap) = each(
-    ((584, 674), ((292, 337), 20, 12), ((147, 170), (330, 380), 22, 12), 2),
-    ((330, 380), ((292, 337), 20, 12), ((147, 170), (330, 380), 22, 12), 2),
-    ((270, 290), ((198, 213), 20, 8), ((101, 109), (270, 290), 20, 8), 5),
-    ((330, 380), ((226, 261), 20, 12), ((114, 132), (330, 380), 18, 12), 2),
-  )
-
-  measurements = [
-    Measurement {
-      ..along_slope((0, 0), inner.0),
-      text: TextSize { width: inner.1, height: inner.2 },
-    },
-    Measurement {
-      ..along_slope(outer.0, outer.1),
-      text: TextSize { width: outer.2, height: outer.3 },
-      tier: 1,
-    },
-  ]
-
   triangle = polygon([(0, 0), corner, (0, corner.1)])
-  found = dimensions.arrange(triangle, measurements, Style { ..tight, text_gap }).dimensions
+  found = dimensions.arrange(triangle, [inner, Measurement { ..outer, tier: 1 }], tight).dimensions
   expect found.map(each => (each.side, each.tier)) == [(Side.top, 0), (:top, 1)]
   expect found[0].is_sloped() and found[0].edge == found[1].edge
 }

@@ -138,6 +138,13 @@ fn somewhere(edit rng: random.Rng, reach: Int) -> Point {
   Point { x: rng.below(2 * reach + 1) - reach, y: rng.below(2 * reach + 1) - reach }
 }
 
+// Each `turn` from 0 to 7 is one of the ways to turn or mirror a drawing.
+pub fn turned(place: (Int, Int), turn: Int) -> Point {
+  x = if turn % 2 == 0 { place.0 } else { -place.0 }
+  y = if turn / 2 % 2 == 0 { place.1 } else { -place.1 }
+  if turn < 4 { Point { x, y } } else { Point { x: y, y: x } }
+}
+
 pub fn minus(a: Point, b: Point) -> Point { Point { x: a.x - b.x, y: a.y - b.y } }
 
 pub fn dot(a: Point, b: Point) -> i128 { i128(a.x) * b.x + i128(a.y) * b.y }
