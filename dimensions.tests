@@ -1,4 +1,4 @@
-import ./src/fixtures { measure, plate, point, polygon, segment }
+import ./src/fixtures { measure, plate, point, polygon, segment, workshop, workshop_text }
 
 fn arrow(tip: (Int, Int), first: (Int, Int), second: (Int, Int)) -> Mark {
   corners = [point(first.0, first.1), point(second.0, second.1)]
@@ -43,6 +43,27 @@ test "the outline and the measurements may be empty" {
 test "one bad measurement fails the call, and is named" {
   measurements = [measure((0, 0), (400, 0)), measure((0, 0), (400, 300))]
   expect arrange(plate(), measurements) fails :slanted(1)
+}
+
+fn refusal(outline: [Point], measurements: [Measurement]) -> Text? {
+  _ = arrange(outline, measurements, workshop) catch problem { return "{problem}" }
+  none
+}
+
+test "the first fault is the one that's named, and the outline's come first" {
+  var outline = polygon([(0, 0), (600, 0), (600, 400), (0, 400)])
+  measurements = [
+    measure((0, 400), (200, 400), text: workshop_text),
+    measure((0, 0), (600, 400), text: workshop_text),
+    measure((5, 400), (5, 400), text: workshop_text),
+  ]
+
+  expect refusal(outline, measurements)
+    == "measurement 1 is slanted, so its placement has to name an axis, a side or the slope"
+
+  outline[2].x = 1_000_000_001
+  expect refusal(outline, measurements)
+    == "point 2 of the outline has a coordinate beyond ±1000000000"
 }
 
 test "a chain shares one line, even if only one of its spans contains another" {

@@ -1,8 +1,9 @@
 // Worked examples of sloped dimensions. Their figures are exact geometry, rounded, so an answer may
-// differ from them by 3 in x and in y, or by 6 in a second tier.
+// differ from them by 3 in x and in y, or by 6 in a second tier. Those that use `ends_of` are
+// exact.
 
 import dimensions { Dimension, End, Measurement, Point, Rect, Segment, Side, Style, TextSize }
-import /src/fixtures { along_slope, measure, polygon, slotted_plate, window, workshop }
+import /src/fixtures { along_slope, measure, polygon, segment, slotted_plate, window, workshop }
 import /src/fixtures { workshop_text, worktop }
 
 const rake = along_slope((200, 0), (600, 300))
@@ -22,6 +23,10 @@ fn expect_near(found: Point, wanted: (Int, Int), tolerance: Int = 3) {
 fn expect_ends(dimension: Dimension, from: (Int, Int), to: (Int, Int), tolerance: Int = 3) {
   expect_near(dimension.from.at, from, tolerance)
   expect_near(dimension.to.at, to, tolerance)
+}
+
+fn ends_of(dimension: Dimension) -> Segment {
+  Segment { from: dimension.from.at, to: dimension.to.at }
 }
 
 fn center(box: Rect) -> Point {
@@ -165,6 +170,15 @@ test "a width goes on the top if its points are within two units of the rake" {
   expect (width.side, width.from.at.y) == (side, y)
 }
 
+test "a height goes through the object only if its points are over two units behind the rake" {
+  triangle = polygon([(0, 0), (450, 600), (0, 600)])
+  near = drawn(triangle, [measure((58, 80), (133, 180), :along(:vertical), workshop_text)])[0]
+  expect near.side == :right and ends_of(near) == segment((480, 80), (480, 180))
+
+  behind = drawn(triangle, [measure((57, 80), (132, 180), :along(:vertical), workshop_text)])[0]
+  expect behind.side == :left and ends_of(behind) == segment((-30, 80), (-30, 180))
+}
+
 // Level and plumb pairs
 
 test "a part whose points round to level stands inside the sloping whole" {
@@ -173,6 +187,43 @@ test "a part whose points round to level stands inside the sloping whole" {
   expect part.is_sloped() and part.edge == whole.edge and (part.tier, whole.tier) == (0, 1)
   expect_ends(part, (0, -30), (150, -30))
   expect_ends(whole, (0, -76), (1200, -73), 6)
+}
+
+test "a plumb part of a steep wall is sloped beside the whole, and straight by itself" {
+  outline = polygon([(0, 0), (600, 0), (603, 1200), (0, 1200)])
+  plumb = along_slope((600, 0), (600, 150))
+  [part, whole] =
+    drawn(outline, [plumb, along_slope((600, 0), (603, 1200))]) else panic("two were asked for")
+
+  expect part.is_sloped() and part.edge == whole.edge and not part.is_text_turned
+  expect (part.side, part.tier, whole.side, whole.tier) == (Side.top, 0, Side.top, 1)
+  expect ends_of(part) == segment((630, 0), (630, 150))
+  expect ends_of(whole) == segment((687, 0), (690, 1200))
+
+  alone = drawn(outline, [plumb])[0]
+  expect not alone.is_sloped() and alone.side == :right and alone.is_text_turned
+  expect ends_of(alone) == segment((633, 0), (633, 150))
+}
+
+test "a level pair is chained to a slanted one, unless it asks for another tier" {
+  level = along_slope((0, 0), (150, 0))
+  rest = along_slope((150, 0), (1200, 3))
+  chained = drawn(opening, [level, rest])
+  expect chained.all(each => each.tier == 0 and each.edge == segment((0, 0), (1200, 3)))
+  expect chained.map(ends_of) == [segment((0, -30), (150, -30)), segment((150, -30), (1200, -27))]
+
+  parted = drawn(opening, [Measurement { ..level, tier: 1 }, rest])
+  expect parted.map(each => each.tier) == [1, 0]
+  expect parted.map(ends_of) == [segment((0, -77), (150, -77)), ends_of(chained[1])]
+}
+
+test "pairs that all round to level are straight, and may go on different sides" {
+  recess = polygon([(0, 0), (200, 0), (200, 500), (1000, 502), (1000, 0)])
+  outline = recess + polygon([(1200, 0), (1200, 700), (0, 700)])
+  found =
+    drawn(outline, [along_slope((200, 501), (1000, 501)), along_slope((300, 500), (400, 500))])
+  expect found.all(each => not each.is_sloped() and each.tier == 0)
+  expect found.map(each => (each.side, each.line.from.y)) == [(Side.bottom, 730), (:top, -30)]
 }
 
 test "a level pair is straight if it's alone, doesn't ask for the slope, or is off the edge" {
@@ -238,6 +289,13 @@ test "the way to a hole is no way out, whichever way the corners are listed" {
 test "a narrow slot's wall is measured beyond the whole plate" {
   at = drawn(slotted_plate(), [along_slope((200, 0), (440, 320))])[0].from.at
   expect at.x > 200 and at.y < 0 and 4 * (at.x - 200) - 3 * at.y > 5 * 320
+}
+
+test "an undercut wall faces through the object" {
+  dovetail = polygon([(0, 0), (500, 0), (400, 200), (800, 200), (700, 0)])
+  outline = dovetail + polygon([(1200, 0), (1200, 700), (0, 700)])
+  found = drawn(outline, [along_slope((500, 0), (400, 200))])[0]
+  expect ends_of(found) == segment((73, -213), (-27, -13))
 }
 
 // Beside straight dimensions

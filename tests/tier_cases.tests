@@ -1,4 +1,4 @@
-// Worked examples of measurements that ask for a tier.
+// Worked examples of the tiers that straight measurements ask for and get.
 
 import dimensions { Dimension, Dot, End, Measurement, Point, Tier }
 import /src/fixtures { measure, polygon, workshop, workshop_text }
@@ -74,4 +74,11 @@ test "a chain goes beyond a span inside it that asks for a farther tier" {
 test "a neighbor that's pushed out to the tier that another asks for isn't chained to it" {
   expect rows([width(50, 150), width(0, 200), asking_for(1, width(200, 600))])
     == [(0, 430), (1, 475), (2, 520)]
+}
+
+test "where nesting breaks a chain, a longer span may get the nearer tier" {
+  widths = [width(0, 200), width(100, 400), width(0, 500), width(500, 600), width(200, 600)]
+  expect drawn(widths).all(each => each.side == :bottom)
+  expect rows(widths) == [(1, 475), (0, 430), (2, 520), (2, 520), (3, 565)]
+  expect rows(widths[..4])[..2] == [(0, 430), (1, 475)]
 }
