@@ -6,7 +6,7 @@
 pub module
 
 import ./src/drawing
-import ./src/edges
+import ./src/gathering
 import ./src/geometry
 import ./src/mixing
 import ./src/placing
@@ -146,9 +146,9 @@ pub fn arrange(outline: [Point], measurements: [Measurement], style: Style? = no
   sizes = style_for(measurements, style)
 
   // The sloped dimensions come first, and the straight ones stand outside them.
-  lines = edges.lines_for(outline, measurements)
-  sloped_ones = measurements.filter(each => edges.takes(lines, each))
-  sloped = slopes.arrange(lines, outline, sloped_ones, sizes)
+  edges = gathering.edges_for(outline, measurements)
+  sloped_ones = measurements.filter(each => gathering.takes(edges, each))
+  sloped = slopes.arrange(edges, outline, sloped_ones, sizes)
 
   var bounds = box_around(outline, measurements)
   spec object = bounds
@@ -160,7 +160,7 @@ pub fn arrange(outline: [Point], measurements: [Measurement], style: Style? = no
   }
 
   // Sloped measurements have no say in the sides.
-  straight_ones = measurements.filter(each => not edges.takes(lines, each))
+  straight_ones = measurements.filter(each => not gathering.takes(edges, each))
   chosen = sides.choose(outline, box_around(outline, straight_ones), straight_ones)
   body = mixing.body_for(bounds, sloped, sizes)
   places = placing.place(straight_ones, chosen, body, sizes)
@@ -174,17 +174,17 @@ pub fn arrange(outline: [Point], measurements: [Measurement], style: Style? = no
     straight, places, straight_ones, sloped, texts, outline, body, sizes,
   )
   proof mixing.sloped_are_sound(sloped, sloped_ones, texts, outline, sizes)
-  proof mixing.kinds_add_up(measurements, lines)
+  proof mixing.kinds_add_up(measurements, edges)
 
   spec drawn = straight
-  dimensions = mixing.in_order(measurements, lines, straight, sloped)
+  dimensions = mixing.in_order(measurements, edges, straight, sloped)
   proof mixing.merging_is_sound(
-    dimensions, measurements, lines, drawn, sloped, texts, outline, sizes,
+    dimensions, measurements, edges, drawn, sloped, texts, outline, sizes,
   )
   proof mixing.texts_are_numbers(
-    dimensions, measurements, lines, drawn, sloped, texts, outline, sizes,
+    dimensions, measurements, edges, drawn, sloped, texts, outline, sizes,
   )
-  proof mixing.kinds_are_right(dimensions, measurements, lines, drawn, sloped)
+  proof mixing.kinds_are_right(dimensions, measurements, edges, drawn, sloped)
   proof mixing.sound_is_legible(dimensions, measurements, texts, outline, sizes)
   Layout { dimensions, bounds }
 }

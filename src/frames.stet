@@ -1,7 +1,7 @@
 // Coordinates that are turned to follow a slope. As on a side, `along` runs with the dimension
 // lines, and `outward` grows away from the object. They're floats, in the drawing's own unit.
 
-import ./edges { Edge }
+import ./facing { Facing }
 import ./geometry { Point, Rect, Segment }
 import ./request { TextSize }
 
@@ -15,11 +15,11 @@ pub data Direction { x: F64, y: F64 }
 
 pub data Frame { origin: Point, along: Direction, outward: Direction }
 
-pub fn Frame.of(edge: Edge) -> Frame {
-  along = direction_of(edge.line)
-  down = if edge.side == :top { -1.0 } else { 1.0 }
+pub fn Frame.of(facing: Facing) -> Frame {
+  along = direction_of(facing.edge)
+  down = if facing.side == :top { -1.0 } else { 1.0 }
   outward = Direction { x: -along.y * down, y: along.x * down }
-  Frame { origin: edge.line.from, along, outward }
+  Frame { origin: facing.edge.from, along, outward }
 }
 
 // The line runs outward from this frame's origin.

@@ -3,7 +3,7 @@
 part proofs/mixing
 
 import ./drawing { Dimension }
-import ./edges
+import ./gathering
 import ./geometry { Point, Rect, Segment }
 import ./placing { Place }
 import ./request { Measurement }
@@ -27,25 +27,25 @@ pub fn body_for(inner: Rect, sloped: [Dimension], style: Style) -> Rect {
 // Puts the two kinds of dimension back in the order of their measurements.
 pub fn in_order(
   measurements: [Measurement],
-  lines: [Segment],
+  edges: [Segment],
   take straight: List<Dimension>,
   sloped: [Dimension],
 ) -> List<Dimension> {
-  proved require sloped.size == sloped_before(measurements, lines, measurements.size)
+  proved require sloped.size == sloped_before(measurements, edges, measurements.size)
   proved require straight.size + sloped.size == measurements.size
-  claim is_merged(result, measurements, lines, old straight, sloped)
+  claim is_merged(result, measurements, edges, old straight, sloped)
 
   if sloped.is_empty() { return straight }
 
   var dimensions = List<Dimension>(), next_sloped = 0
   for at, measurement in measurements {
-    invariant next_sloped == sloped_before(measurements, lines, at) and dimensions.size == at
+    invariant next_sloped == sloped_before(measurements, edges, at) and dimensions.size == at
     invariant every done in 0..next_sloped { done < sloped.size and dimensions.has(sloped[done]) }
     invariant every done in 0..at - next_sloped {
       done < straight.size and dimensions.has(straight[done])
     }
 
-    if edges.takes(lines, measurement) {
+    if gathering.takes(edges, measurement) {
       dimensions.push(sloped[next_sloped])
       next_sloped += 1
     } else {

@@ -3,7 +3,7 @@
 // stands.
 
 import ./drawing { Arrowhead, Dimension, Dot, End, Mark }
-import ./edges { Edge }
+import ./facing { Facing }
 import ./fitting { Ending, Fit, Item }
 import ./frames { Frame, rounding, whole }
 import ./gaps
@@ -16,7 +16,7 @@ import ./sweeping { Shape }
 
 // `span` is rounded to whole units along the edge. A chain's points may be a little off the edge,
 // so the fit's outward distances start from `crest`, which is where the farthest out of them is.
-pub data Place { edge: Edge, tier: Size, shift: Point, span: Span, crest: F64, fit: Fit }
+pub data Place { facing: Facing, tier: Size, shift: Point, span: Span, crest: F64, fit: Fit }
 
 // A number's box and an arrowhead's corner may each be rounded toward the other.
 const text_margin = 2.0 * rounding
@@ -37,14 +37,14 @@ pub fn item_for(span: Span, text: TextSize, frame: Frame) -> Item {
 pub fn draw(measurement: Measurement, place: Place, texts: [Rect], style: Style) -> Dimension {
   claim result.is_sloped() and rules.has_text_size(result, measurement)
   claim slope_rules.lines_up(result, measurement) and result.tier == place.tier
-  claim result.edge == place.edge.line
+  claim result.edge == place.facing.edge
 
   var dimension = sketch(measurement, place, style)
   from = dimension.from.at
   to = dimension.to.at
   overshoots = [from, to].map(at => {
     is_flush = at == dimension.line.from or at == dimension.line.to
-    max(F64(style.overshoot), if is_flush { 0.0 } else { miss(measurement, place.edge) })
+    max(F64(style.overshoot), if is_flush { 0.0 } else { miss(measurement, place.facing) })
   })
 
   dimension.from.extension = extension(measurement.from, from, overshoots[0], texts, style)
@@ -54,34 +54,34 @@ pub fn draw(measurement: Measurement, place: Place, texts: [Rect], style: Style)
 
 // How far a dimension line may miss an end that it runs past. Its tails follow the edge, though one
 // point may be farther out than the other.
-pub fn miss(measurement: Measurement, edge: Edge) -> F64 {
-  frame = Frame.of(edge)
+pub fn miss(measurement: Measurement, facing: Facing) -> F64 {
+  frame = Frame.of(facing)
   (frame.spot(measurement.from).outward - frame.spot(measurement.to).outward).abs() + 2.0 * rounding
 }
 
 // All but the extension lines, which have to wait until every number has its place.
 pub fn sketch(measurement: Measurement, place: Place, style: Style) -> Dimension {
   claim result.is_sloped() and rules.has_text_size(result, measurement)
-  claim result.tier == place.tier and result.edge == place.edge.line
+  claim result.tier == place.tier and result.edge == place.facing.edge
   claim result.from.at == measurement.from.plus(place.shift)
   claim result.to.at == measurement.to.plus(place.shift)
 
-  edge = place.edge
+  facing = place.facing
   fit = place.fit
-  frame = Frame.of(edge)
+  frame = Frame.of(facing)
 
   // Two points can be square to an edge that they're both near, and then the left one comes first.
   from = measurement.from
   to = measurement.to
-  is_forward = (edge.along(from), from.x) < (edge.along(to), to.x)
+  is_forward = (facing.along(from), from.x) < (facing.along(to), to.x)
   low = (if is_forward { from } else { to }).plus(place.shift)
   high = (if is_forward { to } else { from }).plus(place.shift)
 
   low_end = End { at: low, mark: mark(low, fit.low_end, 1.0, frame, style), extension: [] }
   high_end = End { at: high, mark: mark(high, fit.high_end, -1.0, frame, style), extension: [] }
   Dimension {
-    side: edge.side,
-    edge: edge.line,
+    side: facing.side,
+    edge: facing.edge,
     tier: place.tier,
     line: Segment {
       from: low.plus(frame.step(F64(fit.line.low - place.span.low), 0.0)),
@@ -104,7 +104,7 @@ pub fn Place.text(self, size: TextSize) -> Rect {
 }
 
 fn Place.moved_frame(self) -> Frame {
-  frame = Frame.of(@edge)
+  frame = Frame.of(@facing)
   Frame { ..frame, origin: frame.origin.plus(@shift) }
 }
 
@@ -133,7 +133,7 @@ fn leader(measurement: Measurement, place: Place) -> List<Segment> {
     F64(text.height()) / 2.0 / frame.outward.y.abs(),
   )
 
-  level = Frame.of(place.edge).between(measurement.from, measurement.to).outward
+  level = Frame.of(place.facing).between(measurement.from, measurement.to).outward
   var points: List<Point> = [
     frame.point(F64(plan.along), level),
     frame.point(F64(plan.along), place.crest + F64(plan.bend)),

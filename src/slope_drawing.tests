@@ -1,7 +1,7 @@
 import ./fitting
 import ./fixtures { point, segment, workshop, workshop_text }
 
-const rake = Edge { line: segment((200, 0), (600, 300)), side: :top }
+const rake = Facing { edge: segment((200, 0), (600, 300)), side: :top }
 
 // Draws a chain through the stops, which are distances along the rake, 30 beyond it.
 fn chain(stops: [Int], texts: [Rect] = [], style: Style = workshop) -> List<Dimension> {
@@ -14,14 +14,14 @@ fn chain(stops: [Int], texts: [Rect] = [], style: Style = workshop) -> List<Dime
   List.filled_by(items.size, at => {
     span = items[at].span
     ends = [span.low, span.high].map(along => frame.point(F64(along), 0.0))
-    place = Place { edge: rake, tier: 0, shift: point(18, -24), span, crest: 0.0, fit: fits[at] }
+    place = Place { facing: rake, tier: 0, shift: point(18, -24), span, crest: 0.0, fit: fits[at] }
     draw(Measurement { from: ends[0], to: ends[1], text: workshop_text }, place, texts, style)
   })
 }
 
 test "a sloped dimension is drawn in full" {
   drawn = chain([0, 500])[0]
-  expect drawn.is_sloped() and drawn.edge == rake.line and not drawn.is_text_turned
+  expect drawn.is_sloped() and drawn.edge == rake.edge and not drawn.is_text_turned
   expect drawn.lines() == [
     segment((218, -24), (618, 276)),
     segment((203, -4), (224, -32)),

@@ -2,7 +2,8 @@
 
 import ./chains { Chain }
 import ./drawing { Dimension }
-import ./edges { Edge }
+import ./facing { Facing }
+import ./gathering
 import ./fitting { Item }
 import ./frames { Frame, whole }
 import ./geometry { Point, Segment, Span }
@@ -20,9 +21,9 @@ import ./tiers { Block }
 // shift, and leaves each extension line a last step that no number hides.
 const slack = 2.0
 
-// Returns a dimension for each measurement. Each has to fit one of the edges' `lines`.
+// Returns a dimension for each measurement. Each has to fit one of the edges.
 pub fn arrange(
-  lines: [Segment],
+  edges: [Segment],
   outline: [Point],
   measurements: [Measurement],
   style: Style,
@@ -30,7 +31,7 @@ pub fn arrange(
   claim slope_rules.are_legible(result, measurements, outline)
   claim every at, each in result {
     each.edge is some(edge)
-      and edges.is_on(edge, lines, measurements[at])
+      and gathering.is_on(edge, edges, measurements[at])
       and rules.has_text_size(each, measurements[at])
       and slope_rules.lines_up(each, measurements[at])
       and each.tier >= measurements[at].tier
@@ -41,11 +42,12 @@ pub fn arrange(
   var found = List<Place?>.filled(measurements.size, none), taken = List<Shape>()
 
   // The edge that was started last has the first choice of room.
-  for group in edges.gather(lines, outline, measurements, style).reversed() {
-    invariant are_as_asked(found, lines, measurements)
+  for group in gathering.gather(edges, measurements).reversed() {
+    invariant are_as_asked(found, edges, measurements)
 
     members = group.members.map(at => measurements[at])
-    for (at, place) in place_edge(group.edge, members, outline, edit taken, style) {
+    facing = Facing.choose(group.edge, members.flat_map(each => each.points()), outline, style)
+    for (at, place) in place_edge(facing, members, outline, edit taken, style) {
       found[group.members[at]] = place
     }
   }
@@ -63,19 +65,20 @@ pub fn arrange(
   dimensions
 }
 
-spec fn are_as_asked(found: [Place?], lines: [Segment], measurements: [Measurement]) -> Bool {
+spec fn are_as_asked(found: [Place?], edges: [Segment], measurements: [Measurement]) -> Bool {
   found.size == measurements.size and every at, entry in found {
     if entry is some(place) {
-      place.tier >= measurements[at].tier and edges.is_on(place.edge.line, lines, measurements[at])
+      place.tier >= measurements[at].tier
+        and gathering.is_on(place.facing.edge, edges, measurements[at])
     }
   }
 }
 
 // Each place is on the edge, and in no nearer tier than its measurement asked for.
-spec fn are_placed(entries: [(Size, Place)], edge: Edge, measurements: [Measurement]) -> Bool {
+spec fn are_placed(entries: [(Size, Place)], facing: Facing, measurements: [Measurement]) -> Bool {
   every entry in entries {
     entry.0 < measurements.size
-      and entry.1.edge == edge
+      and entry.1.facing == facing
       and entry.1.tier >= measurements[entry.0].tier
   }
 }
@@ -83,20 +86,20 @@ spec fn are_placed(entries: [(Size, Place)], edge: Edge, measurements: [Measurem
 // Returns each measurement's position in the list, and its place. `taken` is what the edges before
 // this one have filled, and this one's shapes are added to it.
 fn place_edge(
-  edge: Edge,
+  facing: Facing,
   measurements: [Measurement],
   outline: [Point],
   edit taken: List<Shape>,
   style: Style,
 ) -> List<(Size, Place)> {
-  claim are_placed(result, edge, measurements)
+  claim are_placed(result, facing, measurements)
 
-  frame = Frame.of(edge)
+  frame = Frame.of(facing)
   scene = Scene(frame, outline, taken)
   gap = F64(style.text_gap) + slack
 
   var placed = List<(Size, Place)>(), inner_edge: F64? = none
-  for tier in stack(edge, measurements, style) {
+  for tier in stack(facing, measurements, style) {
     if tier.is_empty() { continue }
 
     shapes = tier.flat_map(((at, place)) => {
@@ -114,7 +117,7 @@ fn place_edge(
     }
 
     for (at, _) in tier {
-      floor = max(floor, floor_under(measurements[at], edge, scene, style))
+      floor = max(floor, floor_under(measurements[at], facing, scene, style))
       for point in measurements[at].points() {
         level = frame.spot(point).outward
         far_edge = max(far_edge, level + F64(style.overshoot))
@@ -136,11 +139,11 @@ fn place_edge(
 }
 
 // The nearest that a dimension line may come to its points.
-fn floor_under(measurement: Measurement, edge: Edge, scene: Scene, style: Style) -> F64 {
+fn floor_under(measurement: Measurement, facing: Facing, scene: Scene, style: Style) -> F64 {
   // Even in the tightest style, it has to be beyond the start of both extension lines.
-  var floor = F64(style.point_gap) + slope_drawing.miss(measurement, edge)
+  var floor = F64(style.point_gap) + slope_drawing.miss(measurement, facing)
   for point in measurement.points() {
-    depth = scene.way_out(Frame.of(edge).spot(point), F64(nearness.tolerance))
+    depth = scene.way_out(Frame.of(facing).spot(point), F64(nearness.tolerance))
     floor = max(floor, depth + F64(style.first_distance()))
   }
 
@@ -150,13 +153,13 @@ fn floor_under(measurement: Measurement, edge: Edge, scene: Scene, style: Style)
 // Chains and fits the measurements as on a side, and returns the places in each tier, with no
 // shift. Whether spans meet or nest is judged before they're rounded, which could hide a
 // difference.
-fn stack(edge: Edge, measurements: [Measurement], style: Style) -> List<List<(Size, Place)>> {
-  claim every tier in result { are_placed(tier, edge, measurements) }
+fn stack(facing: Facing, measurements: [Measurement], style: Style) -> List<List<(Size, Place)>> {
+  claim every tier in result { are_placed(tier, facing, measurements) }
 
-  frame = Frame.of(edge)
-  exact = measurements.map(each => Span.between(edge.along(each.from), edge.along(each.to)))
+  frame = Frame.of(facing)
+  exact = measurements.map(each => Span.between(facing.along(each.from), facing.along(each.to)))
   items = List.filled_by(exact.size, at => {
-    span = Span { low: in_units(exact[at].low, edge), high: in_units(exact[at].high, edge) }
+    span = Span { low: in_units(exact[at].low, facing), high: in_units(exact[at].high, facing) }
     item = slope_drawing.item_for(span, measurements[at].text, frame)
     Item { ..item, asked: measurements[at].tier }
   })
@@ -177,7 +180,7 @@ fn stack(edge: Edge, measurements: [Measurement], style: Style) -> List<List<(Si
 
   var stacked = List<List<(Size, Place)>>()
   for at, tier in tiers.assign(blocks, style.clearance()) {
-    invariant every row in stacked { are_placed(row, edge, measurements) }
+    invariant every row in stacked { are_placed(row, facing, measurements) }
 
     var crest = -F64.infinity()
     for point in joined[at].flat_map(member => measurements[member].points()) {
@@ -189,7 +192,7 @@ fn stack(edge: Edge, measurements: [Measurement], style: Style) -> List<List<(Si
       span = items[member].span
       fit = fitted[at].fits[link]
       stacked[tier].push(
-        (member, Place { edge, tier, shift: Point { x: 0, y: 0 }, span, crest, fit })
+        (member, Place { facing, tier, shift: Point { x: 0, y: 0 }, span, crest, fit })
       )
     }
   }
@@ -197,7 +200,7 @@ fn stack(edge: Edge, measurements: [Measurement], style: Style) -> List<List<(Si
   stacked
 }
 
-fn in_units(along: Int, edge: Edge) -> Int { whole(F64(along) / edge.line.length()) }
+fn in_units(along: Int, facing: Facing) -> Int { whole(F64(along) / facing.edge.length()) }
 
 // Two points that are both near an edge can be square to it, and then their span has no length.
 // It's inside any span that it meets, so it's a chain by itself, and comes before the others.

@@ -3,7 +3,7 @@ import ./fixtures { along_slope, point, polygon, slotted_plate, window, workshop
 
 fn drawn(outline: [Point], pairs: [((Int, Int), (Int, Int))]) -> List<Dimension> {
   measurements = pairs.map(((from, to)) => along_slope(from, to))
-  arrange(edges.lines_for(outline, measurements), outline, measurements, workshop)
+  arrange(gathering.edges_for(outline, measurements), outline, measurements, workshop)
 }
 
 fn shift(dimension: Dimension, from: (Int, Int)) -> (Int, Int) {

@@ -1,7 +1,7 @@
-import ./edges { Edge }
+import ./facing { Facing }
 import ./frames
 import ./geometry { Segment }
-import ./fixtures { point, polygon, slotted_plate, window }
+import ./fixtures { point, polygon, segment, slotted_plate, window }
 
 // Here a slide goes straight down.
 const plain = Frame.out_along(Segment { from: point(0, 0), to: point(0, 1) })
@@ -11,8 +11,7 @@ fn hull(corners: [(Int, Int)], radius: Int = 0) -> Hull {
 }
 
 fn facing_up(from: (Int, Int), to: (Int, Int)) -> Frame {
-  line = Segment { from: point(from.0, from.1), to: point(to.0, to.1) }
-  Frame.of(Edge { line, side: :top })
+  Frame.of(Facing { edge: segment(from, to), side: :top })
 }
 
 fn rounded(slides: Stretch?) -> (Int, Int)? {

@@ -2,20 +2,20 @@
 
 part of mixing
 
-pub spec fn sloped_before(measurements: [Measurement], lines: [Segment], at: Int) -> Int {
+pub spec fn sloped_before(measurements: [Measurement], edges: [Segment], at: Int) -> Int {
   if 0 <= at <= measurements.size {
-    measurements[..at].count(each => edges.is_taken(lines, each))
+    measurements[..at].count(each => gathering.is_taken(edges, each))
   } else {
     0
   }
 }
 
 // Where the measurement comes among those of its own kind.
-spec fn rank(measurements: [Measurement], lines: [Segment], at: Int) -> Int {
-  if measurements.get(at) is some(each) and edges.is_taken(lines, each) {
-    sloped_before(measurements, lines, at)
+spec fn rank(measurements: [Measurement], edges: [Segment], at: Int) -> Int {
+  if measurements.get(at) is some(each) and gathering.is_taken(edges, each) {
+    sloped_before(measurements, edges, at)
   } else {
-    at - sloped_before(measurements, lines, at)
+    at - sloped_before(measurements, edges, at)
   }
 }
 
@@ -23,13 +23,13 @@ spec fn is_from(
   dimension: Dimension,
   at: Int,
   measurements: [Measurement],
-  lines: [Segment],
+  edges: [Segment],
   straight: [Dimension],
   sloped: [Dimension],
 ) -> Bool {
-  own = rank(measurements, lines, at)
+  own = rank(measurements, edges, at)
   0 <= at < measurements.size
-    and if edges.is_taken(lines, measurements[at]) {
+    and if gathering.is_taken(edges, measurements[at]) {
       0 <= own < sloped.size and dimension == sloped[own]
     } else {
       0 <= own < straight.size and dimension == straight[own]
@@ -39,50 +39,54 @@ spec fn is_from(
 pub spec fn is_merged(
   dimensions: [Dimension],
   measurements: [Measurement],
-  lines: [Segment],
+  edges: [Segment],
   straight: [Dimension],
   sloped: [Dimension],
 ) -> Bool {
   dimensions.size == measurements.size
-    and (every at, each in dimensions { is_from(each, at, measurements, lines, straight, sloped) })
+    and (every at, each in dimensions { is_from(each, at, measurements, edges, straight, sloped) })
     and (every each in straight { dimensions.has(each) })
     and (every each in sloped { dimensions.has(each) })
 }
 
-proof fn ranks_rise(measurements: [Measurement], lines: [Segment]) {
+proof fn ranks_rise(measurements: [Measurement], edges: [Segment]) {
   claim every j in 0..measurements.size, i in 0..j {
-    edges.is_taken(lines, measurements[i]) != edges.is_taken(lines, measurements[j])
-      or rank(measurements, lines, i) < rank(measurements, lines, j)
+    gathering.is_taken(edges, measurements[i]) != gathering.is_taken(edges, measurements[j])
+      or rank(measurements, edges, i) < rank(measurements, edges, j)
   }
 }
 
 proof fn rank_finds(
   measurements: [Measurement],
-  lines: [Segment],
+  edges: [Segment],
   at: Int,
   straight: [Measurement],
   sloped: [Measurement],
 ) {
-  require straight == measurements.filter(each => not edges.is_taken(lines, each))
-  require sloped == measurements.filter(each => edges.is_taken(lines, each))
+  require straight == measurements.filter(each => not gathering.is_taken(edges, each))
+  require sloped == measurements.filter(each => gathering.is_taken(edges, each))
   require 0 <= at < measurements.size
 
-  spec own = rank(measurements, lines, at)
-  claim if edges.is_taken(lines, measurements[at]) {
+  spec own = rank(measurements, edges, at)
+  claim if gathering.is_taken(edges, measurements[at]) {
     0 <= own < sloped.size and sloped[own] == measurements[at]
   } else {
     0 <= own < straight.size and straight[own] == measurements[at]
   }
 
   prove measurements == measurements[..at] + measurements[at..]
-  kinds_add_up(measurements[..at], lines)
-  filter_join([measurements[at]], measurements[at + 1..], each => edges.is_taken(lines, each))
-  filter_join([measurements[at]], measurements[at + 1..], each => not edges.is_taken(lines, each))
+  kinds_add_up(measurements[..at], edges)
+  filter_join([measurements[at]], measurements[at + 1..], each => gathering.is_taken(edges, each))
+  filter_join(
+    [measurements[at]],
+    measurements[at + 1..],
+    each => not gathering.is_taken(edges, each),
+  )
 }
 
-pub proof fn kinds_add_up(measurements: [Measurement], lines: [Segment]) {
-  claim measurements.count(each => edges.is_taken(lines, each))
-      + measurements.count(each => not edges.is_taken(lines, each))
+pub proof fn kinds_add_up(measurements: [Measurement], edges: [Segment]) {
+  claim measurements.count(each => gathering.is_taken(edges, each))
+      + measurements.count(each => not gathering.is_taken(edges, each))
     == measurements.size
 }
 
@@ -220,17 +224,17 @@ pub proof fn sloped_are_sound(
 pub proof fn merging_is_sound(
   dimensions: [Dimension],
   measurements: [Measurement],
-  lines: [Segment],
+  edges: [Segment],
   straight: [Dimension],
   sloped: [Dimension],
   texts: [Rect],
   outline: [Point],
   style: Style,
 ) {
-  spec straight_ones = measurements.filter(each => not edges.is_taken(lines, each))
-  spec sloped_ones = measurements.filter(each => edges.is_taken(lines, each))
+  spec straight_ones = measurements.filter(each => not gathering.is_taken(edges, each))
+  spec sloped_ones = measurements.filter(each => gathering.is_taken(edges, each))
 
-  require is_merged(dimensions, measurements, lines, straight, sloped)
+  require is_merged(dimensions, measurements, edges, straight, sloped)
   require are_sound(straight, straight_ones, texts, outline, style)
   require are_sound(sloped, sloped_ones, texts, outline, style)
   require kinds_agree(straight, sloped)
@@ -239,51 +243,51 @@ pub proof fn merging_is_sound(
 
   claim are_sound(dimensions, measurements, texts, outline, style)
 
-  ranks_rise(measurements, lines)
+  ranks_rise(measurements, edges)
   prove every at, each in dimensions {
     is_sound(each, measurements[at], texts, outline, style)
   } by {
-    rank_finds(measurements, lines, at, straight_ones, sloped_ones)
+    rank_finds(measurements, edges, at, straight_ones, sloped_ones)
   }
 
   prove every i, one in dimensions, j, other in dimensions {
     agree(one, measurements[i], other, measurements[j])
       and (i == j or rules.is_apart(one.text, other.text))
   } by {
-    rank_finds(measurements, lines, i, straight_ones, sloped_ones)
-    rank_finds(measurements, lines, j, straight_ones, sloped_ones)
+    rank_finds(measurements, edges, i, straight_ones, sloped_ones)
+    rank_finds(measurements, edges, j, straight_ones, sloped_ones)
   }
 }
 
 pub proof fn kinds_are_right(
   dimensions: [Dimension],
   measurements: [Measurement],
-  lines: [Segment],
+  edges: [Segment],
   straight: [Dimension],
   sloped: [Dimension],
 ) {
-  spec straight_ones = measurements.filter(each => not edges.is_taken(lines, each))
-  spec sloped_ones = measurements.filter(each => edges.is_taken(lines, each))
+  spec straight_ones = measurements.filter(each => not gathering.is_taken(edges, each))
+  spec sloped_ones = measurements.filter(each => gathering.is_taken(edges, each))
 
-  require is_merged(dimensions, measurements, lines, straight, sloped)
+  require is_merged(dimensions, measurements, edges, straight, sloped)
   require every each in straight { each.edge is none }
   require sloped.size == sloped_ones.size and every at, each in sloped {
-    each.edge is some(edge) and edges.is_on(edge, lines, sloped_ones[at])
+    each.edge is some(edge) and gathering.is_on(edge, edges, sloped_ones[at])
   }
 
   claim every at, one in dimensions, other in dimensions {
     slope_rules.is_of_right_kind(one, measurements[at], other)
   }
 
-  claim if edges.is_one_for_all(lines, measurements) {
+  claim if gathering.is_one_for_all(edges, measurements) {
     slope_rules.share_an_edge(dimensions, measurements)
   }
 
   prove every at, each in dimensions {
-    edges.is_taken(lines, measurements[at]) == (each.edge is not none)
-      and if each.edge is some(edge) { edges.is_on(edge, lines, measurements[at]) }
+    gathering.is_taken(edges, measurements[at]) == (each.edge is not none)
+      and if each.edge is some(edge) { gathering.is_on(edge, edges, measurements[at]) }
   } by {
-    rank_finds(measurements, lines, at, straight_ones, sloped_ones)
+    rank_finds(measurements, edges, at, straight_ones, sloped_ones)
   }
 }
 
@@ -291,7 +295,7 @@ pub proof fn kinds_are_right(
 pub proof fn texts_are_numbers(
   dimensions: [Dimension],
   measurements: [Measurement],
-  lines: [Segment],
+  edges: [Segment],
   straight: [Dimension],
   sloped: [Dimension],
   texts: [Rect],
@@ -301,7 +305,7 @@ pub proof fn texts_are_numbers(
   spec numbers = dimensions.map(each => each.text)
 
   require are_sound(dimensions, measurements, texts, outline, style)
-  require is_merged(dimensions, measurements, lines, straight, sloped)
+  require is_merged(dimensions, measurements, edges, straight, sloped)
   require texts == straight.map(each => each.text) + sloped.map(each => each.text)
 
   claim every at, each in dimensions {

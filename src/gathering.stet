@@ -1,0 +1,121 @@
+// Gathers sloped measurements on to edges. An edge is the straight line that some of them share.
+// It's given as a segment that runs from left to right, but it goes on without end.
+
+part proofs/gathering
+
+import ./geometry { Point, Segment }
+import ./nearness { is_near_line, is_near_side }
+import ./request { Measurement }
+import ./rules
+import ./slope_rules
+
+// `members` are positions in the list of measurements, in order.
+pub data Group { edge: Segment, members: List<Size> }
+
+// Returns the edges, in the order that they're started. Only a slanted pair starts one.
+pub fn edges_for(outline: [Point], measurements: [Measurement]) -> List<Segment> {
+  claim every rake in 0..outline.size {
+    if slope_rules.are_on_one_rake(measurements, outline, rake) {
+      is_one_for_all(result, measurements)
+    }
+  }
+
+  var longest_first = measurements.filter(each => each.is_sloped())
+  longest_first.sort_by(each => -line_of(each).squared_length())
+
+  var edges = List<Segment>()
+  for each in longest_first {
+    // On one rake, the first measurement takes the rake's line, and all the others fit that.
+    invariant every rake in 0..outline.size {
+      if slope_rules.are_on_one_rake(measurements, outline, rake) {
+        is_one_for_all(edges, measurements)
+      }
+    }
+
+    prove measurements.has(each) and each.placement is :along_slope
+    if edges.any(edge => fits(each, edge)) { continue }
+    prove edges.size == 0 or not slope_rules.is_along(each, edges[0])
+    edge = edge_started_by(each, outline)
+    prove every rake in 0..outline.size, other in measurements {
+      if slope_rules.are_on_one_rake(measurements, outline, rake)
+          and other.placement is :along_slope {
+        slope_rules.is_along(other, edge)
+      }
+    } by {
+      either_way(other, edge, slope_rules.side_of(outline, rake))
+    }
+
+    edges.push(edge)
+  }
+
+  edges
+}
+
+// Whether it gets a sloped dimension. On a slight slope, its points may have rounded to level or
+// plumb.
+pub fn takes(edges: [Segment], measurement: Measurement) -> Bool {
+  claim result == is_taken(edges, measurement)
+
+  measurement.is_sloped()
+    or (measurement.placement is :along_slope and edges.any(edge => fits(measurement, edge)))
+}
+
+// Returns a group for each edge. Each measurement joins the first that it fits.
+pub fn gather(edges: [Segment], measurements: [Measurement]) -> List<Group> {
+  claim every group in result { group.is_sound(edges, measurements) }
+
+  var groups = edges.map(edge => Group { edge, members: [] })
+  for at, measurement in measurements {
+    invariant groups.size == edges.size and every index, group in groups {
+      group.edge == edges[index] and group.is_sound(edges, measurements)
+    }
+
+    first = edges.find_where(edge => fits(measurement, edge)) else panic("it fits one of the edges")
+    groups[first].members.push(at)
+  }
+
+  groups
+}
+
+fn fits(measurement: Measurement, edge: Segment) -> Bool {
+  is_near_line(measurement.from, edge) and is_near_line(measurement.to, edge)
+}
+
+// Rounding can tilt a short measurement's own line away from the others on its side of the outline,
+// so it takes that side's line if it can.
+fn edge_started_by(measurement: Measurement, outline: [Point]) -> Segment {
+  claim every rake in 0..outline.size {
+    if slope_rules.is_only_on(measurement, outline, rake) {
+      is_line_of(result, slope_rules.side_of(outline, rake))
+    }
+  }
+
+  var sides = List<Segment>()
+  for at, corner in outline {
+    invariant every each in sides {
+      any done in 0..at {
+        each == slope_rules.side_of(outline, done) and slope_rules.is_on_rake(measurement, each)
+      }
+    }
+
+    invariant every done in 0..at {
+      if slope_rules.is_on_rake(measurement, slope_rules.side_of(outline, done)) { sides.size > 0 }
+    }
+
+    side = Segment { from: corner, to: outline[(at + 1) % outline.size] }
+    if side.is_sloping()
+        and is_near_side(measurement.from, side)
+        and is_near_side(measurement.to, side) {
+      sides.push(side)
+    }
+  }
+
+  longest = sides.max_by(side => side.squared_length()) else return line_of(measurement)
+  line_between(longest.from, longest.to)
+}
+
+fn line_of(measurement: Measurement) -> Segment { line_between(measurement.from, measurement.to) }
+
+fn line_between(from: Point, to: Point) -> Segment {
+  if from.x < to.x { Segment { from, to } } else { Segment { from: to, to: from } }
+}
