@@ -63,7 +63,7 @@ pub fn arrange(outline: [Point], measurements: [Measurement], style: Style? = no
         measurements[at].placement is :along_slope
           and slope_rules.lines_up(dimension, measurements[at])
       } else {
-        not rules.is_sloped(measurements[at])
+        not rules.needs_slope(measurements[at])
           and rules.is_allowed(dimension.side, measurements[at])
           and rules.lines_up(dimension, measurements[at])
       }
@@ -147,7 +147,7 @@ pub fn arrange(outline: [Point], measurements: [Measurement], style: Style? = no
 
   // The sloped dimensions come first, and the straight ones stand outside them.
   edges = gathering.edges_for(outline, measurements)
-  sloped_ones = measurements.filter(each => gathering.takes(edges, each))
+  sloped_ones = measurements.filter(each => gathering.is_sloped(each, edges))
   sloped = slopes.arrange(edges, outline, sloped_ones, sizes)
 
   var bounds = box_around(outline, measurements)
@@ -160,7 +160,7 @@ pub fn arrange(outline: [Point], measurements: [Measurement], style: Style? = no
   }
 
   // Sloped measurements have no say in the sides.
-  straight_ones = measurements.filter(each => not gathering.takes(edges, each))
+  straight_ones = measurements.filter(each => not gathering.is_sloped(each, edges))
   chosen = sides.choose(outline, box_around(outline, straight_ones), straight_ones)
   body = mixing.body_for(bounds, sloped, sizes)
   places = placing.place(straight_ones, chosen, body, sizes)

@@ -6,7 +6,6 @@ part proofs/gathering
 import ./geometry { Point, Segment }
 import ./nearness { is_near_line, is_near_side }
 import ./request { Measurement }
-import ./rules
 import ./slope_rules
 
 // `members` are positions in the list of measurements, in order.
@@ -20,7 +19,7 @@ pub fn edges_for(outline: [Point], measurements: [Measurement]) -> List<Segment>
     }
   }
 
-  var longest_first = measurements.filter(each => each.is_sloped())
+  var longest_first = measurements.filter(each => each.needs_slope())
   longest_first.sort_by(each => -line_of(each).squared_length())
 
   var edges = List<Segment>()
@@ -53,10 +52,10 @@ pub fn edges_for(outline: [Point], measurements: [Measurement]) -> List<Segment>
 
 // Whether it gets a sloped dimension. On a slight slope, its points may have rounded to level or
 // plumb.
-pub fn takes(edges: [Segment], measurement: Measurement) -> Bool {
-  claim result == is_taken(edges, measurement)
+pub fn is_sloped(measurement: Measurement, edges: [Segment]) -> Bool {
+  claim result == slope_rules.is_sloped(measurement, edges)
 
-  measurement.is_sloped()
+  measurement.needs_slope()
     or (measurement.placement is :along_slope and edges.any(edge => fits(measurement, edge)))
 }
 

@@ -75,5 +75,5 @@ test "a level or plumb pair joins the first edge that's near, even if it's the l
 test "a level or plumb pair starts no edge, even along a sloping side" {
   level = measure((0, 0), (150, 0), :along_slope)
   expect edges_for(polygon([(0, 0), (1200, 3), (0, 700)]), [level]).is_empty()
-  expect not takes([], level)
+  expect not is_sloped(level, [])
 }

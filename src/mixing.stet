@@ -45,7 +45,7 @@ pub fn in_order(
       done < straight.size and dimensions.has(straight[done])
     }
 
-    if gathering.takes(edges, measurement) {
+    if gathering.is_sloped(measurement, edges) {
       dimensions.push(sloped[next_sloped])
       next_sloped += 1
     } else {

@@ -61,9 +61,13 @@ internal fn Measurement.axis(self) -> Axis? {
   }
 }
 
+// A slanted pair that asks for the slope is sloped in any drawing. `gathering.is_sloped` says which
+// others are.
+internal fn Measurement.needs_slope(self) -> Bool { @placement is :along_slope and @axis() is none }
+
 // Whether it's a slanted pair that asks for the slope. A level or plumb pair that asks may get a
-// sloped dimension too, depending on the rest of the drawing.
-pub fn Measurement.is_sloped(self) -> Bool { @placement is :along_slope and @axis() is none }
+// sloped dimension too, so ask its `Dimension` what was drawn.
+pub fn Measurement.is_sloped(self) -> Bool { @needs_slope() }
 
 internal fn Measurement.points(self) -> List<Point> { [@from, @to] }
 
@@ -84,7 +88,7 @@ pub fn check(outline: [Point], measurements: [Measurement]) {
       fail Problem.measurement_out_of_range(at)
     }
 
-    if measurement.is_sloped() { continue }
+    if measurement.needs_slope() { continue }
 
     // Guessing an axis could put a true number on the wrong distance.
     axis = measurement.axis() else fail Problem.slanted(at)

@@ -15,6 +15,7 @@ test "a slanted pair needs an axis or a side" {
 test "only a slanted pair is sloped by itself" {
   asked = [(3, 4), (3, 0), (0, 4)].map(to => measure((0, 0), to, :along_slope))
   check(plate(), asked)
+  expect asked.map(each => each.needs_slope()) == [true, false, false]
   expect asked.map(each => each.is_sloped()) == [true, false, false]
   expect check(
     [],

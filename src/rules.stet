@@ -33,25 +33,25 @@ pub spec fn is_true_of(problem: Problem, outline: [Point], measurements: [Measur
     :outline_out_of_range(at) => outline.get(at) is some(point) and not is_in_range(point)
     :measurement_out_of_range(at) =>
       measurements.get(at) is some(bad) and not (is_in_range(bad.from) and is_in_range(bad.to))
-    :slanted(at) => measurements.get(at) is some(bad) and is_slanted(bad)
+    :slanted(at) => measurements.get(at) is some(bad) and lacks_placement(bad)
     :zero_length(at) => measurements.get(at) is some(bad)
       and is_in_range(bad.from)
       and is_in_range(bad.to)
-      and not is_slanted(bad)
+      and not lacks_placement(bad)
       and not is_measurable(bad)
   }
 }
 
 spec fn is_slanted(measurement: Measurement) -> Bool {
-  measurement.placement is :anywhere
-    and measurement.from.x != measurement.to.x
-    and measurement.from.y != measurement.to.y
+  measurement.from.x != measurement.to.x and measurement.from.y != measurement.to.y
 }
 
-pub spec fn is_sloped(measurement: Measurement) -> Bool {
-  measurement.placement is :along_slope
-    and measurement.from.x != measurement.to.x
-    and measurement.from.y != measurement.to.y
+spec fn lacks_placement(measurement: Measurement) -> Bool {
+  is_slanted(measurement) and measurement.placement is :anywhere
+}
+
+pub spec fn needs_slope(measurement: Measurement) -> Bool {
+  is_slanted(measurement) and measurement.placement is :along_slope
 }
 
 // The side is one that the measurement's placement allows.

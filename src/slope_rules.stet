@@ -35,6 +35,13 @@ pub spec fn ahead(point: Point, from: Point, to: Point) -> Int {
   (to.x - from.x) * (point.x - from.x) + (to.y - from.y) * (point.y - from.y)
 }
 
+// The measurement gets a sloped dimension, in a drawing that has these edges.
+pub spec fn is_sloped(measurement: Measurement, edges: [Segment]) -> Bool {
+  opaque
+
+  rules.needs_slope(measurement) or any edge in edges { is_along(measurement, edge) }
+}
+
 // The measurement asks for the slope, and both its points are within two units of the line.
 pub spec fn is_along(measurement: Measurement, line: Segment) -> Bool {
   measurement.placement is :along_slope

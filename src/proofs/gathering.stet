@@ -15,13 +15,6 @@ pub spec fn Group.is_sound(self, edges: [Segment], measurements: [Measurement]) 
   }
 }
 
-// What `takes` answers, in arithmetic that can't overflow.
-pub spec fn is_taken(edges: [Segment], measurement: Measurement) -> Bool {
-  opaque
-
-  rules.is_sloped(measurement) or any edge in edges { slope_rules.is_along(measurement, edge) }
-}
-
 // There's at most one edge, and all that ask for the slope lie along it.
 pub spec fn is_one_for_all(edges: [Segment], measurements: [Measurement]) -> Bool {
   edges.size <= 1 and every edge in edges, each in measurements {

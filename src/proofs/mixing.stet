@@ -4,7 +4,7 @@ part of mixing
 
 pub spec fn sloped_before(measurements: [Measurement], edges: [Segment], at: Int) -> Int {
   if 0 <= at <= measurements.size {
-    measurements[..at].count(each => gathering.is_taken(edges, each))
+    measurements[..at].count(each => slope_rules.is_sloped(each, edges))
   } else {
     0
   }
@@ -12,7 +12,7 @@ pub spec fn sloped_before(measurements: [Measurement], edges: [Segment], at: Int
 
 // Where the measurement comes among those of its own kind.
 spec fn rank(measurements: [Measurement], edges: [Segment], at: Int) -> Int {
-  if measurements.get(at) is some(each) and gathering.is_taken(edges, each) {
+  if measurements.get(at) is some(each) and slope_rules.is_sloped(each, edges) {
     sloped_before(measurements, edges, at)
   } else {
     at - sloped_before(measurements, edges, at)
@@ -29,7 +29,7 @@ spec fn is_from(
 ) -> Bool {
   own = rank(measurements, edges, at)
   0 <= at < measurements.size
-    and if gathering.is_taken(edges, measurements[at]) {
+    and if slope_rules.is_sloped(measurements[at], edges) {
       0 <= own < sloped.size and dimension == sloped[own]
     } else {
       0 <= own < straight.size and dimension == straight[own]
@@ -51,7 +51,7 @@ pub spec fn is_merged(
 
 proof fn ranks_rise(measurements: [Measurement], edges: [Segment]) {
   claim every j in 0..measurements.size, i in 0..j {
-    gathering.is_taken(edges, measurements[i]) != gathering.is_taken(edges, measurements[j])
+    slope_rules.is_sloped(measurements[i], edges) != slope_rules.is_sloped(measurements[j], edges)
       or rank(measurements, edges, i) < rank(measurements, edges, j)
   }
 }
@@ -63,12 +63,12 @@ proof fn rank_finds(
   straight: [Measurement],
   sloped: [Measurement],
 ) {
-  require straight == measurements.filter(each => not gathering.is_taken(edges, each))
-  require sloped == measurements.filter(each => gathering.is_taken(edges, each))
+  require straight == measurements.filter(each => not slope_rules.is_sloped(each, edges))
+  require sloped == measurements.filter(each => slope_rules.is_sloped(each, edges))
   require 0 <= at < measurements.size
 
   spec own = rank(measurements, edges, at)
-  claim if gathering.is_taken(edges, measurements[at]) {
+  claim if slope_rules.is_sloped(measurements[at], edges) {
     0 <= own < sloped.size and sloped[own] == measurements[at]
   } else {
     0 <= own < straight.size and straight[own] == measurements[at]
@@ -76,17 +76,21 @@ proof fn rank_finds(
 
   prove measurements == measurements[..at] + measurements[at..]
   kinds_add_up(measurements[..at], edges)
-  filter_join([measurements[at]], measurements[at + 1..], each => gathering.is_taken(edges, each))
   filter_join(
     [measurements[at]],
     measurements[at + 1..],
-    each => not gathering.is_taken(edges, each),
+    each => slope_rules.is_sloped(each, edges),
+  )
+  filter_join(
+    [measurements[at]],
+    measurements[at + 1..],
+    each => not slope_rules.is_sloped(each, edges),
   )
 }
 
 pub proof fn kinds_add_up(measurements: [Measurement], edges: [Segment]) {
-  claim measurements.count(each => gathering.is_taken(edges, each))
-      + measurements.count(each => not gathering.is_taken(edges, each))
+  claim measurements.count(each => slope_rules.is_sloped(each, edges))
+      + measurements.count(each => not slope_rules.is_sloped(each, edges))
     == measurements.size
 }
 
@@ -101,7 +105,7 @@ pub spec fn is_sound(
   rules.has_text_size(dimension, measurement)
     and dimension.tier >= measurement.tier
     and if dimension.edge is none {
-      not rules.is_sloped(measurement)
+      not rules.needs_slope(measurement)
         and rules.is_allowed(dimension.side, measurement)
         and rules.lines_up(dimension, measurement)
         and rules.has_extensions(dimension, measurement, texts, style)
@@ -176,7 +180,7 @@ pub proof fn straight_are_sound(
   require every at, each in straight {
     drawing.is_complete(each, places[at], measurements[at], texts, style)
       and rules.is_allowed(each.side, measurements[at])
-      and not rules.is_sloped(measurements[at])
+      and not rules.needs_slope(measurements[at])
   }
 
   require texts == straight.map(each => each.text) + sloped.map(each => each.text)
@@ -231,8 +235,8 @@ pub proof fn merging_is_sound(
   outline: [Point],
   style: Style,
 ) {
-  spec straight_ones = measurements.filter(each => not gathering.is_taken(edges, each))
-  spec sloped_ones = measurements.filter(each => gathering.is_taken(edges, each))
+  spec straight_ones = measurements.filter(each => not slope_rules.is_sloped(each, edges))
+  spec sloped_ones = measurements.filter(each => slope_rules.is_sloped(each, edges))
 
   require is_merged(dimensions, measurements, edges, straight, sloped)
   require are_sound(straight, straight_ones, texts, outline, style)
@@ -266,8 +270,8 @@ pub proof fn kinds_are_right(
   straight: [Dimension],
   sloped: [Dimension],
 ) {
-  spec straight_ones = measurements.filter(each => not gathering.is_taken(edges, each))
-  spec sloped_ones = measurements.filter(each => gathering.is_taken(edges, each))
+  spec straight_ones = measurements.filter(each => not slope_rules.is_sloped(each, edges))
+  spec sloped_ones = measurements.filter(each => slope_rules.is_sloped(each, edges))
 
   require is_merged(dimensions, measurements, edges, straight, sloped)
   require every each in straight { each.edge is none }
@@ -284,7 +288,7 @@ pub proof fn kinds_are_right(
   }
 
   prove every at, each in dimensions {
-    gathering.is_taken(edges, measurements[at]) == (each.edge is not none)
+    slope_rules.is_sloped(measurements[at], edges) == (each.edge is not none)
       and if each.edge is some(edge) { gathering.is_on(edge, edges, measurements[at]) }
   } by {
     rank_finds(measurements, edges, at, straight_ones, sloped_ones)
