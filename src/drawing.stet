@@ -26,7 +26,7 @@ pub data Dimension {
   // A sloped dimension has `:top` if it's above its edge, and `:bottom` if it's below.
   side: Side,
 
-  // Only a sloped dimension has this. It's the side of the outline, or else the pair of points,
+  // Only a sloped dimension has this. It's the wall of the outline, or else the pair of points,
   // that started its edge. It runs from left to right, and is the same for all on that edge.
   edge: Segment? = none,
 

@@ -66,5 +66,5 @@ pub spec fn is_in_any(spans: [Span], step: Int) -> Bool {
 
 pub spec fn is_beside(text: Rect, side: Side, along: Int, step: Int, margin: Int) -> Bool {
   side.along_span(text).low - margin < along < side.along_span(text).high + margin
-    and side.near_edge(text) - margin <= step < side.edge(text) + margin
+    and side.near_border(text) - margin <= step < side.far_border(text) + margin
 }

@@ -4,7 +4,7 @@
 part proofs/gathering
 
 import ./geometry { Point, Segment }
-import ./nearness { is_near_line, is_near_side }
+import ./nearness { is_near_line, is_near_wall }
 import ./request { Measurement }
 import ./slope_rules
 
@@ -41,7 +41,7 @@ pub fn edges_for(outline: [Point], measurements: [Measurement]) -> List<Segment>
         slope_rules.is_along(other, edge)
       }
     } by {
-      either_way(other, edge, slope_rules.side_of(outline, rake))
+      either_way(other, edge, slope_rules.wall_of(outline, rake))
     }
 
     edges.push(edge)
@@ -80,36 +80,36 @@ fn fits(measurement: Measurement, edge: Segment) -> Bool {
   is_near_line(measurement.from, edge) and is_near_line(measurement.to, edge)
 }
 
-// Rounding can tilt a short measurement's own line away from the others on its side of the outline,
-// so it takes that side's line if it can.
+// Rounding can tilt a short measurement's own line away from the others on its wall of the outline,
+// so it takes that wall's line if it can.
 fn edge_started_by(measurement: Measurement, outline: [Point]) -> Segment {
   claim every rake in 0..outline.size {
     if slope_rules.is_only_on(measurement, outline, rake) {
-      is_line_of(result, slope_rules.side_of(outline, rake))
+      is_line_of(result, slope_rules.wall_of(outline, rake))
     }
   }
 
-  var sides = List<Segment>()
+  var walls = List<Segment>()
   for at, corner in outline {
-    invariant every each in sides {
+    invariant every each in walls {
       any done in 0..at {
-        each == slope_rules.side_of(outline, done) and slope_rules.is_on_rake(measurement, each)
+        each == slope_rules.wall_of(outline, done) and slope_rules.is_on_rake(measurement, each)
       }
     }
 
     invariant every done in 0..at {
-      if slope_rules.is_on_rake(measurement, slope_rules.side_of(outline, done)) { sides.size > 0 }
+      if slope_rules.is_on_rake(measurement, slope_rules.wall_of(outline, done)) { walls.size > 0 }
     }
 
-    side = Segment { from: corner, to: outline[(at + 1) % outline.size] }
-    if side.is_sloping()
-        and is_near_side(measurement.from, side)
-        and is_near_side(measurement.to, side) {
-      sides.push(side)
+    wall = Segment { from: corner, to: outline[(at + 1) % outline.size] }
+    if wall.is_slanted()
+        and is_near_wall(measurement.from, wall)
+        and is_near_wall(measurement.to, wall) {
+      walls.push(wall)
     }
   }
 
-  longest = sides.max_by(side => side.squared_length()) else return line_of(measurement)
+  longest = walls.max_by(wall => wall.squared_length()) else return line_of(measurement)
   line_between(longest.from, longest.to)
 }
 

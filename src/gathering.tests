@@ -35,12 +35,12 @@ fn edge_for(outline: [Point], measurement: Measurement) -> Segment {
   gathered(outline, [measurement])[0].edge
 }
 
-test "a measurement takes the line of a sloping side that both its points are near" {
+test "a measurement takes the line of a sloping wall that both its points are near" {
   rake = Segment { from: point(200, 0), to: point(600, 300) }
   outline = each(window(), window().reversed())
   expect edge_for(outline, measure((210, 10), (602, 300))) == rake
 
-  // These are too far from the rake, past its corner, and along a level side.
+  // These are too far from the rake, past its corner, and along a level wall.
   own = each(
     measure((207, 8), (600, 300)),
     measure((210, 10), (604, 303)),
@@ -49,7 +49,7 @@ test "a measurement takes the line of a sloping side that both its points are ne
   expect edge_for(outline, own) == line_of(own)
 }
 
-test "of the sides that fit, it takes the longest, and then the first listed" {
+test "of the walls that fit, it takes the longest, and then the first listed" {
   tip = measure((0, 0), (4, 3))
   sliver = polygon([(0, 0), (400, 300), (300, 400)])
   expect edge_for(sliver, tip).to == point(400, 300)
@@ -57,7 +57,7 @@ test "of the sides that fit, it takes the longest, and then the first listed" {
   expect edge_for(polygon([(0, 0), (400, 300), (301, 400)]), tip).to == point(301, 400)
 }
 
-test "a measurement along a side still joins an earlier edge that's near" {
+test "a measurement along a wall still joins an earlier edge that's near" {
   past_corner = measure((200, 1), (1000, 600))
   [group] = gathered(window(), [measure((200, 0), (240, 30)), past_corner])
     else panic("one edge was expected")
@@ -72,7 +72,7 @@ test "a level or plumb pair joins the first edge that's near, even if it's the l
   expect members([measure((0, 0), (1, 1000)), measure((1, 0), (1, 2000))]) == [[0, 1]]
 }
 
-test "a level or plumb pair starts no edge, even along a sloping side" {
+test "a level or plumb pair starts no edge, even along a sloping wall" {
   level = measure((0, 0), (150, 0), :along_slope)
   expect edges_for(polygon([(0, 0), (1200, 3), (0, 700)]), [level]).is_empty()
   expect not is_sloped(level, [])

@@ -56,7 +56,7 @@ internal fn Point.plus(self, step: Point) -> Point { Point { x: @x + step.x, y: 
 internal fn Segment.step(self) -> Point { Point { x: @to.x - @from.x, y: @to.y - @from.y } }
 
 // It's neither level nor plumb.
-internal fn Segment.is_sloping(self) -> Bool { @from.x != @to.x and @from.y != @to.y }
+internal fn Segment.is_slanted(self) -> Bool { @from.x != @to.x and @from.y != @to.y }
 
 internal fn Segment.squared_length(self) -> Int {
   step = @step()
@@ -151,8 +151,8 @@ internal fn Side.outward_span(self, rect: Rect) -> Span {
   }
 }
 
-// The outward coordinate of the box's edge on this side.
-internal spec fn Side.edge(self, rect: Rect) -> Int {
+// The outward coordinate of the box's border on this side.
+internal spec fn Side.far_border(self, rect: Rect) -> Int {
   match self {
     :top => -rect.top
     :bottom => rect.bottom
@@ -161,8 +161,8 @@ internal spec fn Side.edge(self, rect: Rect) -> Int {
   }
 }
 
-// The outward coordinate of the edge that's opposite that one.
-internal spec fn Side.near_edge(self, rect: Rect) -> Int {
+// The outward coordinate of the border that's opposite that one.
+internal spec fn Side.near_border(self, rect: Rect) -> Int {
   match self {
     :top => -rect.bottom
     :bottom => rect.top

@@ -16,16 +16,16 @@ pub fn is_near_line(point: Point, line: Segment) -> Bool {
   aside * aside <= i128(line.squared_length()) * tolerance * tolerance
 }
 
-// A side ends at its corners.
-pub fn is_near_side(point: Point, side: Segment) -> Bool {
-  claim result == slope_rules.is_near_side(point, side)
+// A wall ends at its corners.
+pub fn is_near_wall(point: Point, wall: Segment) -> Bool {
+  claim result == slope_rules.is_near_wall(point, wall)
 
-  step = side.step()
-  ahead = step.x * (point.x - side.from.x) + step.y * (point.y - side.from.y)
-  is_near_line(point, side)
-    and (0 <= ahead <= side.squared_length()
-      or is_near_corner(point, side.from)
-      or is_near_corner(point, side.to))
+  step = wall.step()
+  ahead = step.x * (point.x - wall.from.x) + step.y * (point.y - wall.from.y)
+  is_near_line(point, wall)
+    and (0 <= ahead <= wall.squared_length()
+      or is_near_corner(point, wall.from)
+      or is_near_corner(point, wall.to))
 }
 
 fn is_near_corner(point: Point, corner: Point) -> Bool {

@@ -53,7 +53,8 @@ pub spec fn Place.suits(self, item: Item, body: Rect, style: Style) -> Bool {
   @fit.suits(item, style)
     and @tier >= item.asked
     and @fit.has_arrows_in(@side.along_span(body), item.span, style)
-    and @offset - style.arrow_half_width >= @side.edge(body) + style.point_gap + style.object_gap
+    and @offset - style.arrow_half_width
+      >= @side.far_border(body) + style.point_gap + style.object_gap
 }
 
 // The two places keep out of each other's way, and this one is nearer if its span is in the

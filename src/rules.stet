@@ -161,13 +161,13 @@ pub spec fn is_number_attached(dimension: Dimension, style: Style) -> Bool {
   side = dimension.side
   line = dimension.line
   (low, high) = along_extent(dimension.text, side)
-  near_edge(dimension.text, side) - outward(line.from, side)
+  near_border(dimension.text, side) - outward(line.from, side)
       == max(style.text_gap, style.arrow_half_width)
     and along(line.from, side) <= low
     and high <= along(line.to, side)
 }
 
-// The leader runs unbroken from the middle of the span to the middle of the number's near edge.
+// The leader runs unbroken from the middle of the span to the middle of the number's near border.
 pub spec fn leads_to_number(dimension: Dimension) -> Bool {
   side = dimension.side
   leader = dimension.leader
@@ -179,14 +179,14 @@ pub spec fn leads_to_number(dimension: Dimension) -> Bool {
     and outward(first.from, side) == outward(dimension.line.from, side)
     and (every at in 1..leader.size { leader[at].from == leader[at - 1].to })
     and along(tip, side) == (low + high).floor_div(2)
-    and outward(tip, side) == near_edge(dimension.text, side)
+    and outward(tip, side) == near_border(dimension.text, side)
 }
 
 spec fn along_extent(box: Rect, side: Side) -> (Int, Int) {
   if side is :top | :bottom { (box.left, box.right) } else { (box.top, box.bottom) }
 }
 
-spec fn near_edge(box: Rect, side: Side) -> Int {
+spec fn near_border(box: Rect, side: Side) -> Int {
   match side {
     :top => -box.bottom
     :bottom => box.top
@@ -236,7 +236,7 @@ pub spec fn is_mark_outside(mark: Mark, box: Rect) -> Bool {
   }
 }
 
-// The points are all at least `margin` past the same edge, and so is any shape between them.
+// The points are all at least `margin` past the same border, and so is any shape between them.
 pub spec fn are_to_one_side(points: [Point], box: Rect, margin: Int) -> Bool {
   (every point in points { point.x + margin <= box.left })
     or (every point in points { point.x - margin >= box.right })
@@ -334,7 +334,7 @@ pub fn is_apart(a: Rect, b: Rect) -> Bool {
   a.right < b.left or b.right < a.left or a.bottom < b.top or b.bottom < a.top
 }
 
-// All of the outline's corners are to one side of the number, and so its edges and its inside are
+// All of the outline's corners are to one side of the number, and so its walls and its inside are
 // too.
 pub fn is_outside(text: Rect, outline: [Point]) -> Bool {
   outline.all(corner => corner.x < text.left)

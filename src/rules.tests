@@ -38,10 +38,10 @@ test "numbers may not overlap or touch" {
 }
 
 test "a number may not touch the outline, or be inside it" {
-  for (side, edge) in [(Side.top, 0), (Side.bottom, 300), (Side.left, 0), (Side.right, 400)] {
-    expect is_legible([dimension(side, 50, 90, edge + 1)], plate())
+  for (side, border) in [(Side.top, 0), (Side.bottom, 300), (Side.left, 0), (Side.right, 400)] {
+    expect is_legible([dimension(side, 50, 90, border + 1)], plate())
     for depth in [0, 5, 100] {
-      expect not is_legible([dimension(side, 50, 90, edge - depth)], plate())
+      expect not is_legible([dimension(side, 50, 90, border - depth)], plate())
     }
   }
 }

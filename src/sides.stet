@@ -70,29 +70,29 @@ fn cost_of(measurement: Measurement, side: Side, outline: [Point], body: Rect) -
 // A slope that the point is near doesn't count, since rounding may have put the point behind it.
 fn is_obstructed(point: Point, side: Side, outline: [Point]) -> Bool {
   for at, corner in outline {
-    edge = Segment { from: corner, to: outline[(at + 1) % outline.size] }
+    wall = Segment { from: corner, to: outline[(at + 1) % outline.size] }
 
-    // A corner that's listed twice only counts as part of the edges before and after it.
-    if not meets(point, side, edge) or edge.from == edge.to { continue }
-    if not (edge.is_sloping() and nearness.is_near_side(point, edge)) { return true }
+    // A corner that's listed twice only counts as part of the walls before and after it.
+    if not meets(point, side, wall) or wall.from == wall.to { continue }
+    if not (wall.is_slanted() and nearness.is_near_wall(point, wall)) { return true }
   }
 
-  // An outline that's just a point has no such edges.
+  // An outline that's just a point has no such walls.
   first = outline.first() else return false
   outline.all(corner => corner == first) and meets(point, side, Segment { from: first, to: first })
 }
 
-fn meets(point: Point, side: Side, edge: Segment) -> Bool {
-  // These are the edge's ends as seen from the point, so the line is where `along` is 0.
-  from_along = side.axis.along(edge.from) - side.axis.along(point)
-  to_along = side.axis.along(edge.to) - side.axis.along(point)
+fn meets(point: Point, side: Side, wall: Segment) -> Bool {
+  // These are the wall's ends as seen from the point, so the line is where `along` is 0.
+  from_along = side.axis.along(wall.from) - side.axis.along(point)
+  to_along = side.axis.along(wall.to) - side.axis.along(point)
   if min(from_along, to_along) > 0 or max(from_along, to_along) < 0 { return false }
 
-  from_outward = side.outward(edge.from) - side.outward(point)
-  to_outward = side.outward(edge.to) - side.outward(point)
+  from_outward = side.outward(wall.from) - side.outward(point)
+  to_outward = side.outward(wall.to) - side.outward(point)
   if from_along == to_along { return max(from_outward, to_outward) > 0 }
 
-  // Where the edge crosses the line is an average of its ends, each weighted by the other's
+  // Where the wall crosses the line is an average of its ends, each weighted by the other's
   // distance from the line. Only its sign matters.
   from_outward * to_along.abs() + to_outward * from_along.abs() > 0
 }

@@ -3,15 +3,15 @@ import ./request { max_length }
 
 const body = Rect { left: 0, top: 0, right: 400, bottom: 300 }
 
-test "an edge is measured on its own side" {
-  edges = [
+test "a wall is measured on its own side" {
+  walls = [
     measure((0, 0), (400, 0)),
     measure((400, 300), (0, 300)),
     measure((0, 0), (0, 300)),
     measure((400, 0), (400, 300)),
   ]
 
-  expect choose(plate(), body, edges) == [:top, :bottom, :left, :right]
+  expect choose(plate(), body, walls) == [:top, :bottom, :left, :right]
 }
 
 test "points inside go to the nearer side, and to the bottom or the left in a tie" {
@@ -55,7 +55,7 @@ test "a measurement that asks for its own best side still draws its neighbor the
   expect choose(plate(), body, holes) == [:top, :top]
 }
 
-test "a sloping edge obstructs only the points that are more than two units behind it" {
+test "a sloping wall obstructs only the points that are more than two units behind it" {
   far = each(100, max_length)
   wedge = polygon([(-far, far), (far, -far), (far, far)])
   expect is_obstructed(point(0, 3), :top, wedge)
@@ -65,10 +65,10 @@ test "a sloping edge obstructs only the points that are more than two units behi
   expect is_obstructed(point(0, -far), :bottom, wedge)
 }
 
-test "a level or plumb edge obstructs a point however near it is" {
+test "a level or plumb wall obstructs a point however near it is" {
   expect is_obstructed(point(50, 1), :top, plate())
 
-  // This line meets the level edge just at the corner that it shares with a slope.
+  // This line meets the level wall just at the corner that it shares with a slope.
   cut = polygon([(0, 0), (200, 0), (400, 300), (0, 300)])
   expect is_obstructed(point(200, 1), :top, each(cut, cut.reversed()))
 }
@@ -79,7 +79,7 @@ test "a point just under a gable's peak isn't obstructed, even if the peak is li
   expect is_obstructed(point(200, 1), :top, gable[..1])
 }
 
-// With so few places, points are often shared, and lines often graze a corner or run along an edge.
+// With so few places, points are often shared, and lines often graze a corner or run along a wall.
 type Stop = Int where 0 <= it <= 4
 type Sketch { from: (Stop, Stop), to: (Stop, Stop), axis: Axis }
 
@@ -165,7 +165,7 @@ fn to_border(end: Point, side: Side) -> Int {
   }
 }
 
-// Walks along each edge in twelfths, which lands on every place where it crosses a grid line. It
+// Walks along each wall in twelfths, which lands on every place where it crosses a grid line. It
 // leaves out the slopes that the point is near, and the repeats of a corner.
 fn meets_outline(end: Point, side: Side, outline: [Point]) -> Bool {
   for at, corner in outline {
@@ -189,7 +189,7 @@ fn meets_outline(end: Point, side: Side, outline: [Point]) -> Bool {
   false
 }
 
-// Finds the nearest place on the edge. On these grids, no distance is just a little over 2.
+// Finds the nearest place on the wall. On these grids, no distance is just a little over 2.
 fn is_near(end: Point, from: Point, to: Point) -> Bool {
   (x, y) = (F64(end.x - from.x), F64(end.y - from.y))
   (run, rise) = (F64(to.x - from.x), F64(to.y - from.y))

@@ -54,7 +54,7 @@ pub spec fn is_near_line(point: Point, line: Segment) -> Bool {
     <= 4 * ahead(line.to, line.from, line.to)
 }
 
-// The measurements that ask for the slope all lie along the outline's side at `rake`, and along no
+// The measurements that ask for the slope all lie along the outline's wall at `rake`, and along no
 // other that slopes.
 pub spec fn are_on_one_rake(measurements: [Measurement], outline: [Point], rake: Int) -> Bool {
   every each in measurements {
@@ -63,24 +63,24 @@ pub spec fn are_on_one_rake(measurements: [Measurement], outline: [Point], rake:
 }
 
 pub spec fn is_only_on(measurement: Measurement, outline: [Point], rake: Int) -> Bool {
-  is_on_rake(measurement, side_of(outline, rake)) and every at in 0..outline.size {
-    at == rake or not is_on_rake(measurement, side_of(outline, at))
+  is_on_rake(measurement, wall_of(outline, rake)) and every at in 0..outline.size {
+    at == rake or not is_on_rake(measurement, wall_of(outline, at))
   }
 }
 
-pub spec fn is_on_rake(measurement: Measurement, side: Segment) -> Bool {
-  side.from.x != side.to.x
-    and side.from.y != side.to.y
-    and is_near_side(measurement.from, side)
-    and is_near_side(measurement.to, side)
+pub spec fn is_on_rake(measurement: Measurement, wall: Segment) -> Bool {
+  wall.from.x != wall.to.x
+    and wall.from.y != wall.to.y
+    and is_near_wall(measurement.from, wall)
+    and is_near_wall(measurement.to, wall)
 }
 
-// The point is within two units of the side's line between its corners, or of one of those.
-pub spec fn is_near_side(point: Point, side: Segment) -> Bool {
-  is_near_line(point, side)
-    and (0 <= ahead(point, side.from, side.to) <= ahead(side.to, side.from, side.to)
-      or ahead(point, side.from, point) <= 4
-      or ahead(point, side.to, point) <= 4)
+// The point is within two units of the wall's line between its corners, or of one of those.
+pub spec fn is_near_wall(point: Point, wall: Segment) -> Bool {
+  is_near_line(point, wall)
+    and (0 <= ahead(point, wall.from, wall.to) <= ahead(wall.to, wall.from, wall.to)
+      or ahead(point, wall.from, point) <= 4
+      or ahead(point, wall.to, point) <= 4)
 }
 
 // Those that ask for the slope all have the same edge, or are all straight.
@@ -159,14 +159,14 @@ pub spec fn extent(measurement: Measurement, edge: Segment) -> (Int, Int) {
   (min(from, to), max(from, to))
 }
 
-// No side of the outline touches the number, and the outline doesn't wind around it.
+// No wall of the outline touches the number, and the outline doesn't wind around it.
 pub spec fn is_outside(text: Rect, outline: [Point]) -> Bool {
-  sides = range_list(0, outline.size).map(at => side_of(outline, at))
-  (every side in sides { avoids(side, text) })
-    and sides.sum(side => turn(side, Point { x: text.left, y: text.top })) == 0
+  walls = range_list(0, outline.size).map(at => wall_of(outline, at))
+  (every wall in walls { avoids(wall, text) })
+    and walls.sum(wall => turn(wall, Point { x: text.left, y: text.top })) == 0
 }
 
-pub spec fn side_of(outline: [Point], at: Int) -> Segment {
+pub spec fn wall_of(outline: [Point], at: Int) -> Segment {
   origin = Point { x: 0, y: 0 }
   Segment {
     from: outline.get(at) else origin,
@@ -174,10 +174,10 @@ pub spec fn side_of(outline: [Point], at: Int) -> Segment {
   }
 }
 
-// This is 1 if the side goes down past the point's right, and -1 if it goes up there.
-pub spec fn turn(side: Segment, point: Point) -> Int {
-  if side.from.y <= point.y < side.to.y and aside(point, side.from, side.to) > 0 { return 1 }
-  if side.to.y <= point.y < side.from.y and aside(point, side.from, side.to) < 0 { return -1 }
+// This is 1 if the wall goes down past the point's right, and -1 if it goes up there.
+pub spec fn turn(wall: Segment, point: Point) -> Int {
+  if wall.from.y <= point.y < wall.to.y and aside(point, wall.from, wall.to) > 0 { return 1 }
+  if wall.to.y <= point.y < wall.from.y and aside(point, wall.from, wall.to) < 0 { return -1 }
   0
 }
 
@@ -194,7 +194,7 @@ pub spec fn stays_out_of(dimension: Dimension, box: Rect) -> Bool {
     and is_mark_outside(dimension.to.mark, box)
 }
 
-// The line is past one of the box's edges, or the box is all to one side of the line.
+// The line is past one of the box's borders, or the box is all to one side of the line.
 pub spec fn avoids(line: Segment, box: Rect) -> Bool {
   rules.avoids(line, box)
     or is_to_right(box, line.from, line.to, 1)

@@ -12,7 +12,7 @@ pub data Stretch { low: F64, high: F64 }
 // A shape in a frame's coordinates. The stretches are all that it covers.
 pub data Hull { corners: List<Spot>, radius: F64, along: Stretch, outward: Stretch }
 
-// What an edge's tiers have to keep clear of. The obstacles include the outline's own edges.
+// What an edge's tiers have to keep clear of. The obstacles include the outline's own walls.
 pub type Scene { outline: List<Spot>, obstacles: List<Hull> }
 
 // Far less than a unit, and far more than a float's error within the outline.

@@ -257,8 +257,8 @@ fn reach(chain: [Dimension], style: Style) -> (Int, Int) {
 // The top gives way to no other side, so each of its tiers stands just beyond the last one that
 // isn't empty.
 fn expect_packed(drawn: [Dimension], measurements: [Measurement], style: Style) {
-  edge = measurements.map(each => -min(each.from.y, each.to.y)).max() else return
-  var start = edge + style.point_gap + style.object_gap
+  border = measurements.map(each => -min(each.from.y, each.to.y)).max() else return
+  var start = border + style.point_gap + style.object_gap
   for tier in Set.of(drawn.map(each => each.tier)).keys().sorted() {
     line = start + style.arrow_half_width
     for each in drawn.filter(each => each.tier == tier) {

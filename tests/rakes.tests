@@ -10,7 +10,7 @@ import ./slope_helpers { cross, dot, is_slanted, length, minus, turned }
 // The usual distance to a first tier is 29.
 const style = Style.for_text_height(20)
 
-// The rake is the only side that slopes. `stops` are along it, in order.
+// The rake is the only wall that slopes. `stops` are along it, in order.
 data Window { outline: List<Point>, rake: Segment, stops: List<Point> }
 
 test "sizes on one rake line up and nest" { expect_tidy(each(0..300)) }
@@ -28,7 +28,7 @@ test "widths and heights on any rake don't go through the object" (seed: Int) {
 fn expect_on_open_side(seed: Int) {
   window = window_of(seed)
 
-  // From beside a corner, a line may meet the next side too.
+  // From beside a corner, a line may meet the next wall too.
   stops = window.stops.filter(stop => {
     [window.rake.from, window.rake.to].all(corner => stop.x != corner.x and stop.y != corner.y)
   })

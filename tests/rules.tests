@@ -126,7 +126,7 @@ fn expect_extension(dimension: Dimension, end: End, point: Point, texts: [Rect],
     if is_beside { (near - style.text_gap, far + style.text_gap) } else { none }
   })
 
-  // Nothing changes between one of these edges and the next.
+  // Nothing changes between one of these borders and the next.
   for (low, high) in pieces + holes + [(first, last)] {
     for step in [low, high] {
       is_wanted = first <= step < last and not holes.any(hole => hole.0 <= step < hole.1)

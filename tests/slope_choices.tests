@@ -5,7 +5,7 @@ import dimensions { Dimension, Measurement, Point, Segment, Style }
 import ./slope_helpers { Drawing, Figure, box_figure, cross, direction_of, distance, dot }
 import ./slope_helpers { distance_to, drawing_of, facing_of, figures_of, is_inside, length }
 import ./slope_helpers {
-  is_near, is_slanted, line_figure, minus, part_of, sides_of, tiered_drawing_of,
+  is_near, is_slanted, line_figure, minus, part_of, walls_of, tiered_drawing_of,
 }
 
 data Drawn { measurement: Measurement, dimension: Dimension }
@@ -99,12 +99,12 @@ fn edges_of(sloped: [Drawn], outline: [Point]) -> List<Segment> {
 }
 
 fn edge_started_by(ends: [Point], outline: [Point]) -> Segment {
-  sides = sides_of(outline)
-    .filter(side => side.from.x != side.to.x and side.from.y != side.to.y)
-    .filter(side => ends.all(end => distance_to(end, side) <= 2.0))
-    .sorted_by(side => -squared(minus(side.to, side.from)))
+  walls = walls_of(outline)
+    .filter(wall => wall.from.x != wall.to.x and wall.from.y != wall.to.y)
+    .filter(wall => ends.all(end => distance_to(end, wall) <= 2.0))
+    .sorted_by(wall => -squared(minus(wall.to, wall.from)))
 
-  line = sides.first() else Segment { from: ends[0], to: ends[1] }
+  line = walls.first() else Segment { from: ends[0], to: ends[1] }
   points = [line.from, line.to].sorted_by(point => point.x)
   Segment { from: points[0], to: points[1] }
 }
@@ -141,15 +141,15 @@ fn expect_facing(members: [Drawn], drawing: Drawing) {
 // Whether the place that's `far` from the point is in the object, or none if it's on the outline.
 fn is_start_inside(outline: [Point], point: Point, way: Point, far: F64) -> Bool? {
   var angle = 0.0
-  for side in sides_of(outline) {
-    [(x, y), (to_x, to_y)] = [side.from, side.to].map(corner => {
+  for wall in walls_of(outline) {
+    [(x, y), (to_x, to_y)] = [wall.from, wall.to].map(corner => {
       step = minus(corner, point)
       (part_of(step, way) - far, F64(cross(way, step)) / length(way))
-    }) else panic("a side has two ends")
+    }) else panic("a wall has two ends")
 
     across = x * to_y - y * to_x
     ahead = x * to_x + y * to_y
-    is_between = ahead < 0.0 and across.abs() < 0.0001 * length(minus(side.to, side.from))
+    is_between = ahead < 0.0 and across.abs() < 0.0001 * length(minus(wall.to, wall.from))
     if is_between or x.hypot(y) < 0.0001 { return none }
     angle += across.atan2(ahead)
   }
@@ -159,9 +159,9 @@ fn is_start_inside(outline: [Point], point: Point, way: Point, far: F64) -> Bool
 
 // The distances at which a line from the point meets the outline.
 fn meetings_with(outline: [Point], point: Point, way: Point) -> List<F64> {
-  sides_of(outline).filter_map(side => {
-    from = minus(side.from, point)
-    to = minus(side.to, point)
+  walls_of(outline).filter_map(wall => {
+    from = minus(wall.from, point)
+    to = minus(wall.to, point)
     if cross(way, from) == 0 { return part_of(from, way) }
     if cross(way, from).sign() * cross(way, to).sign() >= 0 { return none }
     F64(cross(from, to)) / F64(cross(way, minus(to, from))) * length(way)
@@ -196,7 +196,7 @@ fn expect_nearest(tier: Size, members: [Drawn], obstacles: [Figure], drawing: Dr
   var least = usual, most = usual
   for point in points {
     meetings = meetings_with(drawing.outline, point, way).filter(far => far > 0.0)
-    is_on_outline = sides_of(drawing.outline).any(side => distance_to(point, side) <= 2.1)
+    is_on_outline = walls_of(drawing.outline).any(wall => distance_to(point, wall) <= 2.1)
     if is_on_outline or is_inside(point, drawing.outline) {
       for far in meetings { most = max(most, usual + far) }
     }
@@ -225,7 +225,7 @@ fn expect_nearest(tier: Size, members: [Drawn], obstacles: [Figure], drawing: Dr
   expect found > least - 0.75
 
   figures = own.flat_map(each => figures_of(each.dimension))
-  around = obstacles + sides_of(drawing.outline).map(line_figure)
+  around = obstacles + walls_of(drawing.outline).map(line_figure)
   for sample in 0..=10 {
     back = (found - most - 4.5) * F64(sample) / 10.0
     if back < 1.0 { continue }

@@ -17,7 +17,7 @@ pub fn drawing_of(seed: Int) -> Drawing {
 
   var measurements = List<Measurement>()
   for _ in 0..1 + rng.below(4) {
-    // This is one of the outline's edges or any line, with stops that are on it or nearly so.
+    // This is one of the outline's walls or any line, with stops that are on it or nearly so.
     corner = rng.below(outline.size + 2)
     from = outline.get(corner) else somewhere(edit rng, reach)
     var to = outline.get(corner + 1) else somewhere(edit rng, reach)
@@ -212,7 +212,7 @@ pub fn figures_of(dimension: Dimension) -> List<Figure> {
     + [mark_figure(dimension.from), mark_figure(dimension.to), box_figure(dimension.text)]
 }
 
-pub fn sides_of(corners: [Point]) -> List<Segment> {
+pub fn walls_of(corners: [Point]) -> List<Segment> {
   List.filled_by(corners.size, at => Segment {
     from: corners[at],
     to: corners[(at + 1) % corners.size],
@@ -223,8 +223,8 @@ pub fn sides_of(corners: [Point]) -> List<Segment> {
 pub fn distance(a: Figure, b: Figure) -> F64 {
   var least = F64.infinity()
   if is_inside(a.corners[0], b.corners) or is_inside(b.corners[0], a.corners) { least = 0.0 }
-  for one in sides_of(a.corners) {
-    for other in sides_of(b.corners) {
+  for one in walls_of(a.corners) {
+    for other in walls_of(b.corners) {
       if straddles(one, other) and straddles(other, one) { least = 0.0 }
       least = min(least, min(distance_to(one.from, other), distance_to(other.from, one)))
     }
@@ -245,12 +245,12 @@ pub fn distance_to(point: Point, line: Segment) -> F64 {
   F64(cross(step, minus(point, line.from)).abs()) / length(step)
 }
 
-// Adds up the angles that the sides make at the point.
+// Adds up the angles that the walls make at the point.
 pub fn is_inside(point: Point, corners: [Point]) -> Bool {
   var angle = 0.0
-  for side in sides_of(corners) {
-    from = minus(side.from, point)
-    to = minus(side.to, point)
+  for wall in walls_of(corners) {
+    from = minus(wall.from, point)
+    to = minus(wall.to, point)
     if cross(from, to) == 0 and dot(from, to) <= 0 { return true }
     angle += F64(cross(from, to)).atan2(F64(dot(from, to)))
   }

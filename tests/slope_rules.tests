@@ -4,7 +4,7 @@ import dimensions { Dimension, End, Layout, Measurement, Point, Rect, Segment, S
 import ./helpers { box_of, outward }
 import ./slope_helpers { Drawing, Figure, box_figure, cross, direction_of, distance, dot }
 import ./slope_helpers { drawing_of, facing_of, figures_of, is_inside, length, line_figure }
-import ./slope_helpers { mark_figure, minus, part_of, sides_of, tiered_drawing_of }
+import ./slope_helpers { mark_figure, minus, part_of, walls_of, tiered_drawing_of }
 import ./slope_helpers { is_near, is_slanted, stairs_of, tight_drawing_of }
 
 test "the rules hold in mixed drawings" { expect_rules(drawing_of(each(0..300))) }
@@ -180,7 +180,7 @@ fn expect_not_entered(dimension: Dimension, box: Rect) {
 fn expect_clear(figures: [Figure], outline: [Point], style: Style) {
   for figure in figures {
     expect not is_inside(figure.corners[0], outline)
-    expect sides_of(outline).all(side => distance(figure, line_figure(side)) >= F64(style.text_gap))
+    expect walls_of(outline).all(wall => distance(figure, line_figure(wall)) >= F64(style.text_gap))
   }
 }
 

@@ -5,7 +5,7 @@ import /src/fixtures { measure, polygon, workshop, workshop_text }
 
 const panel = polygon([(0, 0), (600, 0), (600, 400), (0, 400)])
 
-// This is along the panel's bottom edge, and doesn't ask.
+// This is along the panel's bottom wall, and doesn't ask.
 fn width(from: Int, to: Int) -> Measurement { measure((from, 400), (to, 400), text: workshop_text) }
 
 fn asking_for(tier: Tier, measurement: Measurement) -> Measurement {

@@ -88,8 +88,8 @@ spec fn is_at(point: Point, side: Side, along: Int, outward: Int) -> Bool {
 
 pub spec fn is_text_of(text: Rect, place: Place) -> Bool {
   place.side.along_span(text) == place.fit.text_along
-    and place.side.edge(text) == place.offset + place.fit.text_outward.high
-    and place.side.near_edge(text) == place.offset + place.fit.text_outward.low
+    and place.side.far_border(text) == place.offset + place.fit.text_outward.high
+    and place.side.near_border(text) == place.offset + place.fit.text_outward.low
 }
 
 // A sloped number is far enough from the first tier on any side that its gap stops short of it.
@@ -217,7 +217,7 @@ spec fn is_text_clear(text: Rect, owner: Place, place: Place, body: Rect, style:
     and max(style.text_gap, style.arrow_half_width)
       <= owner.fit.text_outward.low
       <= owner.fit.text_outward.high
-    and owner.offset > owner.side.edge(body)
+    and owner.offset > owner.side.far_border(body)
     and if owner.side != place.side {
       place.area(style).is_apart(owner.area(style))
     } else {

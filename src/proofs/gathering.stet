@@ -22,12 +22,12 @@ pub spec fn is_one_for_all(edges: [Segment], measurements: [Measurement]) -> Boo
   }
 }
 
-spec fn is_line_of(edge: Segment, side: Segment) -> Bool {
-  edge == side or (edge.from == side.to and edge.to == side.from)
+spec fn is_line_of(edge: Segment, wall: Segment) -> Bool {
+  edge == wall or (edge.from == wall.to and edge.to == wall.from)
 }
 
-proof fn either_way(measurement: Measurement, edge: Segment, side: Segment) {
-  claim if is_line_of(edge, side) {
-    slope_rules.is_along(measurement, edge) == slope_rules.is_along(measurement, side)
+proof fn either_way(measurement: Measurement, edge: Segment, wall: Segment) {
+  claim if is_line_of(edge, wall) {
+    slope_rules.is_along(measurement, edge) == slope_rules.is_along(measurement, wall)
   }
 }

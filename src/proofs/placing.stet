@@ -58,8 +58,8 @@ spec fn is_beyond(
   taken: [Rect],
   style: Style,
 ) -> Bool {
-  floor >= side.edge(body) + style.point_gap + style.object_gap and every box in taken {
-    side.along_span(box).is_apart(reach) or floor > side.edge(box)
+  floor >= side.far_border(body) + style.point_gap + style.object_gap and every box in taken {
+    side.along_span(box).is_apart(reach) or floor > side.far_border(box)
   }
 }
 
