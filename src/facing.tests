@@ -1,5 +1,6 @@
 import ./fixtures { measure, point, polygon, slotted_plate, window, workshop, worktop }
 import ./gathering
+import ./outlines { walls_of }
 import ./request { Measurement, max_length }
 
 // The measurements all ask for the slope, and share one edge.
@@ -8,7 +9,8 @@ fn facing(outline: [Point], measurements: [Measurement], style: Style = workshop
   [group] = gathering.gather(gathering.edges_for(outline, on_slopes), on_slopes)
     else panic("one edge was expected")
 
-  Facing.choose(group.edge, measurements.flat_map(each => each.points()), outline, style).side
+  ends = measurements.flat_map(each => each.points())
+  Facing.choose(group.edge, ends, walls_of(outline), style).side
 }
 
 test "a level pair's extension lines have a say in the facing" {

@@ -5,6 +5,7 @@ part proofs/gathering
 
 import ./geometry { Point, Segment }
 import ./nearness { is_near_line, is_near_wall }
+import ./outlines { walls_of }
 import ./request { Measurement }
 import ./slope_rules
 
@@ -20,8 +21,10 @@ pub fn edges_for(outline: [Point], measurements: [Measurement]) -> List<Segment>
   }
 
   var longest_first = measurements.filter(each => each.needs_slope())
+  if longest_first.is_empty() { return [] }
   longest_first.sort_by(each => -line_of(each).squared_length())
 
+  rakes = walls_of(outline).filter(wall => wall.is_slanted())
   var edges = List<Segment>()
   for each in longest_first {
     // On one rake, the first measurement takes the rake's line, and all the others fit that.
@@ -34,7 +37,7 @@ pub fn edges_for(outline: [Point], measurements: [Measurement]) -> List<Segment>
     prove measurements.has(each) and each.placement is :along_slope
     if edges.any(edge => fits(each, edge)) { continue }
     prove edges.size == 0 or not slope_rules.is_along(each, edges[0])
-    edge = edge_started_by(each, outline)
+    edge = edge_started_by(each, rakes)
     prove every rake in 0..outline.size, other in measurements {
       if slope_rules.are_on_one_rake(measurements, outline, rake)
           and other.placement is :along_slope {
@@ -80,36 +83,20 @@ fn fits(measurement: Measurement, edge: Segment) -> Bool {
   is_near_line(measurement.from, edge) and is_near_line(measurement.to, edge)
 }
 
-// Rounding can tilt a short measurement's own line away from the others on its wall of the outline,
-// so it takes that wall's line if it can.
-fn edge_started_by(measurement: Measurement, outline: [Point]) -> Segment {
-  claim every rake in 0..outline.size {
-    if slope_rules.is_only_on(measurement, outline, rake) {
-      is_line_of(result, slope_rules.wall_of(outline, rake))
+// Rounding can tilt a short measurement's own line away from the others on its rake, so it takes
+// that rake's line if it can. A rake is a wall that slopes.
+fn edge_started_by(measurement: Measurement, rakes: [Segment]) -> Segment {
+  proved require every rake in rakes { rake.is_slanted() }
+  claim if any rake in rakes { slope_rules.is_on_rake(measurement, rake) } {
+    any rake in rakes {
+      slope_rules.is_on_rake(measurement, rake) and is_line_of(result, rake)
     }
   }
 
-  var walls = List<Segment>()
-  for at, corner in outline {
-    invariant every each in walls {
-      any done in 0..at {
-        each == slope_rules.wall_of(outline, done) and slope_rules.is_on_rake(measurement, each)
-      }
-    }
-
-    invariant every done in 0..at {
-      if slope_rules.is_on_rake(measurement, slope_rules.wall_of(outline, done)) { walls.size > 0 }
-    }
-
-    wall = Segment { from: corner, to: outline[(at + 1) % outline.size] }
-    if wall.is_slanted()
-        and is_near_wall(measurement.from, wall)
-        and is_near_wall(measurement.to, wall) {
-      walls.push(wall)
-    }
-  }
-
-  longest = walls.max_by(wall => wall.squared_length()) else return line_of(measurement)
+  near = rakes.filter(
+    rake => is_near_wall(measurement.from, rake) and is_near_wall(measurement.to, rake)
+  )
+  longest = near.max_by(rake => rake.squared_length()) else return line_of(measurement)
   line_between(longest.from, longest.to)
 }
 

@@ -1,7 +1,8 @@
 // Picks a side of the object for each measurement.
 
-import ./geometry { Axis, Point, Rect, Segment, Side }
+import ./geometry { Axis, Point, Rect, Segment, Side, Span }
 import ./nearness
+import ./outlines { Ray, walls_of }
 import ./request { Measurement }
 import ./rules
 
@@ -19,14 +20,15 @@ pub fn choose(outline: [Point], body: Rect, measurements: [Measurement]) -> List
 
   axes = measurements.map(measurement => measurement.axis() else panic("the request was checked"))
   groups = groups_of(measurements, axes)
+  walls = walls_of(outline)
 
   var group_costs = Map<(Int, Side), Cost>(), obstructed = Map<(Int, Side), Int>()
   for at, measurement in measurements {
     // A measurement mustn't draw its group to a side where it won't be itself.
-    if asks_for_worse_side(measurement, outline, body) { continue }
+    if asks_for_worse_side(measurement, walls, body) { continue }
 
     for side in sides_along(axes[at]) {
-      cost = cost_of(measurement, side, outline, body)
+      cost = cost_of(measurement, side, walls, body)
       obstructed[(at, side)] = cost.obstructed
 
       edit total = group_costs.get_or_insert((groups[at], side), Cost {})
@@ -52,49 +54,32 @@ table sides_along(axis: Axis) -> [Side; 2] {
   :vertical   => [:left, :right]
 }
 
-fn asks_for_worse_side(measurement: Measurement, outline: [Point], body: Rect) -> Bool {
+fn asks_for_worse_side(measurement: Measurement, walls: [Segment], body: Rect) -> Bool {
   :on(asked) = measurement.placement else return false
-  cost = cost_of(measurement, asked, outline, body)
-  sides_along(asked.axis).any(side => cost_of(measurement, side, outline, body) < cost)
+  cost = cost_of(measurement, asked, walls, body)
+  sides_along(asked.axis).any(side => cost_of(measurement, side, walls, body) < cost)
 }
 
-fn cost_of(measurement: Measurement, side: Side, outline: [Point], body: Rect) -> Cost {
+fn cost_of(measurement: Measurement, side: Side, walls: [Segment], body: Rect) -> Cost {
   ends = [measurement.from, measurement.to]
   Cost {
-    obstructed: ends.count(end => is_obstructed(end, side, outline)),
+    obstructed: ends.count(end => is_obstructed(end, side, walls)),
     length: ends.sum(end => side.outward_span(body).high - side.outward(end)),
   }
 }
 
 // Whether a line from the point out to the side would cross the outline, or touch or run along it.
 // A slope that the point is near doesn't count, since rounding may have put the point behind it.
-fn is_obstructed(point: Point, side: Side, outline: [Point]) -> Bool {
-  for at, corner in outline {
-    wall = Segment { from: corner, to: outline[(at + 1) % outline.size] }
-
-    // A corner that's listed twice only counts as part of the walls before and after it.
-    if not meets(point, side, wall) or wall.from == wall.to { continue }
-    if not (wall.is_slanted() and nearness.is_near_wall(point, wall)) { return true }
-  }
-
-  // An outline that's just a point has no such walls.
-  first = outline.first() else return false
-  outline.all(corner => corner == first) and meets(point, side, Segment { from: first, to: first })
-}
-
-fn meets(point: Point, side: Side, wall: Segment) -> Bool {
-  // These are the wall's ends as seen from the point, so the line is where `along` is 0.
-  from_along = side.axis.along(wall.from) - side.axis.along(point)
-  to_along = side.axis.along(wall.to) - side.axis.along(point)
-  if min(from_along, to_along) > 0 or max(from_along, to_along) < 0 { return false }
-
-  from_outward = side.outward(wall.from) - side.outward(point)
-  to_outward = side.outward(wall.to) - side.outward(point)
-  if from_along == to_along { return max(from_outward, to_outward) > 0 }
-
-  // Where the wall crosses the line is an average of its ends, each weighted by the other's
-  // distance from the line. Only its sign matters.
-  from_outward * to_along.abs() + to_outward * from_along.abs() > 0
+fn is_obstructed(point: Point, side: Side, walls: [Segment]) -> Bool {
+  ray = Ray { point, along: side.point(1, 0), outward: side.point(0, 1) }
+  axis = side.axis
+  walls.any(wall => {
+    // Most walls are nowhere near, and this says so faster than the ray can.
+    span = Span.between(axis.along(wall.from), axis.along(wall.to))
+    span.low <= axis.along(point) <= span.high
+      and ray.meets(wall)
+      and not (wall.is_slanted() and nearness.is_near_wall(point, wall))
+  })
 }
 
 // Measurements on one axis are in a group if they share a point, directly or through others.

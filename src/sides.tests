@@ -3,6 +3,10 @@ import ./request { max_length }
 
 const body = Rect { left: 0, top: 0, right: 400, bottom: 300 }
 
+fn is_obstructed_by(end: Point, side: Side, outline: [Point]) -> Bool {
+  is_obstructed(end, side, walls_of(outline))
+}
+
 test "a wall is measured on its own side" {
   walls = [
     measure((0, 0), (400, 0)),
@@ -58,25 +62,25 @@ test "a measurement that asks for its own best side still draws its neighbor the
 test "a sloping wall obstructs only the points that are more than two units behind it" {
   far = each(100, max_length)
   wedge = polygon([(-far, far), (far, -far), (far, far)])
-  expect is_obstructed(point(0, 3), :top, wedge)
-  expect not is_obstructed(point(0, 2), :top, wedge)
-  expect not is_obstructed(point(0, 0), :top, wedge)
-  expect not is_obstructed(point(0, -1), :top, wedge)
-  expect is_obstructed(point(0, -far), :bottom, wedge)
+  expect is_obstructed_by(point(0, 3), :top, wedge)
+  expect not is_obstructed_by(point(0, 2), :top, wedge)
+  expect not is_obstructed_by(point(0, 0), :top, wedge)
+  expect not is_obstructed_by(point(0, -1), :top, wedge)
+  expect is_obstructed_by(point(0, -far), :bottom, wedge)
 }
 
 test "a level or plumb wall obstructs a point however near it is" {
-  expect is_obstructed(point(50, 1), :top, plate())
+  expect is_obstructed_by(point(50, 1), :top, plate())
 
   // This line meets the level wall just at the corner that it shares with a slope.
   cut = polygon([(0, 0), (200, 0), (400, 300), (0, 300)])
-  expect is_obstructed(point(200, 1), :top, each(cut, cut.reversed()))
+  expect is_obstructed_by(point(200, 1), :top, each(cut, cut.reversed()))
 }
 
 test "a point just under a gable's peak isn't obstructed, even if the peak is listed twice" {
   gable = polygon([(200, 0), (400, 300), (0, 300)])
-  expect not is_obstructed(point(200, 1), :top, each(gable, gable + [gable[0]]))
-  expect is_obstructed(point(200, 1), :top, gable[..1])
+  expect not is_obstructed_by(point(200, 1), :top, each(gable, gable + [gable[0]]))
+  expect is_obstructed_by(point(200, 1), :top, gable[..1])
 }
 
 // With so few places, points are often shared, and lines often graze a corner or run along a wall.
@@ -119,7 +123,7 @@ test "a line is obstructed just when it meets the outline" (
   for scale in [1, 3, 100] {
     outline = corners.map(((x, y)) => point(x * scale, y * scale))
     end = point(place.0 * scale, place.1 * scale)
-    expect is_obstructed(end, side, outline) == meets_outline(end, side, outline)
+    expect is_obstructed_by(end, side, outline) == meets_outline(end, side, outline)
   }
 }
 

@@ -8,6 +8,7 @@ import ./fitting { Item }
 import ./frames { Frame, whole }
 import ./geometry { Point, Segment, Span }
 import ./nearness
+import ./outlines { walls_of }
 import ./request { Measurement, Tier }
 import ./rules
 import ./slope_check
@@ -39,6 +40,7 @@ pub fn arrange(
 
   if measurements.is_empty() { return [] }
 
+  walls = walls_of(outline)
   var found = List<Place?>.filled(measurements.size, none), taken = List<Shape>()
 
   // The edge that was started last has the first choice of room.
@@ -46,8 +48,8 @@ pub fn arrange(
     invariant are_as_asked(found, edges, measurements)
 
     members = group.members.map(at => measurements[at])
-    facing = Facing.choose(group.edge, members.flat_map(each => each.points()), outline, style)
-    for (at, place) in place_edge(facing, members, outline, edit taken, style) {
+    facing = Facing.choose(group.edge, members.flat_map(each => each.points()), walls, style)
+    for (at, place) in place_edge(facing, members, walls, edit taken, style) {
       found[group.members[at]] = place
     }
   }
@@ -88,14 +90,14 @@ spec fn are_placed(entries: [(Size, Place)], facing: Facing, measurements: [Meas
 fn place_edge(
   facing: Facing,
   measurements: [Measurement],
-  outline: [Point],
+  walls: [Segment],
   edit taken: List<Shape>,
   style: Style,
 ) -> List<(Size, Place)> {
   claim are_placed(result, facing, measurements)
 
   frame = Frame.of(facing)
-  scene = Scene(frame, outline, taken)
+  scene = Scene(frame, walls, taken)
   gap = F64(style.text_gap) + slack
 
   var placed = List<(Size, Place)>(), inner_edge: F64? = none

@@ -2,7 +2,7 @@
 // shapes.
 
 import ./frames { Frame, Spot }
-import ./geometry { Point, Rect }
+import ./geometry { Point, Rect, Segment }
 
 // A convex polygon, a line or a point, with all that's within `radius` of it.
 pub data Shape { corners: List<Point>, radius: Int = 0 }
@@ -13,7 +13,7 @@ pub data Stretch { low: F64, high: F64 }
 pub data Hull { corners: List<Spot>, radius: F64, along: Stretch, outward: Stretch }
 
 // What an edge's tiers have to keep clear of. The obstacles include the outline's own walls.
-pub type Scene { outline: List<Spot>, obstacles: List<Hull> }
+pub type Scene { walls: List<(Spot, Spot)>, obstacles: List<Hull> }
 
 // Far less than a unit, and far more than a float's error within the outline.
 const hair = 0.001
@@ -39,13 +39,13 @@ pub fn Shape.seen_from(self, frame: Frame) -> Hull {
   Hull { corners, radius, along, outward }
 }
 
-pub fn Scene.new(frame: Frame, outline: [Point], taken: [Shape]) -> Scene {
+pub fn Scene.new(frame: Frame, walls: [Segment], taken: [Shape]) -> Scene {
   var obstacles = taken.map(shape => shape.seen_from(frame))
-  for at, corner in outline {
-    obstacles.push(Shape { corners: [corner, outline[(at + 1) % outline.size]] }.seen_from(frame))
+  for wall in walls {
+    obstacles.push(Shape { corners: [wall.from, wall.to] }.seen_from(frame))
   }
 
-  Scene { outline: outline.map(corner => frame.spot(corner)), obstacles }
+  Scene { walls: walls.map(wall => (frame.spot(wall.from), frame.spot(wall.to))), obstacles }
 }
 
 // The least slide, from `floor` on, that puts the hulls outside the object and `gap` from all else.
@@ -87,9 +87,9 @@ pub fn Scene.way_out(self, spot: Spot, tolerance: F64) -> F64 {
 // The way to a hole is crossed twice in one place, in either order, and doesn't end a stretch.
 fn Scene.slides_inside(self, spot: Spot) -> List<Stretch> {
   var crossings = List<(F64, Int)>()
-  for at, corner in @outline {
-    if crossing(spot, corner, @outline[(at + 1) % @outline.size]) is some(slide) {
-      crossings.push((slide, if corner.along < spot.along { 1 } else { -1 }))
+  for (from, to) in @walls {
+    if crossing(spot, from, to) is some(slide) {
+      crossings.push((slide, if from.along < spot.along { 1 } else { -1 }))
     }
   }
 

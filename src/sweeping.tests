@@ -1,5 +1,6 @@
 import ./facing { Facing }
 import ./frames
+import ./outlines { walls_of }
 import ./geometry { Segment }
 import ./fixtures { point, polygon, segment, slotted_plate, window }
 
@@ -49,23 +50,23 @@ test "a slide stops at the first place with room that's outside the object" {
   // This is a C that's open to the right, with 100 between its arms.
   clamp =
     polygon([(0, 0), (300, 0), (300, 50), (50, 50), (50, 150), (300, 150), (300, 200), (0, 200)])
-  scene = Scene(plain, clamp, [])
+  scene = Scene(plain, walls_of(clamp), [])
   for (height, slide) in [(20, 55.0), (90, 55.0), (91, 205.0)] {
     expect scene.first_clear([hull([(100, 0), (100, height)])], 10.0, 5.0) == slide
   }
 
-  crowded = Scene(plain, clamp, [Shape { corners: [point(150, 70)], radius: 3 }])
+  crowded = Scene(plain, walls_of(clamp), [Shape { corners: [point(150, 70)], radius: 3 }])
   expect crowded.first_clear([hull([(150, 0), (150, 20)])], 10.0, 5.0) == 78.0
 }
 
 test "the way out ends where the object first does" {
   rake = facing_up((200, 0), (600, 300))
-  scene = Scene(rake, window(), [])
+  scene = Scene(rake, walls_of(window()), [])
   expect scene.way_out(rake.spot(point(210, 70)), 2.0).is_near(50.0, 0.01)
   expect scene.way_out(rake.spot(point(each(200, 900), 0)), 2.0).is_near(0.0, 0.01)
 
   wall = facing_up((200, 0), (440, 320))
-  slotted = Scene(wall, slotted_plate(), [])
+  slotted = Scene(wall, walls_of(slotted_plate()), [])
   expect slotted.way_out(wall.spot(point(320, 160)), 2.0).is_near(0.0, 0.01)
   expect slotted.way_out(wall.spot(point(312, 166)), 2.0).is_near(10.0, 0.01)
 }
@@ -74,11 +75,11 @@ test "a slit is a way out just when it has some width" {
   (width, distance) = each((0, 50.0), (1, 20.0))
   slit = [(50, 20), (10, 20), (10, 20 + width), (50, 20 + width)]
   square = polygon([(0, 0), (50, 0)] + slit + [(50, 50), (0, 50)])
-  scene = Scene(plain, each(square, square.reversed()), [])
+  scene = Scene(plain, walls_of(each(square, square.reversed())), [])
   expect scene.way_out(plain.spot(point(30, 0)), 2.0) == distance
 }
 
 test "a spot that slides along the outline comes out at its end, on either hand" {
-  square = Scene(plain, polygon([(0, 0), (50, 0), (50, 50), (0, 50)]), [])
+  square = Scene(plain, walls_of(polygon([(0, 0), (50, 0), (50, 50), (0, 50)])), [])
   expect square.way_out(plain.spot(point(each(0, 50), 0)), 2.0) == 50.0
 }
