@@ -3,12 +3,11 @@
 part proofs/fitting
 
 import ./geometry { Span }
-import ./request { Tier }
 import ./style { Style }
 
-// A measurement in its side's coordinates. Its number is `text_length` along the side, and
-// `text_depth` outward. `asked` is the tier that it asks for.
-pub data Item { span: Span, text_length: Int, text_depth: Int, asked: Tier = 0 }
+// A measurement in the coordinates of its side or edge. Its number is `text_length` along that, and
+// `text_depth` outward.
+pub data Item { span: Span, text_length: Int, text_depth: Int }
 
 pub type Ending = arrow_inside | arrow_outside | dot
 

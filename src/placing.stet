@@ -2,13 +2,13 @@
 
 part proofs/placing
 
-import ./chains { Chain }
+import ./chains
 import ./fitting { Fit, FittedChain, Item }
 import ./geometry { Rect, Side, Span }
-import ./request { Measurement }
+import ./request { Measurement, Tier }
 import ./rules
+import ./stacking { Stack }
 import ./style { Style }
-import ./tiers { Block }
 
 // `offset` is the outward coordinate of the dimension line.
 pub data Place { side: Side, tier: Size, offset: Int, fit: Fit }
@@ -48,10 +48,9 @@ pub spec fn can_go_on(measurement: Measurement, side: Side, body: Rect) -> Bool 
     and rules.holds(body, measurement.to)
 }
 
-// The place is made for the item, is no nearer than it asked, and is beyond the body.
+// The place is made for the item, and is beyond the body.
 pub spec fn Place.suits(self, item: Item, body: Rect, style: Style) -> Bool {
   @fit.suits(item, style)
-    and @tier >= item.asked
     and @fit.has_arrows_in(@side.along_span(body), item.span, style)
     and @offset - style.arrow_half_width
       >= @side.far_border(body) + style.point_gap + style.object_gap
@@ -99,7 +98,8 @@ pub fn place(measurements: [Measurement], sides: [Side], body: Rect, style: Styl
     members = positions_of(side, sides)
     items = members.map(at => item_for(measurements[at], side, style))
     taken = places.filter_map(earlier => earlier.map(each => each.bounds(style)))
-    found = place_side(items, side, body, taken, style)
+    asked = members.map(at => measurements[at].tier)
+    found = place_side(items, asked, side, body, taken, style)
 
     spec before = places
     for count, (at, each) in found {
@@ -125,7 +125,9 @@ pub spec fn is_placed(
   body: Rect,
   style: Style,
 ) -> Bool {
-  place.side == side and place.suits(item_for(measurement, side, style), body, style)
+  place.side == side
+    and place.tier >= measurement.tier
+    and place.suits(item_for(measurement, side, style), body, style)
 }
 
 pub spec fn are_placed_apart(
@@ -176,9 +178,9 @@ pub fn item_for(measurement: Measurement, side: Side, style: Style) -> Item {
   span = measurement.span(side.axis)
   text = measurement.text
   if side.axis == :horizontal or is_text_turned(side, style) {
-    Item { span, text_length: text.width, text_depth: text.height, asked: measurement.tier }
+    Item { span, text_length: text.width, text_depth: text.height }
   } else {
-    Item { span, text_length: text.height, text_depth: text.width, asked: measurement.tier }
+    Item { span, text_length: text.height, text_depth: text.width }
   }
 }
 
@@ -186,47 +188,35 @@ pub fn item_for(measurement: Measurement, side: Side, style: Style) -> Item {
 // one have filled.
 fn place_side(
   items: [Item],
+  asked: [Tier],
   side: Side,
   body: Rect,
   taken: [Rect],
   style: Style,
 ) -> List<(Size, Place)> {
-  proved require are_within(items, side, body)
+  proved require are_within(items, side, body) and asked.size == items.size
   claim is_side_placed(result, items, side, body, taken, style)
+  claim every entry in result { entry.0 < asked.size and entry.1.tier >= asked[entry.0] }
 
-  joined = chains.join(items.map(item => item.span), items.map(item => item.asked))
-  stops = items.map(item => item.span.low) + items.map(item => item.span.high)
-  fitted = joined.map(chain => fitting.fit_chain(chain.map(at => items[at]), stops, style))
-  blocks = List.filled_by(joined.size, at => {
-    spans = joined[at].map(member => items[member].span)
-    Block { spans, reach: fitted[at].reach, asked: items[joined[at][0]].asked }
-  })
-
-  tier_of = tiers.assign(blocks, style.clearance())
-  floors = fitted.map(chain => floor_under(chain.reach, side, body, taken, style))
-  offsets = tier_offsets(fitted, floors, tier_of, style)
-
-  spec stack = Stack { joined, fitted, tier_of, offsets }
-  prove every at, chain in joined { is_fitted(chain, fitted[at], items, side, body, style) } by {
-    chain_is_fitted(chain, chain.map(member => items[member]), fitted[at], items, side, body, style)
-  }
-
-  proof blocks_are_stacked(stack, blocks, items.map(item => item.span), items, side, body, style)
+  stack = stacking.stack(items.map(item => item.span), items, asked, style)
+  floors = stack.fitted.map(chain => floor_under(chain.reach, side, body, taken, style))
+  offsets = tier_offsets(stack.fitted, floors, stack.tier_of, style)
 
   // The rules now hold between whole chains. The loop only hands each member its share.
-  prove stack.is_sound(items, side, body, taken, style)
+  spec plan = Plan { joined: stack.joined, fitted: stack.fitted, tier_of: stack.tier_of, offsets }
+  proof stack_is_sound(plan, stack, floors, items, side, body, taken, style)
 
   var places = List<(Size, Place)>()
-  for at, tier in tier_of {
-    for link, fit in fitted[at].fits {
-      invariant every entry in places { stack.has(entry, side) }
-      invariant every member in joined[at][..link] { has_entry(places, member) }
+  for at, tier in stack.tier_of {
+    for link, fit in stack.fitted[at].fits {
+      invariant every entry in places { plan.has(entry, side) }
+      invariant every member in stack.joined[at][..link] { has_entry(places, member) }
 
-      places.push((joined[at][link], Place { side, tier, offset: offsets[tier], fit }))
+      places.push((stack.joined[at][link], Place { side, tier, offset: offsets[tier], fit }))
     }
   }
 
-  proof stack_is_placed(places, stack, items, side, body, taken, style)
+  proof plan_is_placed(places, plan, items, side, body, taken, style)
   places
 }
 

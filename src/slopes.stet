@@ -1,22 +1,20 @@
 // Finds each sloped measurement its place, one edge at a time, and draws it.
 
-import ./chains { Chain }
 import ./drawing { Dimension }
 import ./facing { Facing }
 import ./gathering
-import ./fitting { Item }
 import ./frames { Frame, whole }
 import ./geometry { Point, Segment, Span }
 import ./nearness
 import ./outlines { walls_of }
-import ./request { Measurement, Tier }
+import ./request { Measurement }
 import ./rules
 import ./slope_check
 import ./slope_drawing { Place }
 import ./slope_rules
+import ./stacking
 import ./style { Style }
 import ./sweeping { Scene, Shape }
-import ./tiers { Block }
 
 // A tier keeps this much more than a text gap from what's around it. That allows for rounding its
 // shift, and leaves each extension line a last step that no number hides.
@@ -101,7 +99,7 @@ fn place_edge(
   gap = F64(style.text_gap) + slack
 
   var placed = List<(Size, Place)>(), inner_edge: F64? = none
-  for tier in stack(facing, measurements, style) {
+  for tier in places_by_tier(facing, measurements, style) {
     if tier.is_empty() { continue }
 
     shapes = tier.flat_map(((at, place)) => {
@@ -152,69 +150,44 @@ fn floor_under(measurement: Measurement, facing: Facing, scene: Scene, style: St
   floor
 }
 
-// Chains and fits the measurements as on a side, and returns the places in each tier, with no
-// shift. Whether spans meet or nest is judged before they're rounded, which could hide a
-// difference.
-fn stack(facing: Facing, measurements: [Measurement], style: Style) -> List<List<(Size, Place)>> {
+// Returns the places in each tier, with no shift.
+fn places_by_tier(
+  facing: Facing,
+  measurements: [Measurement],
+  style: Style,
+) -> List<List<(Size, Place)>> {
   claim every tier in result { are_placed(tier, facing, measurements) }
 
   frame = Frame.of(facing)
   exact = measurements.map(each => Span.between(facing.along(each.from), facing.along(each.to)))
   items = List.filled_by(exact.size, at => {
     span = Span { low: in_units(exact[at].low, facing), high: in_units(exact[at].high, facing) }
-    item = slope_drawing.item_for(span, measurements[at].text, frame)
-    Item { ..item, asked: measurements[at].tier }
+    slope_drawing.item_for(span, measurements[at].text, frame)
   })
 
-  joined = join(exact, items.map(item => item.asked))
+  stack = stacking.stack(exact, items, measurements.map(each => each.tier), style)
 
-  // Spans that meet exactly still meet once they're rounded.
-  prove every chain in joined, link in 1..chain.size {
-    items[chain[link - 1]].span.high == items[chain[link]].span.low
-  }
+  var by_tier = List<List<(Size, Place)>>()
+  for at, tier in stack.tier_of {
+    invariant every row in by_tier { are_placed(row, facing, measurements) }
 
-  stops = items.map(item => item.span.low) + items.map(item => item.span.high)
-  fitted = joined.map(chain => fitting.fit_chain(chain.map(at => items[at]), stops, style))
-  blocks = List.filled_by(joined.size, at => {
-    spans = joined[at].map(member => exact[member])
-    Block { spans, reach: fitted[at].reach, asked: items[joined[at][0]].asked }
-  })
-
-  var stacked = List<List<(Size, Place)>>()
-  for at, tier in tiers.assign(blocks, style.clearance()) {
-    invariant every row in stacked { are_placed(row, facing, measurements) }
-
+    chain = stack.joined[at]
     var crest = -F64.infinity()
-    for point in joined[at].flat_map(member => measurements[member].points()) {
+    for point in chain.flat_map(member => measurements[member].points()) {
       crest = max(crest, frame.spot(point).outward)
     }
 
-    stacked.grow_to(tier + 1, [])
-    for link, member in joined[at] {
+    by_tier.grow_to(tier + 1, [])
+    for link, member in chain {
       span = items[member].span
-      fit = fitted[at].fits[link]
-      stacked[tier].push(
+      fit = stack.fitted[at].fits[link]
+      by_tier[tier].push(
         (member, Place { facing, tier, shift: Point { x: 0, y: 0 }, span, crest, fit })
       )
     }
   }
 
-  stacked
+  by_tier
 }
 
 fn in_units(along: Int, facing: Facing) -> Int { whole(F64(along) / facing.edge.length()) }
-
-// Two points that are both near an edge can be square to it, and then their span has no length.
-// It's inside any span that it meets, so it's a chain by itself, and comes before the others.
-fn join(spans: [Span], asked: [Tier]) -> List<Chain> {
-  proved require asked.size == spans.size
-  claim chains.are_linked(result, spans) and chains.ask_alike(result, asked)
-
-  var joined = List<Chain>(), rest = List<Size>()
-  for at, span in spans {
-    if span.low < span.high { rest.push(at) } else { joined.push([at]) }
-  }
-
-  linked = chains.join(rest.map(at => spans[at]), rest.map(at => asked[at]))
-  joined + linked.map(chain => chain.map(link => rest[link]))
-}

@@ -1,4 +1,4 @@
-// Stacks the measurements of one side in tiers. Tier 0 is the nearest to the object.
+// Stacks the measurements of one side or edge in tiers. Tier 0 is the nearest to the object.
 
 import ./geometry { Span }
 import ./request { Tier }

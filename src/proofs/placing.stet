@@ -99,18 +99,18 @@ proof fn chain_is_fitted(
 }
 
 // All that `place_side` has decided. The first three lists have an entry for each chain.
-spec data Stack {
-  joined: List<Chain>,
+spec data Plan {
+  joined: List<chains.Chain>,
   fitted: List<FittedChain>,
   tier_of: List<Size>,
   offsets: List<Int>,
 }
 
-spec fn Stack.has_chain(self, at: Int) -> Bool {
+spec fn Plan.has_chain(self, at: Int) -> Bool {
   0 <= at < min(@joined.size, min(@fitted.size, @tier_of.size)) and @tier_of[at] < @offsets.size
 }
 
-spec fn Stack.gives(self, entry: Entry, at: Int, link: Int, side: Side) -> Bool {
+spec fn Plan.gives(self, entry: Entry, at: Int, link: Int, side: Side) -> Bool {
   @has_chain(at)
     and 0 <= link < min(@joined[at].size, @fitted[at].fits.size)
     and entry.0 == @joined[at][link]
@@ -120,12 +120,12 @@ spec fn Stack.gives(self, entry: Entry, at: Int, link: Int, side: Side) -> Bool 
     and entry.1.fit == @fitted[at].fits[link]
 }
 
-spec fn Stack.has(self, entry: Entry, side: Side) -> Bool {
+spec fn Plan.has(self, entry: Entry, side: Side) -> Bool {
   any at, chain in @joined, link in 0..chain.size { @gives(entry, at, link, side) }
 }
 
 // How the chain at `at` stands to the one at `other`.
-spec fn Stack.is_pair_sound(self, at: Int, other: Int, spans: [Span], style: Style) -> Bool {
+spec fn Plan.is_pair_sound(self, at: Int, other: Int, spans: [Span], style: Style) -> Bool {
   if not (@has_chain(at) and @has_chain(other)) { return false }
   if @tier_of[at] < @tier_of[other] {
     return @offsets[@tier_of[at]] + @fitted[at].depth + style.text_gap
@@ -138,7 +138,7 @@ spec fn Stack.is_pair_sound(self, at: Int, other: Int, spans: [Span], style: Sty
       or @fitted[at].reach.is_apart(@fitted[other].reach))
 }
 
-spec fn Stack.is_sound(
+spec fn Plan.is_sound(
   self,
   items: [Item],
   side: Side,
@@ -149,7 +149,6 @@ spec fn Stack.is_sound(
   (every at, chain in @joined {
     @has_chain(at)
       and is_fitted(chain, @fitted[at], items, side, body, style)
-      and (every member in chain { member < items.size and @tier_of[at] >= items[member].asked })
       and is_beyond(
         @fitted[at].reach,
         @offsets[@tier_of[at]] - style.arrow_half_width,
@@ -165,52 +164,67 @@ spec fn Stack.is_sound(
 }
 
 // A chain comes after those that it encloses, and its reach overlaps theirs, so its tier is beyond.
-proof fn blocks_are_stacked(
+proof fn stack_is_sound(
+  plan: Plan,
   stack: Stack,
-  blocks: [Block],
-  spans: [Span],
-  items: [Item],
-  side: Side,
-  body: Rect,
-  style: Style,
-) {
-  spec joined = stack.joined
-
-  require spans == items.map(item => item.span) and are_within(items, side, body)
-  require chains.are_in_order(joined, spans) and chains.are_linked(joined, spans)
-  require blocks.size == joined.size and stack.tier_of.size == joined.size
-  require tiers.are_stacked(blocks, stack.tier_of, style.clearance())
-  require every at, chain in joined {
-    stack.has_chain(at)
-      and is_fitted(chain, stack.fitted[at], items, side, body, style)
-      and blocks[at].reach == stack.fitted[at].reach
-      and blocks[at].spans.size == chain.size
-      and every link, member in chain { blocks[at].spans[link] == spans[member] }
-  }
-
-  require every at, tier in stack.tier_of, outer in tier + 1..stack.offsets.size {
-    stack.offsets[tier] + stack.fitted[at].depth + style.text_gap
-      < stack.offsets[outer] - style.arrow_half_width
-  }
-
-  claim every at in 0..joined.size, other in 0..joined.size {
-    stack.is_pair_sound(at, other, spans, style)
-  }
-}
-
-proof fn stack_is_placed(
-  entries: [Entry],
-  stack: Stack,
+  floors: [Int],
   items: [Item],
   side: Side,
   body: Rect,
   taken: [Rect],
   style: Style,
 ) {
-  require stack.is_sound(items, side, body, taken, style) and are_within(items, side, body)
-  require every member in 0..items.size { chains.times_used(stack.joined, member) == 1 }
-  require every entry in entries { stack.has(entry, side) }
-  require every chain in stack.joined, member in chain { has_entry(entries, member) }
+  spec spans = items.map(item => item.span)
+
+  require plan.joined == stack.joined and plan.fitted == stack.fitted
+  require plan.tier_of == stack.tier_of and floors.size == stack.fitted.size
+  require are_within(items, side, body)
+  require stack.is_fitted(spans, items, style) and stack.is_nested(spans)
+  require every at, tier in plan.tier_of {
+    tier < plan.offsets.size
+      and plan.offsets[tier] - style.arrow_half_width >= floors[at]
+      and is_beyond(plan.fitted[at].reach, floors[at], side, body, taken, style)
+  }
+
+  require every at, tier in plan.tier_of, outer in tier + 1..plan.offsets.size {
+    plan.offsets[tier] + plan.fitted[at].depth + style.text_gap
+      < plan.offsets[outer] - style.arrow_half_width
+  }
+
+  claim plan.is_sound(items, side, body, taken, style)
+
+  prove every at, chain in plan.joined {
+    is_fitted(chain, plan.fitted[at], items, side, body, style)
+  } by {
+    chain_is_fitted(
+      chain,
+      chain.map(member => items[member]),
+      plan.fitted[at],
+      items,
+      side,
+      body,
+      style,
+    )
+  }
+
+  prove every at in 0..plan.joined.size, other in 0..plan.joined.size {
+    plan.is_pair_sound(at, other, spans, style)
+  }
+}
+
+proof fn plan_is_placed(
+  entries: [Entry],
+  plan: Plan,
+  items: [Item],
+  side: Side,
+  body: Rect,
+  taken: [Rect],
+  style: Style,
+) {
+  require plan.is_sound(items, side, body, taken, style) and are_within(items, side, body)
+  require every member in 0..items.size { chains.times_used(plan.joined, member) == 1 }
+  require every entry in entries { plan.has(entry, side) }
+  require every chain in plan.joined, member in chain { has_entry(entries, member) }
   claim is_side_placed(entries, items, side, body, taken, style)
 
   prove every member in 0..items.size { has_entry(entries, member) }
@@ -218,13 +232,13 @@ proof fn stack_is_placed(
   prove every entry in entries { is_entry_placed(entry, items, side, body, taken, style) }
 
   prove every one in entries, other in entries { entries_agree(one, other, items, style) } by {
-    prove every at, chain in stack.joined, link in 0..chain.size, other_at, other_chain in stack.joined, other_link in 0..other_chain.size {
-      if stack.gives(one, at, link, side) and stack.gives(other, other_at, other_link, side) {
+    prove every at, chain in plan.joined, link in 0..chain.size, other_at, other_chain in plan.joined, other_link in 0..other_chain.size {
+      if plan.gives(one, at, link, side) and plan.gives(other, other_at, other_link, side) {
         entries_agree(one, other, items, style)
       }
     } by {
-      prove stack.is_pair_sound(at, other_at, items.map(item => item.span), style)
-      prove stack.is_pair_sound(other_at, at, items.map(item => item.span), style)
+      prove plan.is_pair_sound(at, other_at, items.map(item => item.span), style)
+      prove plan.is_pair_sound(other_at, at, items.map(item => item.span), style)
     }
   }
 }
@@ -302,6 +316,7 @@ proof fn side_is_added(
 
   require is_side_placed(entries, items, side, body, taken, style)
   require is_filled_in(places, before, members, entries)
+  require every entry in entries { entry.1.tier >= measurements[members[entry.0]].tier }
   claim are_placed(places, measurements, sides, body, style)
   claim every at, entry in places {
     (entry is none) == (before[at] is none and sides[at] != side)
