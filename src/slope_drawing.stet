@@ -44,7 +44,10 @@ pub fn draw(measurement: Measurement, place: Place, texts: [Rect], style: Style)
   to = dimension.to.at
   overshoots = [from, to].map(at => {
     is_flush = at == dimension.line.from or at == dimension.line.to
-    max(F64(style.overshoot), if is_flush { 0.0 } else { miss(measurement, place.facing) })
+    max(
+      F64(style.overshoot),
+      if is_flush { 0.0 } else { miss(measurement, Frame.of(place.facing)) },
+    )
   })
 
   dimension.from.extension = extension(measurement.from, from, overshoots[0], texts, style)
@@ -54,8 +57,7 @@ pub fn draw(measurement: Measurement, place: Place, texts: [Rect], style: Style)
 
 // How far a dimension line may miss an end that it runs past. Its tails follow the edge, though one
 // point may be farther out than the other.
-pub fn miss(measurement: Measurement, facing: Facing) -> F64 {
-  frame = Frame.of(facing)
+pub fn miss(measurement: Measurement, frame: Frame) -> F64 {
   (frame.spot(measurement.from).outward - frame.spot(measurement.to).outward).abs() + 2.0 * rounding
 }
 

@@ -3,7 +3,7 @@
 import ./drawing { Dimension }
 import ./facing { Facing }
 import ./gathering
-import ./frames { Frame, whole }
+import ./frames { Frame, Spot, whole }
 import ./geometry { Point, Segment, Span }
 import ./nearness
 import ./outlines { walls_of }
@@ -14,11 +14,7 @@ import ./slope_drawing { Place }
 import ./slope_rules
 import ./stacking
 import ./style { Style }
-import ./sweeping { Scene, Shape }
-
-// A tier keeps this much more than a text gap from what's around it. That allows for rounding its
-// shift, and leaves each extension line a last step that no number hides.
-const slack = 2.0
+import ./sweeping { Hull, Scene, Shape }
 
 // Returns a dimension for each measurement. Each has to fit one of the edges.
 pub fn arrange(
@@ -96,58 +92,79 @@ fn place_edge(
 
   frame = Frame.of(facing)
   scene = Scene(frame, walls, taken)
-  gap = F64(style.text_gap) + slack
 
-  var placed = List<(Size, Place)>(), inner_edge: F64? = none
+  var placed = List<(Size, Place)>(), inner_reach: F64? = none
   for tier in places_by_tier(facing, measurements, style) {
     if tier.is_empty() { continue }
 
+    // The tier starts with its ends on its points, and slides out from there.
+    members = tier.map(((at, _)) => measurements[at])
     shapes = tier.flat_map(((at, place)) => {
       slope_drawing.shapes_of(slope_drawing.sketch(measurements[at], place, style))
     })
 
-    // The tier starts with its ends on its points, and slides out from there.
     hulls = shapes.map(shape => shape.seen_from(frame))
-    var floor = 0.0, far_edge = 0.0
-    for hull in hulls {
-      far_edge = max(far_edge, hull.outward.high)
-      if inner_edge is some(inner) {
-        floor = max(floor, inner + F64(style.clearance()) - hull.outward.low)
-      }
-    }
+    floor = floor_under(members, hulls, inner_reach, frame, scene, style)
+    shift = frame.step(0.0, scene.first_clear(hulls, floor, padded_gap(style)))
 
-    for (at, _) in tier {
-      floor = max(floor, floor_under(measurements[at], facing, scene, style))
-      for point in measurements[at].points() {
-        level = frame.spot(point).outward
-        far_edge = max(far_edge, level + F64(style.overshoot))
-
-        // The clearance alone may not leave an extension line its last step, once it's rounded.
-        if inner_edge is some(inner) { floor = max(floor, inner + gap - level) }
-      }
-    }
-
-    shift = frame.step(0.0, scene.first_clear(hulls, floor, gap))
-    inner_edge = far_edge + frame.spot(frame.origin.plus(shift)).outward
+    inner_reach =
+      reach_of(members, hulls, frame, style) + frame.spot(frame.origin.plus(shift)).outward
     for (at, place) in tier { placed.push((at, Place { ..place, shift })) }
-    for shape in shapes {
-      taken.push(Shape { ..shape, corners: shape.corners.map(corner => corner.plus(shift)) })
-    }
+    for shape in shapes { taken.push(shape.moved(shift)) }
   }
 
   placed
 }
 
-// The nearest that a dimension line may come to its points.
-fn floor_under(measurement: Measurement, facing: Facing, scene: Scene, style: Style) -> F64 {
-  // Even in the tightest style, it has to be beyond the start of both extension lines.
-  var floor = F64(style.point_gap) + slope_drawing.miss(measurement, facing)
-  for point in measurement.points() {
-    depth = scene.way_out(Frame.of(facing).spot(point), F64(nearness.tolerance))
-    floor = max(floor, depth + F64(style.first_distance()))
-  }
+// How far out a tier stands. It slides at least this far, and then on to the first place that has
+// room. `inner_reach` is how far out the tier before it reaches, if there is one.
+fn floor_under(
+  members: [Measurement],
+  hulls: [Hull],
+  inner_reach: F64?,
+  frame: Frame,
+  scene: Scene,
+  style: Style,
+) -> F64 {
+  // Its lines stand the usual distance beyond where its extension lines come out of the object.
+  spots = spots_of(members, frame)
+  way_out = greatest(spots, spot => scene.way_out(spot, F64(nearness.tolerance)))
+  past_object = way_out + F64(style.first_distance())
 
-  floor
+  // Even in the tightest style, they're beyond where those extension lines start.
+  past_starts = F64(style.point_gap) + greatest(members, each => slope_drawing.miss(each, frame))
+
+  inner = inner_reach else return max(past_object, past_starts)
+
+  // All that it draws keeps the clearance from the tier before it.
+  past_inner = greatest(hulls, hull => inner + F64(style.clearance()) - hull.outward.low)
+
+  // The clearance alone may not leave an extension line its last step, once it's rounded.
+  past_last_gap = greatest(spots, spot => inner + padded_gap(style) - spot.outward)
+
+  max(max(past_object, past_starts), max(past_inner, past_last_gap))
+}
+
+// How far out a tier reaches before it slides, with the overshoot of its extension lines.
+fn reach_of(members: [Measurement], hulls: [Hull], frame: Frame, style: Style) -> F64 {
+  drawn = greatest(hulls, hull => hull.outward.high)
+  overshot = greatest(spots_of(members, frame), spot => spot.outward + F64(style.overshoot))
+  max(0.0, max(drawn, overshot))
+}
+
+// A tier keeps a little more than a text gap from what's around it. That allows for rounding its
+// shift, and leaves each extension line a last step that no number hides.
+fn padded_gap(style: Style) -> F64 { F64(style.text_gap) + 2.0 }
+
+fn spots_of(measurements: [Measurement], frame: Frame) -> List<Spot> {
+  measurements.flat_map(each => [frame.spot(each.from), frame.spot(each.to)])
+}
+
+fn greatest<T>(items: [T], value_of: fn(T) -> F64) -> F64 {
+  var most = -F64.infinity()
+  for item in items { most = max(most, value_of(item)) }
+
+  most
 }
 
 // Returns the places in each tier, with no shift.
@@ -172,10 +189,8 @@ fn places_by_tier(
     invariant every row in by_tier { are_placed(row, facing, measurements) }
 
     chain = stack.joined[at]
-    var crest = -F64.infinity()
-    for point in chain.flat_map(member => measurements[member].points()) {
-      crest = max(crest, frame.spot(point).outward)
-    }
+    crest =
+      greatest(spots_of(chain.map(member => measurements[member]), frame), spot => spot.outward)
 
     by_tier.grow_to(tier + 1, [])
     for link, member in chain {

@@ -27,6 +27,10 @@ fn Stretch.include(edit self, middle: F64, radius: F64 = 0.0) {
 
 pub fn Shape.of(box: Rect) -> Shape { Shape { corners: copy box.corners()[..] } }
 
+pub fn Shape.moved(self, shift: Point) -> Shape {
+  Shape { corners: @corners.map(corner => corner.plus(shift)), radius: @radius }
+}
+
 pub fn Shape.seen_from(self, frame: Frame) -> Hull {
   corners = @corners.map(corner => frame.spot(corner))
   radius = F64(@radius)
