@@ -11,19 +11,6 @@ import ./rules
 import ./slope_rules
 import ./style { Style }
 
-// The box that the sides' tiers stand outside. It's just `inner`, unless the text gap is so wide
-// that a sloped number's gap would take the end off a straight extension line.
-pub fn body_for(inner: Rect, sloped: [Dimension], style: Style) -> Rect {
-  claim rules.holds_box(result, inner)
-  claim every each in sloped { drawing.leaves_room(each.text, result, style) }
-
-  margin = max(0, style.text_gap + 1 - style.first_distance())
-  var body = inner
-  for dimension in sloped { body = body.union(dimension.text.widened(margin)) }
-
-  body
-}
-
 // Puts the two kinds of dimension back in the order of their measurements.
 pub fn in_order(
   measurements: [Measurement],
@@ -31,10 +18,11 @@ pub fn in_order(
   take straight: List<Dimension>,
   sloped: [Dimension],
 ) -> List<Dimension> {
-  proved require sloped.size == sloped_before(measurements, edges, measurements.size)
-  proved require straight.size + sloped.size == measurements.size
+  proved require sloped.size == measurements.count(each => slope_rules.is_sloped(each, edges))
+  proved require straight.size == measurements.count(each => not slope_rules.is_sloped(each, edges))
   claim is_merged(result, measurements, edges, old straight, sloped)
 
+  proof kinds_add_up(measurements, edges)
   if sloped.is_empty() { return straight }
 
   var dimensions = List<Dimension>(), next_sloped = 0

@@ -88,7 +88,7 @@ proof fn rank_finds(
   )
 }
 
-pub proof fn kinds_add_up(measurements: [Measurement], edges: [Segment]) {
+proof fn kinds_add_up(measurements: [Measurement], edges: [Segment]) {
   claim measurements.count(each => slope_rules.is_sloped(each, edges))
       + measurements.count(each => not slope_rules.is_sloped(each, edges))
     == measurements.size
@@ -166,6 +166,23 @@ pub spec fn kinds_agree(straight: [Dimension], sloped: [Dimension]) -> Bool {
   }
 }
 
+spec fn texts_of(straight: [Dimension], sloped: [Dimension]) -> [Rect] {
+  straight.map(each => each.text) + sloped.map(each => each.text)
+}
+
+// The straight dimensions keep their own rules, and keep clear of the sloped ones.
+pub spec fn stand_outside(
+  straight: [Dimension],
+  measurements: [Measurement],
+  sloped: [Dimension],
+  outline: [Point],
+  style: Style,
+) -> Bool {
+  (every each in straight { each.edge is none })
+    and are_sound(straight, measurements, texts_of(straight, sloped), outline, style)
+    and kinds_agree(straight, sloped)
+}
+
 pub proof fn straight_are_sound(
   straight: [Dimension],
   places: [Place],
@@ -183,7 +200,7 @@ pub proof fn straight_are_sound(
       and not rules.needs_slope(measurements[at])
   }
 
-  require texts == straight.map(each => each.text) + sloped.map(each => each.text)
+  require texts == texts_of(straight, sloped)
   require every corner in outline { rules.holds(body, corner) }
   require every each in sloped {
     rules.holds_all(body, each) and drawing.leaves_room(each.text, body, style)
@@ -206,7 +223,7 @@ pub proof fn straight_are_sound(
   }
 }
 
-pub proof fn sloped_are_sound(
+proof fn sloped_are_sound(
   sloped: [Dimension],
   measurements: [Measurement],
   texts: [Rect],
@@ -225,7 +242,7 @@ pub proof fn sloped_are_sound(
   claim are_sound(sloped, measurements, texts, outline, style)
 }
 
-pub proof fn merging_is_sound(
+proof fn merging_is_sound(
   dimensions: [Dimension],
   measurements: [Measurement],
   edges: [Segment],
@@ -263,7 +280,7 @@ pub proof fn merging_is_sound(
   }
 }
 
-pub proof fn kinds_are_right(
+proof fn kinds_are_right(
   dimensions: [Dimension],
   measurements: [Measurement],
   edges: [Segment],
@@ -296,7 +313,7 @@ pub proof fn kinds_are_right(
 }
 
 // A gap that's beside one of the texts is beside one of the drawing's numbers.
-pub proof fn texts_are_numbers(
+proof fn texts_are_numbers(
   dimensions: [Dimension],
   measurements: [Measurement],
   edges: [Segment],
@@ -310,7 +327,7 @@ pub proof fn texts_are_numbers(
 
   require are_sound(dimensions, measurements, texts, outline, style)
   require is_merged(dimensions, measurements, edges, straight, sloped)
-  require texts == straight.map(each => each.text) + sloped.map(each => each.text)
+  require texts == texts_of(straight, sloped)
 
   claim every at, each in dimensions {
     each.edge is not none or rules.has_extensions(each, measurements[at], numbers, style)
@@ -319,7 +336,7 @@ pub proof fn texts_are_numbers(
   prove every text in texts { numbers.has(text) }
 }
 
-pub proof fn sound_is_legible(
+proof fn sound_is_legible(
   dimensions: [Dimension],
   measurements: [Measurement],
   texts: [Rect],
@@ -328,4 +345,51 @@ pub proof fn sound_is_legible(
 ) {
   require are_sound(dimensions, measurements, texts, outline, style)
   claim rules.is_legible(dimensions, outline)
+}
+
+// Goes from what's claimed of each step of `arrange` to what's claimed of its answer.
+pub proof fn keeps_rules(
+  dimensions: [Dimension],
+  measurements: [Measurement],
+  edges: [Segment],
+  straight: [Dimension],
+  sloped: [Dimension],
+  outline: [Point],
+  style: Style,
+) {
+  spec straight_ones = measurements.filter(each => not slope_rules.is_sloped(each, edges))
+  spec sloped_ones = measurements.filter(each => slope_rules.is_sloped(each, edges))
+  spec texts = texts_of(straight, sloped)
+  spec numbers = dimensions.map(each => each.text)
+
+  require is_merged(dimensions, measurements, edges, straight, sloped)
+  require stand_outside(straight, straight_ones, sloped, outline, style)
+  require slope_rules.are_legible(sloped, sloped_ones, outline)
+  require every at, each in sloped {
+    each.edge is some(edge)
+      and gathering.is_on(edge, edges, sloped_ones[at])
+      and rules.has_text_size(each, sloped_ones[at])
+      and slope_rules.lines_up(each, sloped_ones[at])
+      and each.tier >= sloped_ones[at].tier
+  }
+
+  claim are_sound(dimensions, measurements, texts, outline, style)
+  claim rules.is_legible(dimensions, outline)
+  claim every at, each in dimensions {
+    each.edge is not none or rules.has_extensions(each, measurements[at], numbers, style)
+  }
+
+  claim every at, one in dimensions, other in dimensions {
+    slope_rules.is_of_right_kind(one, measurements[at], other)
+  }
+
+  claim if gathering.is_one_for_all(edges, measurements) {
+    slope_rules.share_an_edge(dimensions, measurements)
+  }
+
+  sloped_are_sound(sloped, sloped_ones, texts, outline, style)
+  merging_is_sound(dimensions, measurements, edges, straight, sloped, texts, outline, style)
+  texts_are_numbers(dimensions, measurements, edges, straight, sloped, texts, outline, style)
+  kinds_are_right(dimensions, measurements, edges, straight, sloped)
+  sound_is_legible(dimensions, measurements, texts, outline, style)
 }
