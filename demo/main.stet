@@ -1,6 +1,6 @@
 // Prints a made-to-measure window and its sizes as an SVG file. The unit is the millimeter.
 
-import dimensions { Dimension, Measurement, Point, Segment, TextSize }
+import dimensions { Dimension, Measurement, Placement, Point, Segment, TextSize }
 import markup
 
 const font_size = 48
@@ -42,18 +42,25 @@ fn main() {
 
 fn polygon(corners: [(Int, Int)]) -> List<Point> { corners.map(((x, y)) => Point { x, y }) }
 
-fn note(from: (Int, Int), to: (Int, Int), placement: dimensions.Placement = :anywhere) -> Note {
-  width = (to.0 - from.0).abs()
-  height = (to.1 - from.1).abs()
-  label = match placement {
-    :along_slope => F64(width).hypot(F64(height)).to_fixed(0)
-    else => "{if width == 0 or placement is :along(:vertical) { height } else { width }}"
-  }
+fn note(from: (Int, Int), to: (Int, Int), placement: Placement = :anywhere) -> Note {
+  ends = polygon([from, to])
+  label = size_of(ends[0], ends[1], placement).to_fixed(0)
 
   // A monospaced digit is three fifths as wide as its font's size. Ask your own font for its sizes.
   text = TextSize { width: (label.size * font_size * 3).ceil_div(5), height: font_size }
-  ends = polygon([from, to])
   Note { measurement: Measurement { from: ends[0], to: ends[1], text, placement }, label }
+}
+
+// A placement that names an axis or a side measures along that. The others measure the straight
+// distance.
+fn size_of(from: Point, to: Point, placement: Placement) -> F64 {
+  width = F64((to.x - from.x).abs())
+  height = F64((to.y - from.y).abs())
+  match placement {
+    :along(:horizontal) | :on(:top) | :on(:bottom) => width
+    :along(:vertical) | :on(:left) | :on(:right) => height
+    :anywhere | :along_slope => width.hypot(height)
+  }
 }
 
 fn picture(frame: [Point], panes: [List<Point>], notes: [Note]) -> Html {
