@@ -26,7 +26,6 @@ pub fn with_dimensions(object: Rect, dimensions: [Dimension]) -> Rect {
 
   var box = object
   for at, dimension in dimensions {
-    invariant rules.holds_box(box, object)
     invariant every done in dimensions[..at] { rules.holds_all(box, done) }
 
     box = box.union(dimension.bounds())

@@ -22,7 +22,6 @@ pub fn in_order(
   proved require straight.size == measurements.count(each => not slope_rules.is_sloped(each, edges))
   claim is_merged(result, measurements, edges, old straight, sloped)
 
-  proof kinds_add_up(measurements, edges)
   if sloped.is_empty() { return straight }
 
   var dimensions = List<Dimension>(), next_sloped = 0

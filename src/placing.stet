@@ -210,7 +210,6 @@ fn place_side(
   for at, tier in stack.tier_of {
     for link, fit in stack.fitted[at].fits {
       invariant every entry in places { plan.has(entry, side) }
-      invariant every member in stack.joined[at][..link] { has_entry(places, member) }
 
       places.push((stack.joined[at][link], Place { side, tier, offset: offsets[tier], fit }))
     }

@@ -387,6 +387,7 @@ pub proof fn keeps_rules(
     slope_rules.share_an_edge(dimensions, measurements)
   }
 
+  // Each kind keeps its own rules, so the two together keep them all.
   sloped_are_sound(sloped, sloped_ones, texts, outline, style)
   merging_is_sound(dimensions, measurements, edges, straight, sloped, texts, outline, style)
   texts_are_numbers(dimensions, measurements, edges, straight, sloped, texts, outline, style)

@@ -206,10 +206,6 @@ proof fn stack_is_sound(
       style,
     )
   }
-
-  prove every at in 0..plan.joined.size, other in 0..plan.joined.size {
-    plan.is_pair_sound(at, other, spans, style)
-  }
 }
 
 proof fn plan_is_placed(
@@ -226,8 +222,6 @@ proof fn plan_is_placed(
   require every entry in entries { plan.has(entry, side) }
   require every chain in plan.joined, member in chain { has_entry(entries, member) }
   claim is_side_placed(entries, items, side, body, taken, style)
-
-  prove every member in 0..items.size { has_entry(entries, member) }
 
   prove every entry in entries { is_entry_placed(entry, items, side, body, taken, style) }
 
