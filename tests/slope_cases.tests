@@ -298,6 +298,12 @@ test "an undercut wall faces through the object" {
   expect ends_of(found) == segment((73, -213), (-27, -13))
 }
 
+test "a sloping wall at a square inside corner stands beyond the other wall's end" {
+  vee = polygon([(0, 100), (100, 0), (400, 300), (700, 0), (800, 100), (400, 500)])
+  found = drawn(vee, [along_slope((100, 0), (400, 300))])[0]
+  expect ends_of(found) == segment((421, -321), (721, -21))
+}
+
 // Beside straight dimensions
 
 test "straight dimensions stand outside sloped ones, and have gaps for their numbers" {
