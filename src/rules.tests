@@ -1,8 +1,8 @@
 // Tries the rules on wrong layouts, since a claim that allowed everything would go unnoticed.
 
 import ./fitting { Fit }
-import ./geometry { Span }
 import ./fixtures { measure, plate }
+import ./geometry { Span }
 import ./placing { Place }
 import ./style { Style }
 

@@ -2,8 +2,8 @@
 
 import ./drawing { Dimension }
 import ./facing { Facing }
-import ./gathering
 import ./frames { Frame, Spot, whole }
+import ./gathering
 import ./geometry { Point, Segment, Span }
 import ./nearness
 import ./outlines { walls_of }

@@ -1,5 +1,5 @@
-import ./geometry { Rect }
 import ./fixtures { along_slope, point, polygon, slotted_plate, window, workshop, worktop }
+import ./geometry { Rect }
 
 fn drawn(outline: [Point], pairs: [((Int, Int), (Int, Int))]) -> List<Dimension> {
   measurements = pairs.map(((from, to)) => along_slope(from, to))

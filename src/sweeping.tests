@@ -1,8 +1,8 @@
 import ./facing { Facing }
-import ./frames
-import ./outlines { walls_of }
-import ./geometry { Segment }
 import ./fixtures { point, polygon, segment, slotted_plate, window }
+import ./frames
+import ./geometry { Segment }
+import ./outlines { walls_of }
 
 // Here a slide goes straight down.
 const plain = Frame.out_along(Segment { from: point(0, 0), to: point(0, 1) })
